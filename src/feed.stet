@@ -1,0 +1,90 @@
+// What a feed message says: the parts of GTFS Realtime that a departure board needs. The JSON form
+// of these types is the one in which sample feeds are written.
+import json { Json }
+import time
+
+// A feed counts whole seconds since 1970. The upper bound is the end of the year 9999.
+pub type UnixSeconds = Int where 0 <= it <= 253_402_300_799
+pub data Instant { seconds: UnixSeconds }
+
+pub fn Instant.moment(self) -> Moment { Moment.from_seconds(@seconds) }
+
+pub Instant is Shown {
+  fn text(self) -> Text { "{time.Timestamp.of(@moment())}" }
+}
+
+pub Instant is FromText {
+  misfit = "must be a time in whole seconds since 1970, like 2027-01-08T23:50:00-03:00"
+
+  fn read(text: Str) -> Instant? {
+    moment = try time.parse(text)
+    instant = Instant { seconds: try UnixSeconds.of(moment.seconds()) }
+    if instant.moment() == moment { instant } else { none }
+  }
+}
+
+// In these three tables, the code is the value that's sent.
+pub table Kind | code: Int {
+  full         | 0
+  partial      | 1
+}
+
+pub table TripRelationship | code: Int {
+  scheduled                | 0
+  added                    | 1
+  unscheduled              | 2
+  canceled                 | 3
+  replacement              | 5
+  duplicated               | 6
+  deleted                  | 7
+  new                      | 8
+  unrecognized             | -1
+}
+
+pub table StopRelationship | code: Int {
+  scheduled                | 0
+  skipped                  | 1
+  no_data                  | 2
+  unscheduled              | 3
+  unrecognized             | -1
+}
+
+pub data Message {
+  kind: Kind,
+  timestamp: Instant,
+  edition: Text? = none,
+  entities: List<Entity> = [],
+}
+
+// An entity with no trip update is a deletion, or is about something else, such as an alert.
+pub data Entity { id: Text, is_deleted: Bool = false, trip_update: TripUpdate? = none }
+
+pub data TripUpdate {
+  trip_id: Text? = none,
+  start_date: Text? = none,
+  start_time: Text? = none,
+  relationship: TripRelationship = :scheduled,
+  timestamp: Instant? = none,
+  delay: i32? = none,
+  stops: List<StopUpdate> = [],
+}
+
+pub data StopUpdate {
+  stop_sequence: u32? = none,
+  stop_id: Text? = none,
+  relationship: StopRelationship = :scheduled,
+  arrival: Event? = none,
+  departure: Event? = none,
+}
+
+pub data Event { delay: i32? = none, time: Instant? = none }
+
+pub Message is Json
+
+expect Instant.read("1969-12-31T21:01:00-03:00") == Instant { seconds: 60 }
+expect Instant.read("1969-12-31T23:59:59Z") is none
+expect Instant.read("2027-01-08T12:00:00.5Z") is none
+
+test "a message reads back from its JSON" (message: Message) {
+  expect json.decode_strict<Message>(json.encode(message)) == message
+}
