@@ -1,0 +1,64 @@
+import ./fixtures { friday, sample_files, sample_timetable, saturday }
+
+// Why the sample timetable is refused once a piece of one file has been replaced.
+fn refusal(file: File, before: Str, after: Str) -> Text {
+  var files = sample_files()
+  files[file.file_name()] = files[file.file_name()].replace(before, after)
+  _ = parse(files) catch e { return e.reason }
+  "accepted"
+}
+
+test "reads the sample timetable" {
+  city = sample_timetable()
+  trip = city.trips["101-B"]
+  expect city.edition == "2027-01"
+  expect trip.route == "101"
+  expect trip.visits[2]
+    == Visit { sequence: 3, stop_id: "PRA", arrival: 24h + 7m, departure: 24h + 8m }
+  expect city.runs_on(trip, friday) and not city.runs_on(trip, saturday)
+
+  carnival = Date { year: 2027, month: 2, day: 9 }
+  expect not city.runs_on(trip, carnival) and city.runs_on(city.trips["303-A"], carnival)
+}
+
+test "a name that's left out falls back to the next best" {
+  city = sample_timetable()
+  expect city.trips["303-A"].route == "Corujão"
+  expect city.destination(city.trips["202-A"], 1) == "Hospital São José"
+  expect city.destination(city.trips["202-A"], 3) == "Terminal Central"
+  expect city.destination(city.trips["303-A"], 0) == "Terminal Central"
+}
+
+test "stop times may come in any order, with CR LF, spaces and a byte-order mark" {
+  var files = sample_files()
+  text = files["stop_times.txt"].replace(",", ", ")
+  lines = text.lines()
+  files["stop_times.txt"] = "\u{feff}{lines[0]}\r\n" + lines[1..].reversed().join("\r\n")
+  expect parse(files).trips == sample_timetable().trips
+}
+
+test "only the optional files may be missing" {
+  var files = sample_files()
+  _ = files.swap_remove("feed_info.txt")
+  _ = files.swap_remove("calendar_dates.txt")
+  expect parse(files).edition is none
+
+  _ = files.swap_remove("trips.txt")
+  expect parse(files) fails Invalid { reason: "trips.txt is missing" }
+}
+
+test "a mistake is reported with its place" {
+  expect refusal(:agency, "Sao_Paulo", "Sampa")
+    == "agency.txt has the unknown time zone America/Sampa"
+  expect refusal(:stops, "MER,", "TER,") == "stops.txt: line 3: stop_id TER is repeated"
+  expect refusal(:stops, "MER,", "").starts_with("stops.txt: line 3: ")
+  expect refusal(:calendar, "UTIL,1", "UTIL,y") == "calendar.txt: line 2: monday y isn't 1 or 0"
+  expect refusal(:calendar_dates, "0209", "0230")
+    == "calendar_dates.txt: line 2: date 20270230 isn't YYYYMMDD"
+  expect refusal(:trips, "SABADO", "DOMINGO") == "trips.txt: line 6: service_id DOMINGO is unknown"
+  expect refusal(:trips, "route_id", "route") == "trips.txt: line 2: route_id is missing"
+  expect refusal(:stop_times, "MER,2", "MER,1")
+    == "stop_times.txt: trip 101-A repeats stop_sequence 1"
+  expect refusal(:stop_times, "24:10", "00:10")
+    == "stop_times.txt: trip 101-A goes back in time at stop_sequence 5"
+}

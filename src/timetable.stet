@@ -1,0 +1,43 @@
+// One edition of the timetable.
+import time { Date }
+import zone { Zone }
+import ./calendar { Service }
+
+pub data Timetable {
+  edition: Text?,
+  zone: Zone,
+  stop_names: Map<Text, Text>,
+  services: Map<Text, Service>,
+  trips: Map<Text, Trip>,
+}
+
+// The visits are in the order that the bus makes them. A stop may be visited more than once, so the
+// rest of the program names a visit by its position in this list.
+pub data Trip { route: Text, headsign: Text?, service_id: Text, visits: List<Visit> = [] }
+
+// The times count from the start of the service day.
+pub data Visit {
+  sequence: u32,
+  stop_id: Text,
+  arrival: Duration,
+  departure: Duration,
+  headsign: Text? = none,
+  takes_riders: Bool = true,
+}
+
+pub fn Timetable.runs_on(self, trip: Trip, day: Date) -> Bool {
+  service = @services.get(trip.service_id) else panic("a trip's service is checked as it's read")
+  service.runs_on(day)
+}
+
+pub fn Timetable.stop_name(self, visit: Visit) -> Str {
+  @stop_names.get(visit.stop_id) else panic("a visit's stop is checked as it's read")
+}
+
+// Where the bus says that it's going, or failing that, the name of its last stop.
+pub fn Timetable.destination(self, trip: Trip, position: Size) -> Text {
+  require position < trip.visits.size
+
+  if (trip.visits[position].headsign else trip.headsign) is some(sign) { return sign }
+  @stop_name(trip.visits[trip.visits.size - 1])
+}
