@@ -3,20 +3,36 @@ import cli
 import io
 import json
 import system
+import zone
+import ./board
+import ./display
 import ./feed
 import ./feed_codec
+import ./gtfs
+import ./timetable { Timetable }
 import ./wire
 
 // Reads bus arrival feeds.
 type Command =
+  | board(BoardOptions)                            // print the departure board for one stop
   | encode(sample: cli.FileOrDash, EncodeOptions)  // turn a sample in JSON into a feed message
   | decode(feed: cli.FileOrDash)                   // print a feed message as JSON
+
+data BoardOptions {
+  timetable: cli.File,  // a folder of GTFS files
+  stop: Text,           // a stop_id from stops.txt
+  at: Text?,            // show the board at this time, such as 2027-01-08T23:55, instead of now
+  window: Span = 1h,    // how far ahead to look
+}
+
+type Span = Duration where it >= 0s, "can't be negative"
 
 data EncodeOptions {
   out: cli.File?,  // write to this file instead of standard output
 }
 
 Command is cli.Cli
+BoardOptions is cli.Cli { timetable as "TIMETABLE", stop as "STOP", at as "--at TIME" }
 EncodeOptions is cli.Cli { out as "-o --out FILE" }
 
 // The ways that a run can fail, apart from a file that can't be read or written.
@@ -27,6 +43,46 @@ fn read_message(file: cli.FileOrDash) -> feed.Message {
   feed_codec.decode(bytes) catch wire.Malformed(e) {
     fail Failure.bad_input("{file.text()} isn't a valid feed message: {e.reason}")
   }
+}
+
+fn read_timetable(folder: cli.File) -> Timetable {
+  if io.stat(folder.path())?.kind != :folder {
+    fail Failure.bad_usage("{folder.text()} isn't a folder of GTFS files")
+  }
+
+  var files = gtfs.Files()
+  for file in gtfs.File.all {
+    name = file.file_name()
+    files[name] = io.read_text("{folder.path()}/{name}") catch e {
+      if e.reason is :missing { continue }
+      if e.reason is :not_utf8 { fail Failure.bad_input(e.unquoted()) }
+      fail e
+    }
+  }
+
+  gtfs.parse(files) catch e { fail Failure.bad_input("{folder.text()}: {e.reason}") }
+}
+
+// A time with no offset is in the timetable's zone, wherever the command is run.
+fn parse_moment(text: Str, local: zone.Zone) -> Moment {
+  parsed = zone.parse_iso8601(text)
+    else fail Failure.bad_usage("--at must be a time such as 2027-01-08T23:55")
+  match parsed.moment_in(local) {
+    :unique(moment) => moment
+    :ambiguous(_, _) => fail Failure.bad_usage("the clocks show {text} twice, so give its offset")
+    :skipped(_, _) => fail Failure.bad_usage("the clocks skip {text}")
+  }
+}
+
+fn print_board(options: BoardOptions) {
+  city = read_timetable(options.timetable)
+  if not city.trips.any((_, trip) => trip.calls_at(options.stop)) {
+    fail Failure.bad_usage("no trip in the timetable calls at stop {options.stop}")
+  }
+
+  now = if options.at is some(text) { parse_moment(text, city.zone) } else { Clock.now() }
+  query = board.Query { stop_id: options.stop, now, window: options.window }
+  io.with_stdout(add => add(display.render(city, query, board.departures(city, query))))
 }
 
 fn encode_sample(sample: cli.FileOrDash, options: EncodeOptions) {
@@ -45,6 +101,7 @@ fn encode_sample(sample: cli.FileOrDash, options: EncodeOptions) {
 
 fn run(command: Command) {
   match command {
+    :board(options) => print_board(options)
     :encode(sample, options) => encode_sample(sample, options)
     :decode(file) => Console.print(json.pretty(json.encode(read_message(file))))
   }

@@ -1,10 +1,14 @@
 // These tests run the real main on a simulated machine.
 import server/scenarios { CommandResult, check_all_or_nothing, read_file, run_command, write_file }
+import ./fixtures
 
 const sample = `{"kind": "full", "timestamp": "2027-01-08T23:50:00-03:00", "edition": "v1"}`
 
 fn with_tool(scene: fn()) {
-  scenarios.run(main, autostart: false, files: [("sample.json", sample)], scene)
+  scenarios.run(main, autostart: false, files: [("sample.json", sample)], () => {
+    for name, text in fixtures.sample_files() { write_file("city/{name}", text) }
+    scene()
+  })
 }
 
 fn refused(exit_code: u8, message: Str) -> CommandResult {
@@ -56,4 +60,52 @@ test "encoding doesn't overwrite its own sample" with scenarios {
 
 test "whatever fails, an encoded file is whole or absent" with scenarios {
   with_tool(() => check_all_or_nothing("encode sample.json -o feed.pb", reads: ["decode feed.pb"]))
+}
+
+test "with no feed, the board has Friday's and Saturday's service, as scheduled" with scenarios {
+  with_tool(() => {
+    expect run_command("board city PRA --at 2027-01-08T23:55") == CommandResult {
+      stdout: """
+        Praça da Matriz (PRA), Fri 2027-01-08 23:55
+
+        Time   Route    To                 Status     Notes
+        23:57  202      Hospital São José  scheduled
+        00:08  101      Universidade       scheduled  Fri service
+        00:17  202      Terminal Central   scheduled  Fri service
+        00:28  101      Universidade       scheduled  Fri service
+        00:35  Corujão  Terminal Central   scheduled
+
+        """,
+    }
+  })
+}
+
+test "the board says when a bus can't be boarded, is a day away, or there's none" with scenarios {
+  with_tool(() => {
+    expect run_command("board city UNI --at 2027-01-09T00:40").stdout
+      .ends_with("00:50  101    Universidade  scheduled  ends here; Fri service\n")
+    expect run_command("board city HOS --at 2027-01-09T03:30Z").stdout
+      .ends_with("00:38  101    Universidade  scheduled  drop-off only; Fri service\n")
+    expect run_command("board city MER --at 2027-01-10T23:00 --window 25h").stdout
+      .contains("\n2027-01-11 23:38  101")
+    expect run_command("board city PRA --at 2027-01-08T12:00").stdout
+      .ends_with("No departures through 13:00.\n")
+  })
+}
+
+test "a wrong stop, time or timetable is refused" with scenarios {
+  with_tool(() => {
+    expect run_command("board city XYZ") == refused(2, "no trip in the timetable calls at stop XYZ")
+    expect run_command("board town PRA") == refused(2, "town isn't a folder of GTFS files")
+    expect run_command("board city PRA --at soon")
+      == refused(2, "--at must be a time such as 2027-01-08T23:55")
+    expect run_command("board city PRA --at 2018-11-04T00:30")
+      == refused(2, "the clocks skip 2018-11-04T00:30")
+    expect run_command("board city PRA --at 2019-02-16T23:30")
+      == refused(2, "the clocks show 2019-02-16T23:30 twice, so give its offset")
+
+    write_file("city/routes.txt", "route_id\n")
+    expect run_command("board city PRA")
+      == refused(1, "city: trips.txt: line 2: route_id R101 is unknown")
+  })
 }

@@ -41,3 +41,15 @@ pub fn Timetable.destination(self, trip: Trip, position: Size) -> Text {
   if (trip.visits[position].headsign else trip.headsign) is some(sign) { return sign }
   @stop_name(trip.visits[trip.visits.size - 1])
 }
+
+// A trip on one service day, which is one journey by one bus.
+pub data Run { trip_id: Text, day: Date }
+
+pub fn Timetable.trip(self, run: Run) -> read Trip {
+  @trips.get(run.trip_id) else panic("a run is made from one of the timetable's trips")
+}
+
+// The moment from which the times of a run's visits count.
+pub fn Timetable.origin(self, run: Run) -> Moment { calendar.day_start(@zone, run.day) }
+
+pub fn Trip.calls_at(self, stop_id: Str) -> Bool { @visits.any(visit => visit.stop_id == stop_id) }
