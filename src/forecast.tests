@@ -1,0 +1,59 @@
+import ./fixtures { friday, saturday }
+
+const now = Moment.from_seconds(1000)
+
+fn my_run() -> Run { Run { trip_id: "mine", day: friday } }
+
+fn report(take marks: List<Mark>, age: Duration = 0s) -> Report {
+  marks.grow_to(4, :silent)
+  Report { entity_id: "e", run: my_run(), as_of: now - age, marks }
+}
+
+// The status of each of the run's four visits.
+fn along(reports: [Report]) -> List<Status> {
+  List.filled_by(4, position => status(reports, my_run(), position, now - 5m))
+}
+
+test "a delay holds from its visit until the next one overrides it" {
+  expect along([report([:silent, :delayed(3m), :silent, :delayed(0s)])])
+    == [:scheduled, :predicted(3m), :predicted(3m), :predicted(0s)]
+}
+
+test "a delay passes a skipped visit, and ends where there's no data" {
+  expect along([report([:delayed(3m), :skipped, :silent, :no_data])])
+    == [:predicted(3m), :skipped(now), :predicted(3m), :scheduled]
+}
+
+test "a trip's own delay holds until a visit has one" {
+  expect along([Report { ..report([:silent, :silent, :delayed(-1m)]), trip_delay: 2m }])
+    == [:predicted(2m), :predicted(2m), :predicted(-1m), :predicted(-1m)]
+}
+
+test "a report leaves other trips and other days alone" {
+  other = each(Run { ..my_run(), trip_id: "yours" }, Run { ..my_run(), day: saturday })
+  expect along([Report { ..report([:delayed(3m)]), run: other, is_canceled: each(true, false) }])
+    .all(it => it == :scheduled)
+}
+
+test "a later delay takes over from its visit onward, but doesn't lift a skip" {
+  earlier = report([:delayed(1m), :silent, :skipped, :delayed(9m)])
+  expect along([earlier, report([:silent, :delayed(4m)])])
+    == [:predicted(1m), :predicted(4m), :skipped(now), :predicted(4m)]
+  expect along([earlier, report([:silent, :silent, :served])])
+    == [:predicted(1m), :predicted(1m), :predicted(1m), :predicted(9m)]
+}
+
+test "each delay goes stale by its own age, and a skip doesn't" {
+  too_old = 5m + 1s
+  earlier = report([:delayed(1m), :skipped], age: too_old)
+  expect along([earlier, report([:silent, :silent, :served, :delayed(4m)], age: 5m)])
+    == [:stale(now - too_old), :skipped(now - too_old), :stale(now - too_old), :predicted(4m)]
+}
+
+test "a cancellation stands until the trip is reported again, without its old delays" {
+  delay = report([:delayed(1m)])
+  cancellation = Report { ..report([], age: 1h), is_canceled: true }
+  expect along([delay, cancellation]).all(it => it == :canceled(now - 1h))
+  expect along([delay, cancellation, report([:silent, :silent, :delayed(4m)])])
+    == [:scheduled, :scheduled, :predicted(4m), :predicted(4m)]
+}
