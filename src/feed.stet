@@ -80,6 +80,7 @@ pub data StopUpdate {
 pub data Event { delay: i32? = none, time: Instant? = none }
 
 pub Message is Json
+pub TripUpdate is Json
 
 expect Instant.read("1969-12-31T21:01:00-03:00") == Instant { seconds: 60 }
 expect Instant.read("1969-12-31T23:59:59Z") is none

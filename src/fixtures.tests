@@ -22,4 +22,6 @@ pub fn sample_files() -> gtfs.Files {
   files
 }
 
-pub fn sample_timetable() -> Timetable { gtfs.parse(sample_files()) }
+pub fn sample_timetable() -> Timetable {
+  gtfs.parse(sample_files()) catch e { panic("{e.reason}") }
+}

@@ -1,0 +1,166 @@
+// Works out which run and which visits a trip update means. An update that's in any doubt is set
+// aside whole, because leaving out one of its stops could carry a delay past the stop that ends it.
+import time { Date }
+import ./calendar
+import ./feed { Event, StopUpdate, TripUpdate }
+import ./forecast { Mark, Report }
+import ./timetable { Run, Timetable, Trip, Visit }
+
+// An update with no date is only taken to mean a run that's this close to it.
+const undated_reach = 12h
+
+pub data Unmatched { reason: Text }
+
+pub fn to_report(city: Timetable, entity_id: Str, update: TripUpdate, sent: Moment) -> Report {
+  claim if succeeds { update.trip_id == result.run.trip_id }
+  claim if succeeds {
+    result.is_canceled == (update.relationship is :canceled | :deleted)
+  }
+
+  // Sending an old measurement again doesn't make it fresh, and nor does dating it in the future.
+  claim if succeeds { result.as_of <= sent }
+  claim if succeeds and update.timestamp is some(measured) { result.as_of <= measured.moment() }
+
+  is_canceled = match update.relationship {
+    :scheduled => false
+    :canceled | :deleted => true
+    :added | :unscheduled | :replacement | :duplicated | :new | :unrecognized => fail Unmatched {
+      reason: "{update.relationship.name} trips aren't supported",
+    }
+  }
+
+  as_of = min(update.timestamp?.moment() else sent, sent)
+  run = find_run(city, update, as_of)
+  Report {
+    entity_id,
+    run,
+    as_of,
+    is_canceled,
+    trip_delay: update.delay.map(seconds => Duration.from_seconds(seconds)),
+    marks: to_marks(
+      city.trip(run).visits,
+      city.origin(run),
+      if is_canceled { [] } else { update.stops[..] },
+    ),
+  }
+}
+
+fn find_run(city: Timetable, update: TripUpdate, as_of: Moment) -> Run {
+  claim if succeeds { update.trip_id == result.trip_id }
+
+  // The service day that an update names is the one that it gets, whatever the clock says.
+  claim if succeeds and update.start_date is some(text) { calendar.parse_date(text) == result.day }
+
+  trip_id = update.trip_id else fail Unmatched { reason: "it has no trip_id" }
+  trip = city.trips.get(trip_id)
+    else fail Unmatched { reason: "trip {trip_id} isn't in the timetable" }
+  date = update.start_date else return nearest_run(city, trip_id, trip, as_of)
+  day = calendar.parse_date(date) else fail Unmatched { reason: "{date} isn't a date" }
+  if not city.runs_on(trip, day) {
+    fail Unmatched { reason: "trip {trip_id} doesn't run on {day}" }
+  }
+
+  Run { trip_id, day }
+}
+
+// Of two runs that are equally near, this takes the earlier.
+fn nearest_run(city: Timetable, trip_id: Str, trip: Trip, as_of: Moment) -> Run {
+  first = trip.visits.first() else fail Unmatched { reason: "trip {trip_id} has no stops" }
+  last = trip.visits[trip.visits.size - 1]
+  earliest = as_of - undated_reach - last.arrival
+  latest = as_of + undated_reach - first.departure
+
+  var candidates = List<(Duration, Date)>()
+  for day in calendar.days_starting_around(earliest, latest) {
+    elapsed = as_of - city.origin(Run { trip_id, day })
+    distance = max(max(first.departure - elapsed, elapsed - last.arrival), 0s)
+    if city.runs_on(trip, day) and distance <= undated_reach { candidates.push((distance, day)) }
+  }
+
+  (_, day) = candidates.min()
+    else fail Unmatched { reason: "it has no start_date, and trip {trip_id} isn't near its time" }
+  Run { trip_id, day }
+}
+
+fn to_marks(visits: [Visit], origin: Moment, stops: [StopUpdate]) -> List<Mark> {
+  // Only a visit that the update names is marked.
+  claim if succeeds {
+    result.size == visits.size and every position, mark in result {
+      mark is :silent or any stop in stops { names(stop, visits[position]) }
+    }
+  }
+
+  var marks = List.filled(visits.size, Mark.silent)
+  for stop in stops {
+    position = find_visit(visits, stop)
+    if marks[position] is not :silent {
+      fail Unmatched { reason: "it gives {describe(stop)} twice" }
+    }
+
+    marks[position] = to_mark(visits[position], origin, stop)
+  }
+
+  marks
+}
+
+spec fn names(stop: StopUpdate, visit: Visit) -> Bool {
+  match (stop.stop_sequence, stop.stop_id) {
+    (some(sequence), some(id)) => sequence == visit.sequence and id == visit.stop_id
+    (some(sequence), none) => sequence == visit.sequence
+    (none, some(id)) => id == visit.stop_id
+    (none, none) => false
+  }
+}
+
+fn find_visit(visits: [Visit], stop: StopUpdate) -> Size {
+  // It finds the visit if there's exactly one that the update could mean, and never guesses.
+  claim succeeds == (visits.count(visit => names(stop, visit)) == 1)
+  claim if succeeds { result < visits.size and names(stop, visits[result]) }
+
+  if stop.stop_sequence is none and stop.stop_id is none {
+    fail Unmatched { reason: "a stop has neither stop_sequence nor stop_id" }
+  }
+
+  if visits.count(visit => fits(stop, visit)) > 1 {
+    fail Unmatched {
+      reason: "the trip visits {describe(stop)} more than once, so it needs a stop_sequence",
+    }
+  }
+
+  visits.find_where(visit => fits(stop, visit))
+    else fail Unmatched { reason: "the trip has no {describe(stop)}" }
+}
+
+fn fits(stop: StopUpdate, visit: Visit) -> Bool {
+  (stop.stop_sequence is none or stop.stop_sequence == visit.sequence)
+    and (stop.stop_id is none or stop.stop_id == visit.stop_id)
+}
+
+fn describe(stop: StopUpdate) -> Text {
+  var parts = List<Text>()
+  if stop.stop_id is some(id) { parts.push("stop {id}") }
+  if stop.stop_sequence is some(sequence) { parts.push("stop_sequence {sequence}") }
+  parts.join(" at ")
+}
+
+fn to_mark(visit: Visit, origin: Moment, stop: StopUpdate) -> Mark {
+  match stop.relationship {
+    :skipped => :skipped
+    :no_data => :no_data
+    :scheduled => {
+      delay = delay_of(stop.departure, origin + visit.departure)
+        else delay_of(stop.arrival, origin + visit.arrival)
+      if delay is some(known) { :delayed(known) } else { :served }
+    }
+    :unscheduled | :unrecognized => fail Unmatched {
+      reason: "{stop.relationship.name} stops aren't supported",
+    }
+  }
+}
+
+// GTFS Realtime has a time outrank a delay.
+fn delay_of(event: Event?, scheduled: Moment) -> Duration? {
+  given = try event
+  if given.time is some(instant) { return instant.moment() - scheduled }
+  Duration.from_seconds(try given.delay)
+}

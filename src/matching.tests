@@ -1,0 +1,73 @@
+import json
+import ./fixtures { friday, moment, sample_timetable, saturday }
+
+fn matched(update: Str, sent: Str = "2027-01-09T00:05") -> Report {
+  parsed = json.decode_strict<TripUpdate>(update) catch e { panic("{e}") }
+  to_report(sample_timetable(), "e", parsed, moment("{sent}:00-03:00"))
+}
+
+fn refusal(update: Str) -> Text {
+  _ = matched(update) catch e { return e.reason }
+  "accepted"
+}
+
+// The circular route calls at TER, PRA, HOS, PRA and TER, numbered 10 to 50.
+fn circular(stops: Str) -> Text { `{"trip_id": "202-A", "stops": [` + stops + "]}" }
+
+test "an update with no date means the nearest run, even after midnight" {
+  daily = `{"trip_id": "202-A"}`
+  expect matched(daily, each("2027-01-08T13:00", "2027-01-09T00:05", "2027-01-09T03:00")).run.day
+    == friday
+  expect matched(daily, "2027-01-09T13:00").run.day == saturday
+  expect matched(`{"trip_id": "303-A"}`, "2027-01-08T23:55").run.day == saturday
+  expect matched(`{"trip_id": "101-B"}`, "2027-01-10T00:05") fails Unmatched {
+    reason: "it has no start_date, and trip 101-B isn't near its time",
+  }
+}
+
+test "an update with a date means that day's run" {
+  expect matched(`{"trip_id": "202-A", "start_date": "20270109"}`).run.day == saturday
+}
+
+test "a sequence tells the two visits of a stop apart" {
+  update = circular(`{"stop_sequence": 40, "stop_id": "PRA", "relationship": "skipped"}`)
+  expect matched(update).marks == [:silent, :silent, :silent, :skipped, :silent]
+  expect refusal(circular(`{"stop_id": "PRA"}`))
+    == "the trip visits stop PRA more than once, so it needs a stop_sequence"
+}
+
+test "stops may come in any order" {
+  update = circular(`{"stop_sequence": 50, "relationship": "no_data"}, {"stop_id": "HOS"}`)
+  expect matched(update).marks == [:silent, :silent, :served, :silent, :no_data]
+}
+
+// Trip 101-B is due at the square at 00:07, and leaves at 00:08.
+test "a time outranks a delay, and a departure outranks an arrival" {
+  events = each(
+    `"arrival": {"delay": 180}`,
+    `"arrival": {"time": "2027-01-09T00:10:00-03:00"}, "departure": {}`,
+    `"departure": {"time": "2027-01-09T00:11:00-03:00", "delay": 5}`,
+    `"arrival": {"delay": 240}, "departure": {"delay": 180}`,
+  )
+  update = `{"trip_id": "101-B", "stops": [{"stop_id": "PRA", ` + events + "}]}"
+  expect matched(update).marks[2] == :delayed(3m)
+}
+
+test "a cancellation counts, whatever its stops say" {
+  update = `{"trip_id": "202-A", "relationship": "canceled", "stops": [{"stop_id": "PRA"}]}`
+  expect matched(update).is_canceled
+}
+
+test "an update that doesn't fit the timetable says why" {
+  expect refusal(`{}`) == "it has no trip_id"
+  expect refusal(`{"trip_id": "999"}`) == "trip 999 isn't in the timetable"
+  expect refusal(`{"trip_id": "101-B", "start_date": "Friday"}`) == "Friday isn't a date"
+  expect refusal(`{"trip_id": "101-B", "start_date": "20270109"}`)
+    == "trip 101-B doesn't run on 2027-01-09"
+  expect refusal(`{"trip_id": "101-B", "relationship": "duplicated"}`)
+    == "duplicated trips aren't supported"
+  expect refusal(circular(`{}`)) == "a stop has neither stop_sequence nor stop_id"
+  expect refusal(circular(`{"stop_sequence": 30, "stop_id": "PRA"}`))
+    == "the trip has no stop PRA at stop_sequence 30"
+  expect refusal(circular(`{"stop_sequence": 30}, {"stop_id": "HOS"}`)) == "it gives stop HOS twice"
+}
