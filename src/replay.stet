@@ -1,0 +1,115 @@
+// Combines a full snapshot with the partial updates that came after it.
+import ./feed { Message, TripUpdate }
+import ./forecast { Report }
+import ./matching
+import ./timetable { Timetable }
+
+// How far the feed's clock may be ahead of this machine's.
+const clock_tolerance = 1m
+
+// A message, and the name of the file that it came from.
+pub data Received { name: Text, message: Message }
+
+pub fn Received.sent(self) -> Moment { @message.timestamp.moment() }
+
+// What the feed has said about the trips that call at one stop.
+pub data Live { reports: List<Report> = [], last_heard: Moment? = none, warnings: List<Text> = [] }
+
+pub data WrongEdition { name: Text, edition: Text }
+
+// The time of a board for "now". It's moved on a little where that saves a message that was just
+// fetched from being ignored as one from the future.
+pub fn present(clock: Moment, received: [Received]) -> Moment {
+  claim clock <= result <= clock + 1m
+
+  received.map(it => it.sent()).filter(sent => clock < sent <= clock + clock_tolerance).max()
+    else clock
+}
+
+// The messages that count at `now`, in the order they were sent: the latest snapshot and all that
+// follow it. Within one second, snapshots go first, since a change does no harm if it's repeated.
+fn in_effect(received: [Received], now: Moment) -> List<Received> {
+  claim every kept in result { received.has(kept) and kept.sent() <= now }
+
+  // Nothing outlives a later snapshot.
+  claim every kept in result { not is_superseded(kept, received, now) }
+
+  // A partial update is only lost to a later snapshot.
+  claim every change in received {
+    if change.message.kind is :partial and change.sent() <= now {
+      result.has(change) or is_superseded(change, received, now)
+    }
+  }
+
+  var past = received.filter(it => it.sent() <= now)
+  past.sort_by(it => (it.sent(), it.message.kind is :partial))
+  snapshot = past.find_last_where(it => it.message.kind is :full) else return past
+  past.split_off(snapshot)
+}
+
+spec fn is_superseded(earlier: Received, received: [Received], now: Moment) -> Bool {
+  any other in received {
+    other.message.kind is :full and earlier.sent() < other.sent() <= now
+  }
+}
+
+pub fn combine(city: Timetable, stop_id: Str, received: [Received], now: Moment) -> Live {
+  // Every report is from a message that has been sent, that no snapshot has cleared, and that
+  // doesn't name another edition.
+  claim if succeeds {
+    every report in result.reports {
+      any source in received {
+        is_source(source, report)
+          and source.sent() <= now
+          and not is_superseded(source, received, now)
+          and (source.message.edition is none or source.message.edition == city.edition)
+      }
+    }
+  }
+
+  var live = Live {}
+  for source in in_effect(received, now) { live.apply(city, stop_id, source) }
+  for source in received {
+    if source.sent() > now {
+      live.warnings.push("{source.name} is ignored, as it's from after the board's time")
+    }
+  }
+
+  live
+}
+
+spec fn is_source(source: Received, report: Report) -> Bool {
+  report.as_of <= source.sent() and any entity in source.message.entities {
+    entity.id == report.entity_id and entity.trip_update?.trip_id == report.run.trip_id
+  }
+}
+
+fn Live.apply(edit self, city: Timetable, stop_id: Str, source: Received) {
+  claim fails == (source.message.edition is some(edition) and city.edition != edition)
+  claim every report in @reports { (old @reports).has(report) or is_source(source, report) }
+
+  // Another edition may use the same ids for other trips, so nothing in the message can be trusted.
+  if source.message.edition is some(edition) and city.edition != edition {
+    fail WrongEdition { name: source.name, edition }
+  }
+
+  @last_heard = source.sent()
+  for entity in source.message.entities {
+    if entity.is_deleted {
+      @reports.retain(report => report.entity_id != entity.id)
+    } else if entity.trip_update is some(update) and may_concern(city, stop_id, update) {
+      report = matching.to_report(city, entity.id, update, source.sent()) catch e {
+        @warnings.push("{source.name}: entity {entity.id} is ignored: {e.reason}")
+        continue
+      }
+
+      @reports.push(report)
+    }
+  }
+}
+
+// A trip that the timetable doesn't have might call anywhere, so it's worth a warning.
+fn may_concern(city: Timetable, stop_id: Str, update: TripUpdate) -> Bool {
+  trip = city.trips.get(update.trip_id else return true) else return true
+  trip.calls_at(stop_id)
+}

@@ -1,0 +1,71 @@
+import ./feed { Entity, Instant }
+import ./fixtures { sample_timetable }
+
+const midnight = 1_799_463_600  // At the end of Friday, in São Paulo.
+
+fn at(second: u8) -> Moment { Moment.from_seconds(midnight + Int(second)) }
+
+fn late(id: Str, trip_id: Str = "101-B") -> Entity {
+  Entity { id, trip_update: TripUpdate { trip_id, delay: 60 } }
+}
+
+fn message(
+  kind: feed.Kind,
+  second: u8,
+  take entities: List<Entity>,
+  edition: Str? = none,
+) -> Received {
+  timestamp = Instant { seconds: midnight + Int(second) }
+  Received { name: "{second}.pb", message: Message { kind, timestamp, edition, entities } }
+}
+
+// The entities that stand at the market, 100 seconds after midnight.
+fn standing(received: [Received]) -> List<Text> {
+  combine(sample_timetable(), "MER", received, at(100)).reports.map(report => report.entity_id)
+}
+
+test "a partial update adds to a snapshot, and a new snapshot clears both" {
+  first = message(:full, 1, [late("a")])
+  change = message(:partial, 2, [late("b")])
+  expect standing([first, change]) == ["a", "b"]
+  expect standing([change]) == ["b"]
+  expect standing([first, change, message(:full, 3, [late("c")])]) == ["c"]
+  expect standing([first, change, message(:full, 3, [])]).is_empty()
+}
+
+test "messages count in the order they were sent, with a snapshot first in a tie" {
+  snapshot = message(:full, 2, [late("a")])
+  expect standing([snapshot, message(each(feed.Kind.all), 1, [late("old")])]) == ["a"]
+  expect standing([message(:partial, each(2, 3), [late("b")]), snapshot]) == ["a", "b"]
+  expect standing([snapshot, message(:full, 2, [late("b")])]) == ["b"]
+}
+
+test "a deletion withdraws all that its entity has said so far" {
+  deletion = Entity { ..late("a"), is_deleted: true }
+  snapshot = message(:full, 1, [late("a"), late("b")])
+  expect standing([snapshot, message(:partial, 2, [late("a"), deletion])]) == ["b"]
+  expect standing([snapshot, message(:partial, 2, [deletion, late("a")])]) == ["b", "a"]
+}
+
+test "another edition is refused, unless a snapshot has replaced its messages" {
+  december = message(:full, 1, [late("a")], "2026-12")
+  expect standing([december]) fails WrongEdition { name: "1.pb", edition: "2026-12" }
+  expect standing([december, message(:full, 2, [late("b")], "2027-01")]) == ["b"]
+}
+
+test "what's ignored is warned of, unless its trip doesn't come this way" {
+  entities = [late("a", "999"), late("b"), late("c", "202-A"), Entity { id: "alert" }]
+  received = [message(:full, 100, entities), message(:full, 101, [])]
+  live = combine(sample_timetable(), "MER", received, at(100))
+  expect live.reports.map(report => report.entity_id) == ["b"]
+  expect live.last_heard == at(100)
+  expect live.warnings == [
+    "100.pb: entity a is ignored: trip 999 isn't in the timetable",
+    "101.pb is ignored, as it's from after the board's time",
+  ]
+}
+
+test "the present allows for a feed whose clock is a little ahead" {
+  expect present(at(10), [message(:full, 5, []), message(:full, 71, [])]) == at(10)
+  expect present(at(10), [message(:full, 70, [])]) == at(70)
+}
