@@ -3,13 +3,19 @@ import printf
 import unicode
 import zone { Zone }
 import ./board { Departure, Query }
+import ./forecast { Status }
 import ./timetable { Timetable }
 
-pub fn render(city: Timetable, query: Query, departures: [Departure]) -> Text {
+pub fn render(city: Timetable, query: Query, last_heard: Moment?, departures: [Departure]) -> Text {
   require city.stop_names.has(query.stop_id)
 
   date_and_time = city.zone.format("%a %F %H:%M", query.now)
   title = "{city.stop_names[query.stop_id]} ({query.stop_id}), {date_and_time}"
+  feed_line = match last_heard {
+    some(sent) => "Latest feed message: {clock_time(city.zone, sent, query.now)}"
+    none => "No live data"
+  }
+
   body = if departures.is_empty() {
     "No departures through {clock_time(city.zone, query.until(), query.now)}.\n"
   } else {
@@ -18,18 +24,44 @@ pub fn render(city: Timetable, query: Query, departures: [Departure]) -> Text {
     unicode.format_table(rows, [])
   }
 
-  "{printf.replace_control_chars(title)}\n\n{body}"
+  "{printf.replace_control_chars(title)}\n{feed_line}\n\n{body}"
 }
 
 fn cells(city: Timetable, query: Query, departure: Departure) -> List<Text> {
   trip = city.trip(departure.run)
+  var notes = timetable_notes(city, departure)
+  if status_note(city.zone, departure, query.now) is some(note) { notes.insert(0, note) }
+
   [
-    clock_time(city.zone, departure.scheduled, query.now),
+    clock_time(city.zone, departure.time(), query.now),
     trip.route,
     city.destination(trip, departure.position),
-    "scheduled",
-    timetable_notes(city, departure).join("; "),
+    label(departure.status),
+    notes.join("; "),
   ]
+}
+
+table label(status: Status) -> Str {
+  :scheduled or :stale(_) => "scheduled"
+  :predicted(_)           => "predicted"
+  :skipped(_)             => "SKIPPED"
+  :canceled(_)            => "CANCELED"
+}
+
+fn status_note(local: Zone, departure: Departure, now: Moment) -> Text? {
+  match departure.status {
+    :scheduled => none
+    :stale(as_of) => "no update since {clock_time(local, as_of, now)}"
+    :predicted(_) => lateness(departure)
+    :skipped(as_of) | :canceled(as_of) => "as of {clock_time(local, as_of, now)}"
+  }
+}
+
+// Counts between the minutes that a clock shows, so that it adds up against a printed timetable.
+fn lateness(departure: Departure) -> Text {
+  minutes = (departure.time().round_down(1m) - departure.scheduled.round_down(1m)).seconds() / 60
+  if minutes == 0 { return "on time" }
+  if minutes > 0 { "{minutes} min late" } else { "{-minutes} min early" }
 }
 
 fn timetable_notes(city: Timetable, departure: Departure) -> List<Text> {

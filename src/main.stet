@@ -9,6 +9,7 @@ import ./display
 import ./feed
 import ./feed_codec
 import ./gtfs
+import ./replay
 import ./timetable { Timetable }
 import ./wire
 
@@ -20,9 +21,11 @@ type Command =
 
 data BoardOptions {
   timetable: cli.File,  // a folder of GTFS files
-  stop: Text,           // a stop_id from stops.txt
-  at: Text?,            // show the board at this time, such as 2027-01-08T23:55, instead of now
-  window: Span = 1h,    // how far ahead to look
+  stop: Text,  // a stop_id from stops.txt
+  feeds: List<cli.FileOrDash>,  // feed messages, one to a file, in any order
+  at: Text?,  // show the board at this time, such as 2027-01-08T23:55, instead of now
+  window: Span = 1h,  // how far ahead to look
+  stale_after: Span = 5m,  // how long to trust a prediction
 }
 
 type Span = Duration where it >= 0s, "can't be negative"
@@ -32,7 +35,11 @@ data EncodeOptions {
 }
 
 Command is cli.Cli
-BoardOptions is cli.Cli { timetable as "TIMETABLE", stop as "STOP", at as "--at TIME" }
+
+BoardOptions is cli.Cli {
+  timetable as "TIMETABLE", stop as "STOP", feeds as "FEED", at as "--at TIME"
+}
+
 EncodeOptions is cli.Cli { out as "-o --out FILE" }
 
 // The ways that a run can fail, apart from a file that can't be read or written.
@@ -80,9 +87,31 @@ fn print_board(options: BoardOptions) {
     fail Failure.bad_usage("no trip in the timetable calls at stop {options.stop}")
   }
 
-  now = if options.at is some(text) { parse_moment(text, city.zone) } else { Clock.now() }
-  query = board.Query { stop_id: options.stop, now, window: options.window }
-  io.with_stdout(add => add(display.render(city, query, board.departures(city, query))))
+  received =
+    options.feeds.map(file => replay.Received { name: file.text(), message: read_message(file) })
+  now = match options.at {
+    some(text) => parse_moment(text, city.zone)
+    none => replay.present(Clock.now(), received)
+  }
+
+  live = replay.combine(city, options.stop, received, now) catch e {
+    ours = if city.edition is some(edition) { "is edition {edition}" } else { "names no edition" }
+    fail Failure.bad_input("{e.name} is for edition {e.edition}, but the timetable {ours}")
+  }
+
+  for warning in live.warnings {
+    Log.line("busboard: warning: {system.unquoted_line(warning)}")
+  }
+
+  query = board.Query {
+    stop_id: options.stop,
+    now,
+    window: options.window,
+    stale_after: options.stale_after,
+  }
+
+  departures = board.departures(city, live.reports, query)
+  io.with_stdout(add => add(display.render(city, query, live.last_heard, departures)))
 }
 
 fn encode_sample(sample: cli.FileOrDash, options: EncodeOptions) {

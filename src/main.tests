@@ -67,6 +67,7 @@ test "with no feed, the board has Friday's and Saturday's service, as scheduled"
     expect run_command("board city PRA --at 2027-01-08T23:55") == CommandResult {
       stdout: """
         Praça da Matriz (PRA), Fri 2027-01-08 23:55
+        No live data
 
         Time   Route    To                 Status     Notes
         23:57  202      Hospital São José  scheduled
@@ -107,5 +108,74 @@ test "a wrong stop, time or timetable is refused" with scenarios {
     write_file("city/routes.txt", "route_id\n")
     expect run_command("board city PRA")
       == refused(1, "city: trips.txt: line 2: route_id R101 is unknown")
+  })
+}
+
+const sample_feeds = embed "../samples/feeds/"
+
+// Encodes the sample feeds, and prints the square's board from all three, given out of order.
+fn sample_board(options: Str) -> CommandResult {
+  for (name, source) in sample_feeds {
+    expect run_command("encode - -o {name.replace(".json", ".pb")}", input: source)
+      == CommandResult {}
+  }
+
+  run_command("board city PRA 3-snapshot.pb 2-changes.pb 1-snapshot.pb {options}")
+}
+
+test "a snapshot and a later change make one board" with scenarios {
+  with_tool(() => {
+    expect sample_board("--at 2027-01-08T23:55") == CommandResult {
+      stdout: """
+        Praça da Matriz (PRA), Fri 2027-01-08 23:55
+        Latest feed message: 23:54
+
+        Time   Route    To                 Status     Notes
+        23:56  202      Hospital São José  predicted  1 min early
+        23:58  101      Universidade       predicted  10 min late
+        00:08  101      Universidade       SKIPPED    as of 23:54; Fri service
+        00:21  202      Terminal Central   predicted  4 min late; Fri service
+        00:28  101      Universidade       CANCELED   as of 23:54; Fri service
+        00:35  Corujão  Terminal Central   scheduled
+
+        """,
+      stderr: "busboard: warning: 3-snapshot.pb is ignored, as it's from after the board's time\n",
+    }
+  })
+}
+
+test "when the feed goes quiet, predictions go back to scheduled times" with scenarios {
+  with_tool(() => {
+    expect sample_board("--at 2027-01-09T00:00").stdout.lines()[4..] == [
+      "00:08  101      Universidade      SKIPPED    as of 23:54; Fri service",
+      "00:17  202      Terminal Central  scheduled  no update since 23:54; Fri service",
+      "00:28  101      Universidade      CANCELED   as of 23:54; Fri service",
+      "00:35  Corujão  Terminal Central  scheduled",
+    ]
+    expect sample_board("--at 2027-01-09T00:00 --stale-after 6m").stdout
+      .contains("00:21  202      Terminal Central  predicted  4 min late")
+  })
+}
+
+test "a new snapshot clears the delay, the skip and the cancellation that it omits" with scenarios {
+  with_tool(() => {
+    expect sample_board("--at 2027-01-09T00:05").stdout.lines()[4..] == [
+      "00:08  101      Universidade      predicted  on time; Fri service",
+      "00:17  202      Terminal Central  scheduled  Fri service",
+      "00:28  101      Universidade      scheduled  Fri service",
+      "00:35  Corujão  Terminal Central  scheduled",
+    ]
+  })
+}
+
+test "a feed for another edition gives no board" with scenarios {
+  with_tool(() => {
+    write_file("city/feed_info.txt", "feed_version\n2026-12\n")
+    expect sample_board("--at 2027-01-09T00:05")
+      == refused(1, "3-snapshot.pb is for edition 2027-01, but the timetable is edition 2026-12")
+
+    write_file("city/feed_info.txt", "feed_lang\npt\n")
+    expect sample_board("--at 2027-01-09T00:05")
+      == refused(1, "3-snapshot.pb is for edition 2027-01, but the timetable names no edition")
   })
 }
