@@ -67,6 +67,8 @@ fn lateness(departure: Departure) -> Text {
 fn timetable_notes(city: Timetable, departure: Departure) -> List<Text> {
   visits = city.trip(departure.run).visits
   var notes = List<Text>()
+  if not visits[departure.position].is_timed { notes.push("approximate") }
+
   if departure.position == visits.size - 1 {
     notes.push("ends here")
   } else if not visits[departure.position].takes_riders {

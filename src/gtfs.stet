@@ -113,11 +113,17 @@ fn read_trips(
 fn read_visits(files: Files, stop_names: Map<Text, Text>, edit trips: Map<Text, Trip>) {
   each_row(files, :stop_times, row => {
     id = known_id(row, "trip_id", trips)
+    arrival = optional_time(row, "arrival_time")
+    departure = optional_time(row, "departure_time")
+    either = arrival else departure
+
+    // A visit with no time gets one from estimate_times, once its whole trip has been read.
     trips[id].visits.push(Visit {
       sequence: whole_number(row, "stop_sequence"),
       stop_id: known_id(row, "stop_id", stop_names),
-      arrival: service_time(row, "arrival_time"),
-      departure: service_time(row, "departure_time"),
+      arrival: either else 0s,
+      departure: departure else either else 0s,
+      is_timed: either is not none,
       headsign: optional(row, "stop_headsign"),
       takes_riders: optional(row, "pickup_type") != "1",
     })
@@ -125,7 +131,29 @@ fn read_visits(files: Files, stop_names: Map<Text, Text>, edit trips: Map<Text, 
 
   for id, edit trip in trips {
     trip.visits.sort_by_int(visit => visit.sequence)
+    estimate_times(id, edit trip.visits)
     check_order(id, trip.visits)
+  }
+}
+
+// Spaces the untimed visits evenly between the timed ones.
+fn estimate_times(trip_id: Str, edit visits: [Visit]) {
+  if visits.first()?.is_timed == false or visits.last()?.is_timed == false {
+    fail bad_trip(trip_id, "needs times at its first and last stops")
+  }
+
+  var from = 0
+  for to in 1..visits.size {
+    if not visits[to].is_timed { continue }
+    start = visits[from].departure
+    travel = visits[to].arrival - start
+    for between in from + 1..to {
+      estimate = start + travel * (between - from) / (to - from)
+      visits[between].arrival = estimate
+      visits[between].departure = estimate
+    }
+
+    from = to
   }
 }
 
@@ -210,4 +238,8 @@ fn date(row: csv.Reader, column: Str) -> Date {
 
 fn service_time(row: csv.Reader, column: Str) -> Duration {
   calendar.parse_time(required(row, column)) else fail bad_cell(row, column, "isn't HH:MM:SS")
+}
+
+fn optional_time(row: csv.Reader, column: Str) -> Duration? {
+  if optional(row, column) is none { none } else { service_time(row, column) }
 }

@@ -62,3 +62,22 @@ test "a mistake is reported with its place" {
   expect refusal(:stop_times, "24:10", "00:10")
     == "stop_times.txt: trip 101-A goes back in time at stop_sequence 5"
 }
+
+test "stops with no times are spaced evenly between those that have them" {
+  var files = sample_files()
+  files["stop_times.txt"] = """
+    trip_id,arrival_time,departure_time,stop_id,stop_sequence
+    101-A,23:40:00,23:50:00,TER,1
+    101-A,,,MER,2
+    101-A,,,PRA,9
+    101-A,24:20:00,,HOS,10
+    101-A,,24:25:00,UNI,11
+    """
+  visits = parse(files).trips["101-A"].visits
+  expect visits.map(visit => visit.departure - 24h) == [-10m, 0s, 10m, 20m, 25m]
+  expect visits.map(visit => visit.arrival - 24h) == [-20m, 0s, 10m, 20m, 25m]
+  expect visits.map(visit => visit.is_timed) == [true, false, false, true, true]
+
+  expect refusal(:stop_times, each("23:30:00", "24:10:00"), "")
+    == "stop_times.txt: trip 101-A needs times at its first and last stops"
+}

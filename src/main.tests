@@ -179,3 +179,14 @@ test "a feed for another edition gives no board" with scenarios {
       == refused(1, "3-snapshot.pb is for edition 2027-01, but the timetable names no edition")
   })
 }
+
+test "a time that the timetable doesn't give is called approximate" with scenarios {
+  with_tool(() => {
+    write_file(
+      "city/stop_times.txt",
+      fixtures.sample_files()["stop_times.txt"].replace("00:35:00", ""),
+    )
+    expect run_command("board city PRA --at 2027-01-09T00:30").stdout
+      .ends_with("00:32  Corujão  Terminal Central  scheduled  approximate\n")
+  })
+}

@@ -21,6 +21,7 @@ pub data Visit {
   stop_id: Text,
   arrival: Duration,
   departure: Duration,
+  is_timed: Bool = true,  // If not, the times are estimated from the visits on either side.
   headsign: Text? = none,
   takes_riders: Bool = true,
 }
