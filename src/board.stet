@@ -64,9 +64,11 @@ fn scheduled_runs(city: Timetable, query: Query) -> Set<Run> {
   for trip_id, trip in city.trips {
     for visit in trip.visits {
       if visit.stop_id != query.stop_id { continue }
-      offset = visit.departure
-      for day in calendar.days_starting_around(query.now - offset, query.until() - offset) {
-        if city.runs_on(trip, day) { runs.add(Run { trip_id, day }) }
+      for shift in trip.shifts() {
+        offset = shift + visit.departure
+        for day in calendar.days_starting_around(query.now - offset, query.until() - offset) {
+          if city.runs_on(trip, day) { runs.add(Run { trip_id, day, shift }) }
+        }
       }
     }
   }

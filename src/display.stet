@@ -65,13 +65,14 @@ fn lateness(departure: Departure) -> Text {
 }
 
 fn timetable_notes(city: Timetable, departure: Departure) -> List<Text> {
-  visits = city.trip(departure.run).visits
+  trip = city.trip(departure.run)
+  visit = trip.visits[departure.position]
   var notes = List<Text>()
-  if not visits[departure.position].is_timed { notes.push("approximate") }
+  if not (visit.is_timed and trip.is_exact(departure.run.shift)) { notes.push("approximate") }
 
-  if departure.position == visits.size - 1 {
+  if departure.position == trip.visits.size - 1 {
     notes.push("ends here")
-  } else if not visits[departure.position].takes_riders {
+  } else if not visit.takes_riders {
     notes.push("drop-off only")
   }
 

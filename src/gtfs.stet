@@ -4,7 +4,7 @@ import time { Date }
 import tzdata
 import zone { Zone }
 import ./calendar { Service, Weekly }
-import ./timetable { Timetable, Trip, Visit }
+import ./timetable { Headway, Timetable, Trip, Visit }
 
 // The text of each of the files below that the folder has, by name.
 pub type Files = Map<Text, Text>
@@ -18,6 +18,7 @@ pub table File   | is_required: Bool {
   calendar_dates | false
   trips          | true
   stop_times     | true
+  frequencies    | false
 }
 
 pub fn File.file_name(self) -> Text { "{@name}.txt" }
@@ -38,6 +39,7 @@ pub fn parse(files: Files) -> Timetable {
   services = read_services(files)
   var trips = read_trips(files, route_names, services)
   read_visits(files, stop_names, edit trips)
+  read_headways(files, edit trips)
   Timetable { edition: read_edition(files), zone: local, stop_names, services, trips }
 }
 
@@ -173,6 +175,21 @@ fn check_order(trip_id: Str, visits: [Visit]) {
 
 fn bad_trip(trip_id: Str, problem: Str) -> Invalid {
   Invalid { reason: "stop_times.txt: trip {trip_id} {problem}" }
+}
+
+fn read_headways(files: Files, edit trips: Map<Text, Trip>) {
+  each_row(files, :frequencies, row => {
+    id = known_id(row, "trip_id", trips)
+    start = service_time(row, "start_time")
+    end = service_time(row, "end_time")
+    if end < start { fail bad_cell(row, "end_time", "is before start_time") }
+
+    interval = Duration.from_seconds(whole_number(row, "headway_secs"))
+    if interval == 0s { fail bad_cell(row, "headway_secs", "is too short") }
+
+    is_exact = optional(row, "exact_times") == "1"
+    trips[id].headways.push(Headway { start, end, interval, is_exact })
+  })
 }
 
 fn each_row(files: Files, file: File, handle: fn(csv.Reader) fails BadRow) {

@@ -81,3 +81,17 @@ test "stops with no times are spaced evenly between those that have them" {
   expect refusal(:stop_times, each("23:30:00", "24:10:00"), "")
     == "stop_times.txt: trip 101-A needs times at its first and last stops"
 }
+
+test "a period of repeats has to move forward" {
+  var files = sample_files()
+  header = "trip_id,start_time,end_time,headway_secs\n"
+  files["frequencies.txt"] = header + "101-A,05:00:00,06:00:00,0"
+  expect parse(files) fails Invalid {
+    reason: "frequencies.txt: line 2: headway_secs 0 is too short",
+  }
+
+  files["frequencies.txt"] = header + "101-A,23:00:00,01:00:00,600"
+  expect parse(files) fails Invalid {
+    reason: "frequencies.txt: line 2: end_time 01:00:00 is before start_time",
+  }
+}

@@ -190,3 +190,33 @@ test "a time that the timetable doesn't give is called approximate" with scenari
       .ends_with("00:32  Corujão  Terminal Central  scheduled  approximate\n")
   })
 }
+
+test "a trip that repeats has a row for each run, and a delay stays with its own" with scenarios {
+  frequencies = """
+    trip_id,start_time,end_time,headway_secs,exact_times
+    303-A,23:30:00,24:10:00,1200,1
+    303-A,24:10:00,24:20:00,600,0
+    """
+  entities = [("late", "23:50:00"), ("vague", none), ("odd", "23:51:00")].map(
+    ((id, start_time)) => feed.Entity {
+      id,
+      trip_update: feed.TripUpdate { trip_id: "303-A", start_time, delay: 120 },
+    }
+  )
+  timestamp = feed.Instant.read("2027-01-09T23:40:00-03:00") else panic("that's a time")
+
+  with_tool(() => {
+    write_file("city/frequencies.txt", frequencies)
+    write_file("f.pb", feed_codec.encode(feed.Message { kind: :full, timestamp, entities }))
+    outcome = run_command("board city PRA f.pb --at 2027-01-09T23:40")
+    expect outcome.stdout.lines().filter(line => line.contains("Corujão")) == [
+      "23:45  Corujão  Terminal Central   scheduled",
+      "00:07  Corujão  Terminal Central   predicted  2 min late; Sat service",
+      "00:25  Corujão  Terminal Central   scheduled  approximate; Sat service",
+    ]
+    expect outcome.stderr.lines() == [
+      "busboard: warning: f.pb: entity vague is ignored: trip 303-A repeats, so it needs a start_time",
+      "busboard: warning: f.pb: entity odd is ignored: trip 303-A has no run that starts at 23:51:00",
+    ]
+  })
+}

@@ -54,32 +54,44 @@ fn find_run(city: Timetable, update: TripUpdate, as_of: Moment) -> Run {
   trip_id = update.trip_id else fail Unmatched { reason: "it has no trip_id" }
   trip = city.trips.get(trip_id)
     else fail Unmatched { reason: "trip {trip_id} isn't in the timetable" }
-  date = update.start_date else return nearest_run(city, trip_id, trip, as_of)
+  shift = find_shift(trip_id, trip, update.start_time)
+  date = update.start_date else return nearest_run(city, trip_id, trip, shift, as_of)
   day = calendar.parse_date(date) else fail Unmatched { reason: "{date} isn't a date" }
   if not city.runs_on(trip, day) {
     fail Unmatched { reason: "trip {trip_id} doesn't run on {day}" }
   }
 
-  Run { trip_id, day }
+  Run { trip_id, day, shift }
+}
+
+// The runs of a trip that repeats are told apart by when they set out.
+fn find_shift(trip_id: Str, trip: Trip, start_time: Str?) -> Duration {
+  if trip.headways.is_empty() { return 0s }
+
+  text = start_time
+    else fail Unmatched { reason: "trip {trip_id} repeats, so it needs a start_time" }
+  start = calendar.parse_time(text) else fail Unmatched { reason: "{text} isn't a time" }
+  trip.shifts().first_where(shift => trip.visits[0].departure + shift == start)
+    else fail Unmatched { reason: "trip {trip_id} has no run that starts at {text}" }
 }
 
 // Of two runs that are equally near, this takes the earlier.
-fn nearest_run(city: Timetable, trip_id: Str, trip: Trip, as_of: Moment) -> Run {
+fn nearest_run(city: Timetable, trip_id: Str, trip: Trip, shift: Duration, as_of: Moment) -> Run {
   first = trip.visits.first() else fail Unmatched { reason: "trip {trip_id} has no stops" }
   last = trip.visits[trip.visits.size - 1]
-  earliest = as_of - undated_reach - last.arrival
-  latest = as_of + undated_reach - first.departure
+  earliest = as_of - shift - undated_reach - last.arrival
+  latest = as_of - shift + undated_reach - first.departure
 
   var candidates = List<(Duration, Date)>()
   for day in calendar.days_starting_around(earliest, latest) {
-    elapsed = as_of - city.origin(Run { trip_id, day })
+    elapsed = as_of - city.origin(Run { trip_id, day, shift })
     distance = max(max(first.departure - elapsed, elapsed - last.arrival), 0s)
     if city.runs_on(trip, day) and distance <= undated_reach { candidates.push((distance, day)) }
   }
 
   (_, day) = candidates.min()
     else fail Unmatched { reason: "it has no start_date, and trip {trip_id} isn't near its time" }
-  Run { trip_id, day }
+  Run { trip_id, day, shift }
 }
 
 fn to_marks(visits: [Visit], origin: Moment, stops: [StopUpdate]) -> List<Mark> {

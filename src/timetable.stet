@@ -13,7 +13,18 @@ pub data Timetable {
 
 // The visits are in the order that the bus makes them. A stop may be visited more than once, so the
 // rest of the program names a visit by its position in this list.
-pub data Trip { route: Text, headsign: Text?, service_id: Text, visits: List<Visit> = [] }
+pub data Trip {
+  route: Text,
+  headsign: Text?,
+  service_id: Text,
+  visits: List<Visit> = [],
+  headways: List<Headway> = [],
+}
+
+// A period in which a trip sets out again and again, from `start` until just before `end`. The
+// visits of such a trip only give the time between its stops.
+pub data Headway { start: Duration, end: Duration, interval: Interval, is_exact: Bool }
+pub type Interval = Duration where it > 0s
 
 // The times count from the start of the service day.
 pub data Visit {
@@ -43,14 +54,40 @@ pub fn Timetable.destination(self, trip: Trip, position: Size) -> Text {
   @stop_name(trip.visits[trip.visits.size - 1])
 }
 
-// A trip on one service day, which is one journey by one bus.
-pub data Run { trip_id: Text, day: Date }
+// A trip on one service day, which is one journey by one bus. If the trip has headways, the
+// shift is how much later than its listed times this run is.
+pub data Run { trip_id: Text, day: Date, shift: Duration = 0s }
+
+// The shift of each run that the trip makes in a service day.
+pub fn Trip.shifts(self) -> List<Duration> {
+  if @headways.is_empty() { return [0s] }
+  first = @visits.first() else return []
+
+  var shifts = List<Duration>()
+  for headway in @headways {
+    var start = headway.start
+    while start < headway.end {
+      shifts.push(start - first.departure)
+      start += headway.interval
+    }
+  }
+
+  shifts
+}
+
+// False if the timetable only promises how often buses come at this run's time of day.
+pub fn Trip.is_exact(self, shift: Duration) -> Bool {
+  require not @visits.is_empty()
+
+  start = @visits[0].departure + shift
+  @headways.all(headway => headway.is_exact or not (headway.start <= start < headway.end))
+}
 
 pub fn Timetable.trip(self, run: Run) -> read Trip {
   @trips.get(run.trip_id) else panic("a run is made from one of the timetable's trips")
 }
 
 // The moment from which the times of a run's visits count.
-pub fn Timetable.origin(self, run: Run) -> Moment { calendar.day_start(@zone, run.day) }
+pub fn Timetable.origin(self, run: Run) -> Moment { calendar.day_start(@zone, run.day) + run.shift }
 
 pub fn Trip.calls_at(self, stop_id: Str) -> Bool { @visits.any(visit => visit.stop_id == stop_id) }
