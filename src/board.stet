@@ -19,8 +19,12 @@ pub fn Departure.time(self) -> Moment {
 pub fn departures(city: Timetable, reports: [Report], query: Query) -> List<Departure> {
   claim every shown in result {
     query.now <= shown.time() <= query.now + query.window
-      and shown.status
-        == forecast.status(reports, shown.run, shown.position, query.now - query.stale_after)
+      and shown.status == forecast.status(
+        reports.filter(report => report.run == shown.run),
+        shown.run,
+        shown.position,
+        query.now - query.stale_after,
+      )
   }
 
   // A time that isn't the timetable's always has a fresh report on that same run behind it.
@@ -34,19 +38,24 @@ pub fn departures(city: Timetable, reports: [Report], query: Query) -> List<Depa
       })
   }
 
+  // Searching all of the reports for every run would take quadratic time at a busy stop.
+  by_run = reports.group_by(report => report.run)
+
   // A delay can bring in a run that the timetable has far outside the window.
   var runs = scheduled_runs(city, query)
-  for report in reports { runs.add(report.run) }
+  runs.extend(by_run.keys())
 
   var found = List<Departure>()
   for run in runs {
+    own: [Report] = by_run.get(run) else []
+    prove own == reports.filter(report => report.run == run)
     for position, visit in city.trip(run).visits {
       if visit.stop_id != query.stop_id { continue }
       departure = Departure {
         run,
         position,
         scheduled: city.origin(run) + visit.departure,
-        status: forecast.status(reports, run, position, query.fresh_since()),
+        status: forecast.status(own, run, position, query.fresh_since()),
       }
 
       if query.now <= departure.time() <= query.until() { found.push(departure) }

@@ -13,7 +13,12 @@ pub data Received { name: Text, message: Message }
 pub fn Received.sent(self) -> Moment { @message.timestamp.moment() }
 
 // What the feed has said about the trips that call at one stop.
-pub data Live { reports: List<Report> = [], last_heard: Moment? = none, warnings: List<Text> = [] }
+pub type Live {
+  pub reports: List<Report> = [],
+  pub last_heard: Moment? = none,
+  pub warnings: List<Text> = [],
+  entity_ids: Set<Text> = Set(),  // Of the reports, so that most deletions need no search.
+}
 
 pub data WrongEdition { name: Text, edition: Text }
 
@@ -96,13 +101,16 @@ fn Live.apply(edit self, city: Timetable, stop_id: Str, source: Received) {
   @last_heard = source.sent()
   for entity in source.message.entities {
     if entity.is_deleted {
-      @reports.retain(report => report.entity_id != entity.id)
+      if @entity_ids.swap_remove(entity.id) {
+        @reports.retain(report => report.entity_id != entity.id)
+      }
     } else if entity.trip_update is some(update) and may_concern(city, stop_id, update) {
       report = matching.to_report(city, entity.id, update, source.sent()) catch e {
         @warnings.push("{source.name}: entity {entity.id} is ignored: {e.reason}")
         continue
       }
 
+      @entity_ids.add(entity.id)
       @reports.push(report)
     }
   }
