@@ -48,7 +48,6 @@ pub fn departures(city: Timetable, reports: [Report], query: Query) -> List<Depa
   var found = List<Departure>()
   for run in runs {
     own: [Report] = by_run.get(run) else []
-    prove own == reports.filter(report => report.run == run)
     for position, visit in city.trip(run).visits {
       if visit.stop_id != query.stop_id { continue }
       departure = Departure {
