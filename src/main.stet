@@ -24,11 +24,9 @@ data BoardOptions {
   stop: Text,  // a stop_id from stops.txt
   feeds: List<cli.FileOrDash>,  // feed messages, one to a file, in any order
   at: Text?,  // show the board at this time, such as 2027-01-08T23:55, instead of now
-  window: Span = 1h,  // how far ahead to look
-  stale_after: Span = 5m,  // how long to trust a prediction
+  window: Duration = 1h,  // how far ahead to look
+  stale_after: Duration = 5m,  // how long to trust a prediction
 }
-
-type Span = Duration where it >= 0s, "can't be negative"
 
 data EncodeOptions {
   out: cli.File?,  // write to this file instead of standard output
@@ -37,7 +35,12 @@ data EncodeOptions {
 Command is cli.Cli
 
 BoardOptions is cli.Cli {
-  timetable as "TIMETABLE", stop as "STOP", feeds as "FEED", at as "--at TIME"
+  timetable as "TIMETABLE"
+  stop as "STOP"
+  feeds as "FEED"
+  at as "--at TIME"
+  window as "--window DURATION"
+  stale_after as "--stale-after DURATION"
 }
 
 EncodeOptions is cli.Cli { out as "-o --out FILE" }

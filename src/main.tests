@@ -1,4 +1,5 @@
 // These tests run the real main on a simulated machine.
+import tasks
 import server/scenarios { CommandResult, check_all_or_nothing, read_file, run_command, write_file }
 import ./fixtures
 
@@ -218,5 +219,24 @@ test "a trip that repeats has a row for each run, and a delay stays with its own
       "busboard: warning: f.pb: entity vague is ignored: trip 303-A repeats, so it needs a start_time",
       "busboard: warning: f.pb: entity odd is ignored: trip 303-A has no run that starts at 23:51:00",
     ]
+  })
+}
+
+test "without --at, a prediction ages by the clock" with scenarios {
+  with_tool(() => {
+    now = Clock.now()
+    day = zone.format("%Y%m%d", now + 24h)
+    write_file("city/calendar_dates.txt", "service_id,date,exception_type\nUTIL,{day},1\n")
+
+    // The feed's clock is a little ahead.
+    timestamp = feed.Instant { seconds: now.seconds() + 30 }
+    update = feed.TripUpdate { trip_id: "101-B", start_date: day, delay: 120 }
+    entities = [feed.Entity { id: "e", trip_update: update }]
+    write_file("f.pb", feed_codec.encode(feed.Message { kind: :full, timestamp, entities }))
+
+    expect run_command("board city PRA f.pb --window 72h").stdout.contains("predicted  2 min late")
+    _ = tasks.sleep(6m)
+    later = run_command("board city PRA f.pb --window 72h").stdout
+    expect later.contains("scheduled  no update since") and not later.contains("predicted")
   })
 }
