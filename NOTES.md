@@ -22,3 +22,42 @@
 6. A bus that runs past midnight belongs to the day on which its service began.
 7. An update is never pinned on the wrong thing: not on another edition of the timetable, and not on
    the other visit of a route that comes by twice.
+
+## Other rules
+
+Messages:
+
+- They count in the order of their timestamps. Within one second, snapshots come before partial
+  updates, and otherwise the command line's order decides.
+- Partial updates with no snapshot before them apply to the bare timetable.
+- A message from after the board's time is ignored, with a warning. Without `--at`, the board's time
+  moves on by up to a minute to meet a feed whose clock is ahead.
+- A message that names no edition is accepted. One that names an edition that the timetable doesn't
+  is refused, unless a later snapshot has replaced it. A damaged message is always refused.
+- Deleting an entity withdraws all that was said under its id.
+
+Updates:
+
+- An update's age counts from its own timestamp, or from its message's if that's earlier or the only
+  one. Sending a skip doesn't refresh an earlier delay.
+- With no `start_date`, it means the run that's nearest to that time, if one is within 12 hours.
+- A departure outranks an arrival, and a time outranks a delay. A trip's own delay holds from its
+  first stop. A scheduled wait at a stop isn't assumed to absorb a delay.
+- A delay passes over a skipped stop, and ends at a stop with `no_data`.
+- A skip lasts until a later update mentions that visit. A cancellation lasts until any later update
+  on that run, and the delays from before it don't come back. A `deleted` trip shows as canceled.
+- An update is ignored whole if one of its stops is unknown, is given twice, or is visited twice and
+  has no `stop_sequence`. A cancellation's stops aren't looked at.
+- Trips that the timetable lacks (added, duplicated, unscheduled and so on) get a warning and no row.
+- An update on a trip in frequencies.txt needs a `start_time` that falls on its headway.
+- Updates on trips that don't call at the stop are passed over without a warning.
+
+The board:
+
+- A row is shown if its time is within the window, ends included. Stale, skipped and canceled rows
+  have their scheduled time, so they leave the board once that has passed.
+- Seconds are dropped. A time that's 12 hours or more away also has its date.
+- A trip's last stop is listed as "ends here", and a stop with no pickup as "drop-off only".
+- A time is "approximate" if its headway isn't exact, or if the timetable leaves it blank. Blank
+  times are spaced evenly between their neighbors.
+- A timetable with a broken reference, a repeated id or times that go backward is refused whole.
