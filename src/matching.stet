@@ -13,6 +13,10 @@ pub data Unmatched { reason: Text }
 
 pub fn to_report(city: Timetable, entity_id: Str, update: TripUpdate, sent: Moment) -> Report {
   claim if succeeds { update.trip_id == result.run.trip_id }
+  claim if succeeds and update.start_date is some(text) {
+    calendar.parse_date(text) == result.run.day
+  }
+
   claim if succeeds {
     result.is_canceled == (update.relationship is :canceled | :deleted)
   }
