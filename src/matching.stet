@@ -25,6 +25,17 @@ pub fn to_report(city: Timetable, entity_id: Str, update: TripUpdate, sent: Mome
   claim if succeeds { result.as_of <= sent }
   claim if succeeds and update.timestamp is some(measured) { result.as_of <= measured.moment() }
 
+  // Nobody is told to expect a bus at a visit that the update skips, whatever times come with it.
+  claim if succeeds and not result.is_canceled {
+    every position, visit in city.trip(result.run).visits {
+      every stop in update.stops {
+        if names(stop, visit) and stop.relationship is :skipped {
+          result.marks.get(position) == :skipped
+        }
+      }
+    }
+  }
+
   is_canceled = match update.relationship {
     :scheduled => false
     :canceled | :deleted => true
@@ -99,15 +110,14 @@ fn nearest_run(city: Timetable, trip_id: Str, trip: Trip, shift: Duration, as_of
 }
 
 fn to_marks(visits: [Visit], origin: Moment, stops: [StopUpdate]) -> List<Mark> {
-  // Only a visit that the update names is marked.
-  claim if succeeds {
-    result.size == visits.size and every position, mark in result {
-      mark is :silent or any stop in stops { names(stop, visits[position]) }
-    }
-  }
+  claim succeeds == are_clear(stops, visits)
+  claim if succeeds { are_marks_of(result, stops, visits, origin) }
 
   var marks = List.filled(visits.size, Mark.silent)
-  for stop in stops {
+  for at, stop in stops {
+    invariant are_clear(stops[..at], visits)
+    invariant are_marks_of(marks, stops[..at], visits, origin)
+
     position = find_visit(visits, stop)
     if marks[position] is not :silent {
       fail Unmatched { reason: "it gives {describe(stop)} twice" }
@@ -117,6 +127,58 @@ fn to_marks(visits: [Visit], origin: Moment, stops: [StopUpdate]) -> List<Mark> 
   }
 
   marks
+}
+
+// Each stop is of a known kind and can mean only one visit, and no visit is given twice.
+spec fn are_clear(stops: [StopUpdate], visits: [Visit]) -> Bool {
+  every at, stop in stops {
+    stop.relationship is :scheduled | :skipped | :no_data
+      and visits.count(visit => names(stop, visit)) == 1
+      and every earlier in 0..at {
+        every visit in visits { not (names(stop, visit) and names(stops[earlier], visit)) }
+      }
+  }
+}
+
+// A visit that's named has the mark that its stop gives it, and the others are silent.
+spec fn are_marks_of(marks: [Mark], stops: [StopUpdate], visits: [Visit], origin: Moment) -> Bool {
+  marks.size == visits.size and every position, visit in visits {
+    (marks[position] is :silent or any stop in stops { names(stop, visit) })
+      and every stop in stops {
+        if names(stop, visit) { is_mark_of(marks[position], stop, visit, origin) }
+      }
+  }
+}
+
+spec fn is_mark_of(mark: Mark, stop: StopUpdate, visit: Visit, origin: Moment) -> Bool {
+  match mark {
+    :silent => false
+    :skipped => stop.relationship is :skipped
+    :no_data => stop.relationship is :no_data
+    :served => stop.relationship is :scheduled
+      and not is_timed(stop.departure)
+      and not is_timed(stop.arrival)
+    :delayed(delay) => stop.relationship is :scheduled
+      and if is_timed(stop.departure) {
+        is_delay_of(delay, stop.departure, origin + visit.departure)
+      } else {
+        is_delay_of(delay, stop.arrival, origin + visit.arrival)
+      }
+  }
+}
+
+spec fn is_timed(event: Event?) -> Bool {
+  event is some(given) and (given.time is not none or given.delay is not none)
+}
+
+// The delay brings the bus to the event's clock time, or if there's none, it's the event's delay.
+spec fn is_delay_of(delay: Duration, event: Event?, scheduled: Moment) -> Bool {
+  match event {
+    some(Event { time: some(instant), .. }) =>
+      scheduled.micros() + delay.micros() == instant.seconds * 1_000_000
+    some(Event { delay: some(seconds), .. }) => delay.micros() == seconds * 1_000_000
+    else => false
+  }
 }
 
 spec fn names(stop: StopUpdate, visit: Visit) -> Bool {
@@ -160,6 +222,9 @@ fn describe(stop: StopUpdate) -> Text {
 }
 
 fn to_mark(visit: Visit, origin: Moment, stop: StopUpdate) -> Mark {
+  claim succeeds == (stop.relationship is :scheduled | :skipped | :no_data)
+  claim if succeeds { is_mark_of(result, stop, visit, origin) }
+
   match stop.relationship {
     :skipped => :skipped
     :no_data => :no_data

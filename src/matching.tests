@@ -53,6 +53,14 @@ test "a time outranks a delay, and a departure outranks an arrival" {
   expect matched(update).marks[2] == :delayed(3m)
 }
 
+test "a stop that's skipped or has no data stays so, whatever times come with it" {
+  (relationship, mark) = each(("skipped", Mark.skipped), ("no_data", Mark.no_data))
+  event = each("arrival", "departure")
+  timing = each(`{"delay": 180}`, `{"time": "2027-01-09T00:11:00-03:00"}`)
+  stop = `{"stop_id": "HOS", ` + "\"relationship\": \"{relationship}\", \"{event}\": {timing}}"
+  expect matched(circular(stop)).marks == [:silent, :silent, mark, :silent, :silent]
+}
+
 test "a cancellation counts, whatever its stops say" {
   update = `{"trip_id": "202-A", "relationship": "canceled", "stops": [{"stop_id": "PRA"}]}`
   expect matched(update).is_canceled
@@ -66,6 +74,8 @@ test "an update that doesn't fit the timetable says why" {
     == "trip 101-B doesn't run on 2027-01-09"
   expect refusal(`{"trip_id": "101-B", "relationship": "duplicated"}`)
     == "duplicated trips aren't supported"
+  expect refusal(circular(`{"stop_id": "HOS", "relationship": "unscheduled"}`))
+    == "unscheduled stops aren't supported"
   expect refusal(circular(`{}`)) == "a stop has neither stop_sequence nor stop_id"
   expect refusal(circular(`{"stop_sequence": 30, "stop_id": "PRA"}`))
     == "the trip has no stop PRA at stop_sequence 30"
