@@ -7,7 +7,11 @@ import time
 pub type UnixSeconds = Int where 0 <= it <= 253_402_300_799
 pub data Instant { seconds: UnixSeconds }
 
-pub fn Instant.moment(self) -> Moment { Moment.from_seconds(@seconds) }
+pub fn Instant.moment(self) -> Moment {
+  claim result.micros() == @seconds * 1_000_000
+
+  Moment.from_seconds(@seconds)
+}
 
 pub Instant is Shown {
   fn text(self) -> Text { "{time.Timestamp.of(@moment())}" }

@@ -18,7 +18,7 @@ pub fn to_report(city: Timetable, entity_id: Str, update: TripUpdate, sent: Mome
   }
 
   claim if succeeds {
-    result.is_canceled == (update.relationship is :canceled | :deleted)
+    result.entity_id == entity_id and is_report_of(result, city, update, sent)
   }
 
   // Sending an old measurement again doesn't make it fresh, and nor does dating it in the future.
@@ -58,6 +58,30 @@ pub fn to_report(city: Timetable, entity_id: Str, update: TripUpdate, sent: Mome
       if is_canceled { [] } else { update.stops[..] },
     ),
   }
+}
+
+// The report says what the update does. Clock times count against the run's own times, which for a
+// trip that repeats are later than the listed ones.
+pub spec fn is_report_of(
+  report: Report,
+  city: Timetable,
+  update: TripUpdate,
+  sent: Moment,
+) -> Bool {
+  trip = city.trips.get(report.run.trip_id) else return false
+  origin = calendar.day_start(city.zone, report.run.day) + report.run.shift
+  report.as_of == measured_at(update, sent)
+    and report.is_canceled == (update.relationship is :canceled | :deleted)
+    and report.trip_delay == update.delay.map(seconds => seconds * 1s)
+    and are_marks_of(report.marks, stops_in_force(update), trip.visits, origin)
+}
+
+spec fn measured_at(update: TripUpdate, sent: Moment) -> Moment {
+  if update.timestamp is some(own) and own.moment() < sent { own.moment() } else { sent }
+}
+
+spec fn stops_in_force(update: TripUpdate) -> [StopUpdate] {
+  if update.relationship is :scheduled { update.stops } else { [] }
 }
 
 fn find_run(city: Timetable, update: TripUpdate, as_of: Moment) -> Run {

@@ -53,6 +53,23 @@ test "a time outranks a delay, and a departure outranks an arrival" {
   expect matched(update).marks[2] == :delayed(3m)
 }
 
+// The run that sets out at 01:00 is due at the square at 01:15, though the trip lists 00:35.
+test "a clock time is measured against its own run of a trip that repeats" {
+  var city = sample_timetable()
+  city.trips["303-A"].headways = [
+    timetable.Headway { start: 20m, end: 2h, interval: 20m, is_exact: true },
+  ]
+  event = Event { time: feed.Instant.read("2027-01-09T01:18:00-03:00") }
+  stop = each(
+    StopUpdate { stop_id: "PRA", arrival: event },
+    StopUpdate { stop_id: "PRA", departure: event },
+  )
+  update = TripUpdate { trip_id: "303-A", start_time: "01:00:00", stops: [stop] }
+  report = to_report(city, "e", update, moment("2027-01-09T01:05:00-03:00"))
+  expect report.run == Run { trip_id: "303-A", day: saturday, shift: 40m }
+  expect report.marks == [:silent, :delayed(3m), :silent]
+}
+
 test "a stop that's skipped or has no data stays so, whatever times come with it" {
   (relationship, mark) = each(("skipped", Mark.skipped), ("no_data", Mark.no_data))
   event = each("arrival", "departure")
