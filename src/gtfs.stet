@@ -3,7 +3,7 @@ import csv
 import time { Date }
 import tzdata
 import zone { Zone }
-import ./calendar { Service, Weekly }
+import ./calendar { Service, ServiceTime, Weekly }
 import ./timetable { Headway, Timetable, Trip, Visit }
 
 // The text of each of the files below that the folder has, by name.
@@ -253,10 +253,10 @@ fn date(row: csv.Reader, column: Str) -> Date {
   calendar.parse_date(required(row, column)) else fail bad_cell(row, column, "isn't YYYYMMDD")
 }
 
-fn service_time(row: csv.Reader, column: Str) -> Duration {
+fn service_time(row: csv.Reader, column: Str) -> ServiceTime {
   calendar.parse_time(required(row, column)) else fail bad_cell(row, column, "isn't HH:MM:SS")
 }
 
-fn optional_time(row: csv.Reader, column: Str) -> Duration? {
+fn optional_time(row: csv.Reader, column: Str) -> ServiceTime? {
   if optional(row, column) is none { none } else { service_time(row, column) }
 }

@@ -82,6 +82,19 @@ test "stops with no times are spaced evenly between those that have them" {
     == "stop_times.txt: trip 101-A needs times at its first and last stops"
 }
 
+test "blank times between the furthest times there are can't leave the service day" {
+  var files = sample_files()
+  files["stop_times.txt"] = """
+    trip_id,arrival_time,departure_time,stop_id,stop_sequence
+    101-A,65535:59:59,,TER,1
+    101-A,,,MER,2
+    101-A,0:00:00,,PRA,3
+    """
+  expect parse(files) fails Invalid {
+    reason: "stop_times.txt: trip 101-A goes back in time at stop_sequence 2",
+  }
+}
+
 test "a period of repeats has to move forward" {
   var files = sample_files()
   header = "trip_id,start_time,end_time,headway_secs\n"

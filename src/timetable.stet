@@ -1,7 +1,7 @@
 // One edition of the timetable.
 import time { Date }
 import zone { Zone }
-import ./calendar { Service }
+import ./calendar { Service, ServiceTime }
 
 pub data Timetable {
   edition: Text?,
@@ -23,15 +23,15 @@ pub data Trip {
 
 // A period in which a trip sets out again and again, from `start` until just before `end`. The
 // visits of such a trip only give the time between its stops.
-pub data Headway { start: Duration, end: Duration, interval: Interval, is_exact: Bool }
+pub data Headway { start: ServiceTime, end: ServiceTime, interval: Interval, is_exact: Bool }
 pub type Interval = Duration where it > 0s
 
 // The times count from the start of the service day.
 pub data Visit {
   sequence: u32,
   stop_id: Text,
-  arrival: Duration,
-  departure: Duration,
+  arrival: ServiceTime,
+  departure: ServiceTime,
   is_timed: Bool = true,  // If not, the times are estimated from the visits on either side.
   headsign: Text? = none,
   takes_riders: Bool = true,
@@ -58,15 +58,48 @@ pub fn Timetable.destination(self, trip: Trip, position: Size) -> Text {
 // shift is how much later than its listed times this run is.
 pub data Run { trip_id: Text, day: Date, shift: Duration = 0s }
 
+// The timetable has this run: the trip's service runs on that day, and the trip sets out then.
+pub spec fn Timetable.has_run(self, run: Run) -> Bool {
+  @trips.get(run.trip_id) is some(trip)
+    and trip.has_shift(run.shift)
+    and @services.get(trip.service_id) is some(service)
+    and service.runs_on(run.day)
+}
+
+pub spec fn Trip.has_shift(self, shift: Duration) -> Bool {
+  if @headways.is_empty() { return shift == 0s }
+  first = @visits.first() else return false
+  any headway in @headways { headway.has_start(first.departure + shift) }
+}
+
+spec fn Headway.has_start(self, start: Duration) -> Bool {
+  @start <= start < @end and (start.micros() - @start.micros()) % @interval.micros() == 0
+}
+
 // The shift of each run that the trip makes in a service day.
 pub fn Trip.shifts(self) -> List<Duration> {
+  claim every shift: Duration { result.has(shift) == @has_shift(shift) }
+
   if @headways.is_empty() { return [0s] }
   first = @visits.first() else return []
 
   var shifts = List<Duration>()
-  for headway in @headways {
-    var start = headway.start
+  for at, headway in @headways {
+    invariant every shift: Duration {
+      shifts.has(shift) == any done in @headways[..at] { done.has_start(first.departure + shift) }
+    }
+
+    spec before = shifts
+    var start: Duration = headway.start
     while start < headway.end {
+      invariant start >= headway.start
+      invariant start >= headway.end or headway.has_start(start)
+      invariant every shift: Duration {
+        shifts.has(shift)
+          == (before.has(shift)
+            or (headway.has_start(first.departure + shift) and first.departure + shift < start))
+      }
+
       shifts.push(start - first.departure)
       start += headway.interval
     }
