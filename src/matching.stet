@@ -21,6 +21,13 @@ pub fn to_report(city: Timetable, entity_id: Str, update: TripUpdate, sent: Mome
     result.entity_id == entity_id and is_report_of(result, city, update, sent)
   }
 
+  // Every update that fits the timetable is taken, and no other.
+  claim if calendar.is_realistic(city.zone) { succeeds == is_usable(city, update, sent) }
+  claim if succeeds { could_mean(city, update, result.as_of, result.run) }
+  claim if succeeds and calendar.is_realistic(city.zone) {
+    is_nearest(city, update, result.as_of, result.run)
+  }
+
   // Sending an old measurement again doesn't make it fresh, and nor does dating it in the future.
   claim if succeeds { result.as_of <= sent }
   claim if succeeds and update.timestamp is some(measured) { result.as_of <= measured.moment() }
@@ -60,6 +67,14 @@ pub fn to_report(city: Timetable, entity_id: Str, update: TripUpdate, sent: Mome
   }
 }
 
+pub spec fn is_usable(city: Timetable, update: TripUpdate, sent: Moment) -> Bool {
+  update.relationship is :scheduled | :canceled | :deleted and any run: Run {
+    could_mean(city, update, measured_at(update, sent), run)
+      and city.trips.get(run.trip_id) is some(trip)
+      and are_clear(stops_in_force(update), trip.visits)
+  }
+}
+
 // The report says what the update does. Clock times count against the run's own times, which for a
 // trip that repeats are later than the listed ones.
 pub spec fn is_report_of(
@@ -84,11 +99,60 @@ spec fn stops_in_force(update: TripUpdate) -> [StopUpdate] {
   if update.relationship is :scheduled { update.stops } else { [] }
 }
 
-fn find_run(city: Timetable, update: TripUpdate, as_of: Moment) -> Run {
-  claim if succeeds { update.trip_id == result.trip_id }
+// The timetable has the run, and it agrees with all that the update says of it. The service day
+// that an update names is the one that it gets, whatever the clock says.
+pub spec fn could_mean(city: Timetable, update: TripUpdate, as_of: Moment, run: Run) -> Bool {
+  trip = city.trips.get(run.trip_id) else return false
+  update.trip_id == run.trip_id
+    and city.has_run(run)
+    and sets_out_at(trip, run.shift, update.start_time)
+    and match update.start_date {
+      some(text) => calendar.parse_date(text) == run.day
+      none => is_in_reach(city, trip, run, as_of)
+    }
+}
 
-  // The service day that an update names is the one that it gets, whatever the clock says.
-  claim if succeeds and update.start_date is some(text) { calendar.parse_date(text) == result.day }
+spec fn sets_out_at(trip: Trip, shift: Duration, start_time: Str?) -> Bool {
+  trip.headways.is_empty()
+    or (start_time is some(text)
+      and trip.visits.first() is some(first)
+      and calendar.parse_time(text) == first.departure + shift)
+}
+
+spec fn is_in_reach(city: Timetable, trip: Trip, run: Run, as_of: Moment) -> Bool {
+  not trip.visits.is_empty()
+    and city.services.get(trip.service_id) is some(service)
+    and service.runs_on(run.day)
+    and time_away(city, trip, run, as_of) <= 12h
+}
+
+// How long it is until the run sets out, or since it ended. It's zero while the run is under way.
+spec fn time_away(city: Timetable, trip: Trip, run: Run, as_of: Moment) -> Duration {
+  (some(first), some(last)) = (trip.visits.first(), trip.visits.last()) else return 0s
+  origin = calendar.day_start(city.zone, run.day) + run.shift
+  max(max(origin + first.departure - as_of, as_of - (origin + last.arrival)), 0s)
+}
+
+// No other run that the update could mean is nearer, or as near and earlier.
+pub spec fn is_nearest(city: Timetable, update: TripUpdate, as_of: Moment, run: Run) -> Bool {
+  trip = city.trips.get(run.trip_id) else return false
+  every other: Run {
+    if could_mean(city, update, as_of, other) {
+      (time_away(city, trip, run, as_of), run.day)
+        <= (time_away(city, trip, other, as_of), other.day)
+    }
+  }
+}
+
+fn find_run(city: Timetable, update: TripUpdate, as_of: Moment) -> Run {
+  claim if succeeds { could_mean(city, update, as_of, result) }
+  claim if calendar.is_realistic(city.zone) {
+    if succeeds {
+      is_nearest(city, update, as_of, result)
+    } else {
+      every run: Run { not could_mean(city, update, as_of, run) }
+    }
+  }
 
   trip_id = update.trip_id else fail Unmatched { reason: "it has no trip_id" }
   trip = city.trips.get(trip_id)
@@ -105,6 +169,11 @@ fn find_run(city: Timetable, update: TripUpdate, as_of: Moment) -> Run {
 
 // The runs of a trip that repeats are told apart by when they set out.
 fn find_shift(trip_id: Str, trip: Trip, start_time: Str?) -> Duration {
+  claim every shift: Duration {
+    (trip.has_shift(shift) and sets_out_at(trip, shift, start_time))
+      == (succeeds and result == shift)
+  }
+
   if trip.headways.is_empty() { return 0s }
 
   text = start_time
@@ -116,13 +185,45 @@ fn find_shift(trip_id: Str, trip: Trip, start_time: Str?) -> Duration {
 
 // Of two runs that are equally near, this takes the earlier.
 fn nearest_run(city: Timetable, trip_id: Str, trip: Trip, shift: Duration, as_of: Moment) -> Run {
+  proved require trip.has_shift(shift)
+  claim if succeeds {
+    result.trip_id == trip_id and result.shift == shift and is_in_reach(city, trip, result, as_of)
+  }
+
+  claim every day: Date {
+    other = Run { trip_id, day, shift }
+    if calendar.is_realistic(city.zone) and is_in_reach(city, trip, other, as_of) {
+      succeeds
+        and (time_away(city, trip, result, as_of), result.day)
+          <= (time_away(city, trip, other, as_of), day)
+    }
+  }
+
   first = trip.visits.first() else fail Unmatched { reason: "trip {trip_id} has no stops" }
   last = trip.visits[trip.visits.size - 1]
   earliest = as_of - shift - undated_reach - last.arrival
   latest = as_of - shift + undated_reach - first.departure
 
+  days = calendar.days_starting_around(earliest, latest)
+  prove every day: Date {
+    run = Run { trip_id, day, shift }
+    if calendar.is_realistic(city.zone) and is_in_reach(city, trip, run, as_of) { days.has(day) }
+  }
+
   var candidates = List<(Duration, Date)>()
-  for day in calendar.days_starting_around(earliest, latest) {
+  for at, day in days {
+    invariant every found in candidates {
+      run = Run { trip_id, day: found.1, shift }
+      is_in_reach(city, trip, run, as_of) and found.0 == time_away(city, trip, run, as_of)
+    }
+
+    invariant every done in days[..at] {
+      run = Run { trip_id, day: done, shift }
+      if is_in_reach(city, trip, run, as_of) {
+        candidates.has((time_away(city, trip, run, as_of), done))
+      }
+    }
+
     elapsed = as_of - city.origin(Run { trip_id, day, shift })
     distance = max(max(first.departure - elapsed, elapsed - last.arrival), 0s)
     if city.runs_on(trip, day) and distance <= undated_reach { candidates.push((distance, day)) }

@@ -25,6 +25,14 @@ test "an update with no date means the nearest run, even after midnight" {
   }
 }
 
+// Trip 101-B runs from 23:50 to 00:30 on weekday nights.
+test "an update with no date reaches exactly 12 hours from either end of a run" {
+  weekday = `{"trip_id": "101-B"}`
+  expect matched(weekday, "2027-01-09T12:30").run.day == friday
+  expect matched(weekday, "2027-01-11T11:50").run.day.day == 11
+  expect matched(weekday, each("2027-01-09T12:31", "2027-01-11T11:49")) fails Unmatched { .. }
+}
+
 test "an update with a date means that day's run" {
   expect matched(`{"trip_id": "202-A", "start_date": "20270109"}`).run.day == saturday
 }
