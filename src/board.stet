@@ -1,7 +1,7 @@
 // Chooses the departures that a stop's board shows.
 import ./calendar
 import ./forecast { Report, Status }
-import ./timetable { Run, Timetable }
+import ./timetable { Run, Timetable, Trip, Visit }
 
 pub data Query { stop_id: Text, now: Moment, window: Duration, stale_after: Duration }
 
@@ -12,20 +12,33 @@ pub fn Query.fresh_since(self) -> Moment { @now - @stale_after }
 pub data Departure { run: Run, position: Size, scheduled: Moment, status: Status }
 
 pub fn Departure.time(self) -> Moment {
+  claim result == match @status {
+    :predicted(delay) => @scheduled + delay
+    :scheduled | :stale(_) | :skipped(_) | :canceled(_) => @scheduled
+  }
+
   if @status is :predicted(delay) { @scheduled + delay } else { @scheduled }
 }
 
 // Lists the departures from now to the end of the window, both included, with the soonest first.
 pub fn departures(city: Timetable, reports: [Report], query: Query) -> List<Departure> {
+  // Each row is a real visit to this stop, with the status that its own run's reports give it.
   claim every shown in result {
-    query.now <= shown.time() <= query.now + query.window
-      and shown.status == forecast.status(
-        reports.filter(report => report.run == shown.run),
-        shown.run,
-        shown.position,
-        query.now - query.stale_after,
-      )
+    is_known(city, reports, shown.run)
+      and belongs(city, reports_on(reports, shown.run), query, shown)
   }
+
+  // No bus is left off the board, however long ago its service day began.
+  claim every due: Departure {
+    if calendar.is_realistic(city.zone)
+        and is_known(city, reports, due.run)
+        and belongs(city, reports_on(reports, due.run), query, due) {
+      result.has(due)
+    }
+  }
+
+  claim has_no_repeats(result)
+  claim every later in 1..result.size { result[later - 1].time() <= result[later].time() }
 
   // A time that isn't the timetable's always has a fresh report on that same run behind it.
   claim every shown in result {
@@ -44,42 +57,201 @@ pub fn departures(city: Timetable, reports: [Report], query: Query) -> List<Depa
   // A delay can bring in a run that the timetable has far outside the window.
   var runs = scheduled_runs(city, query)
   runs.extend(by_run.keys())
+  prove every run in runs { is_known(city, reports, run) }
+  prove every due: Departure {
+    if calendar.is_realistic(city.zone)
+        and is_known(city, reports, due.run)
+        and belongs(city, reports_on(reports, due.run), query, due) {
+      runs.has(due.run)
+    }
+  } by {
+    cases by_run.has(due.run)
+  }
 
   var found = List<Departure>()
   for run in runs {
-    own: [Report] = by_run.get(run) else []
-    for position, visit in city.trip(run).visits {
-      if visit.stop_id != query.stop_id { continue }
-      departure = Departure {
-        run,
-        position,
-        scheduled: city.origin(run) + visit.departure,
-        status: forecast.status(own, run, position, query.fresh_since()),
-      }
-
-      if query.now <= departure.time() <= query.until() { found.push(departure) }
+    invariant every shown in found {
+      runs.has(shown.run)
+        and not _rest.has(shown.run)
+        and belongs(city, reports_on(reports, shown.run), query, shown)
     }
+
+    invariant every due: Departure {
+      if runs.has(due.run)
+          and not _rest.has(due.run)
+          and belongs(city, reports_on(reports, due.run), query, due) {
+        found.has(due)
+      }
+    }
+
+    invariant has_no_repeats(found)
+
+    own: [Report] = by_run.get(run) else []
+    prove identical(own, reports_on(reports, run))
+    found.append(departures_of(city, run, own, query))
   }
 
   found.sort_by(it => (it.time(), it.run.trip_id[..], it.scheduled, it.position))
   found
 }
 
+spec fn is_known(city: Timetable, reports: [Report], run: Run) -> Bool {
+  city.has_run(run) or any report in reports { report.run == run }
+}
+
+spec fn reports_on(reports: [Report], run: Run) -> [Report] {
+  reports.filter(report => report.run == run)
+}
+
+// The board should have this row, given the reports on its run.
+spec fn belongs(city: Timetable, own: [Report], query: Query, due: Departure) -> Bool {
+  is_timetabled(city, query.stop_id, due)
+    and query.now <= due.time() <= query.now + query.window
+    and due.status == forecast.status(own, due.run, due.position, query.now - query.stale_after)
+}
+
+// The departure is a visit to the stop, and its scheduled time counts from its own service day.
+spec fn is_timetabled(city: Timetable, stop_id: Str, departure: Departure) -> Bool {
+  run = departure.run
+  city.trips.get(run.trip_id) is some(trip)
+    and trip.visits.get(departure.position) is some(visit)
+    and visit.stop_id == stop_id
+    and departure.scheduled == calendar.day_start(city.zone, run.day) + run.shift + visit.departure
+}
+
+spec fn has_no_repeats(rows: [Departure]) -> Bool {
+  every later in 0..rows.size {
+    every earlier in 0..later {
+      rows[earlier].run != rows[later].run or rows[earlier].position != rows[later].position
+    }
+  }
+}
+
+fn departures_of(city: Timetable, run: Run, own: [Report], query: Query) -> List<Departure> {
+  claim every shown in result { shown.run == run and belongs(city, own, query, shown) }
+  claim every due: Departure {
+    if due.run == run and belongs(city, own, query, due) { result.has(due) }
+  }
+
+  claim has_no_repeats(result)
+
+  var found = List<Departure>()
+  for position, visit in city.trip(run).visits {
+    invariant every shown in found {
+      shown.run == run and shown.position < position and belongs(city, own, query, shown)
+    }
+
+    invariant every due: Departure {
+      if due.run == run and due.position < position and belongs(city, own, query, due) {
+        found.has(due)
+      }
+    }
+
+    invariant has_no_repeats(found)
+
+    if visit.stop_id != query.stop_id { continue }
+    departure = Departure {
+      run,
+      position,
+      scheduled: city.origin(run) + visit.departure,
+      status: forecast.status(own, run, position, query.fresh_since()),
+    }
+
+    if query.now <= departure.time() <= query.until() { found.push(departure) }
+  }
+
+  found
+}
+
 // Includes every run that the timetable has at the stop during the window, however many days ago
 // its service began.
 fn scheduled_runs(city: Timetable, query: Query) -> Set<Run> {
+  claim every run in result { city.has_run(run) }
+  claim every due: Departure {
+    if is_scheduled(city, query, due) { result.has(due.run) }
+  }
+
   var runs = Set<Run>()
   for trip_id, trip in city.trips {
-    for visit in trip.visits {
-      if visit.stop_id != query.stop_id { continue }
-      for shift in trip.shifts() {
-        offset = shift + visit.departure
-        for day in calendar.days_starting_around(query.now - offset, query.until() - offset) {
-          if city.runs_on(trip, day) { runs.add(Run { trip_id, day, shift }) }
+    invariant every run in runs { city.has_run(run) }
+    invariant every due: Departure {
+      if is_scheduled(city, query, due) and not _rest.has(due.run.trip_id) { runs.has(due.run) }
+    }
+
+    spec before = runs
+    for position, visit in trip.visits {
+      invariant every run in runs { city.has_run(run) }
+      invariant every run in before { runs.has(run) }
+      invariant every due: Departure {
+        if is_scheduled(city, query, due)
+            and due.run.trip_id == trip_id
+            and due.position < position {
+          runs.has(due.run)
         }
       }
+
+      if visit.stop_id != query.stop_id { continue }
+      runs.extend(runs_around(city, trip_id, trip, visit, query))
     }
   }
 
   runs
+}
+
+spec fn is_scheduled(city: Timetable, query: Query, due: Departure) -> Bool {
+  calendar.is_realistic(city.zone)
+    and city.has_run(due.run)
+    and is_timetabled(city, query.stop_id, due)
+    and query.now <= due.scheduled <= query.now + query.window
+}
+
+// The trip's runs that make this visit during the window, and a few on either side.
+fn runs_around(city: Timetable, trip_id: Str, trip: Trip, visit: Visit, query: Query) -> List<Run> {
+  proved require identical(city.trips.get(trip_id), some(trip))
+  claim every run in result { city.has_run(run) }
+  claim every run: Run {
+    if run.trip_id == trip_id and city.has_run(run) and leaves_in_window(city, run, visit, query) {
+      result.has(run)
+    }
+  }
+
+  var runs = List<Run>()
+  shifts = trip.shifts()
+  for at, shift in shifts {
+    invariant every run in runs { city.has_run(run) }
+    invariant every run: Run {
+      if run.trip_id == trip_id
+          and city.has_run(run)
+          and leaves_in_window(city, run, visit, query)
+          and shifts[..at].has(run.shift) {
+        runs.has(run)
+      }
+    }
+
+    offset = shift + visit.departure
+    days = calendar.days_starting_around(query.now - offset, query.until() - offset)
+    prove trip.has_shift(shift)
+    prove every run: Run {
+      if run.shift == shift and leaves_in_window(city, run, visit, query) { days.has(run.day) }
+    }
+
+    spec before = runs
+    for done, day in days {
+      invariant every run in runs { city.has_run(run) }
+      invariant every run in before { runs.has(run) }
+      invariant every earlier in days[..done] {
+        run = Run { trip_id, day: earlier, shift }
+        if city.has_run(run) { runs.has(run) }
+      }
+
+      if city.runs_on(trip, day) { runs.push(Run { trip_id, day, shift }) }
+    }
+  }
+
+  runs
+}
+
+spec fn leaves_in_window(city: Timetable, run: Run, visit: Visit, query: Query) -> Bool {
+  leaves = calendar.day_start(city.zone, run.day) + run.shift + visit.departure
+  calendar.is_realistic(city.zone) and query.now <= leaves <= query.now + query.window
 }

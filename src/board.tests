@@ -1,8 +1,7 @@
 import ./fixtures { friday, moment, sample_timetable }
 
 // The square's board, with each departure as its time, its trip and its service day.
-fn scheduled_at(now: Str, window: Duration) -> List<Text> {
-  city = sample_timetable()
+fn scheduled_at(now: Str, window: Duration, city: Timetable = sample_timetable()) -> List<Text> {
   departures(city, [], Query {
     stop_id: "PRA",
     now: moment("{now}-03:00"),
@@ -18,6 +17,26 @@ test "early on Saturday, Friday's weekday buses are still running" {
 
 test "early on Monday, the weekday buses aren't running yet" {
   expect scheduled_at("2027-01-11T00:00:00", 1h) == ["00:17 202-A 2027-01-10"]
+}
+
+test "a Saturday trip that calls at 48:35:00 is on Monday's board" {
+  var city = sample_timetable()
+  for edit visit in city.trips["303-A"].visits[1..] {
+    visit.arrival += 48h
+    visit.departure += 48h
+  }
+
+  expect scheduled_at("2027-01-11T00:20:00", 1h, city) == ["00:35 303-A 2027-01-09"]
+}
+
+test "a trip that repeats for days has each run once, even where its periods overlap" {
+  var city = sample_timetable()
+  city.trips["303-A"].headways = [
+    timetable.Headway { start: 72h + 20m, end: 73h, interval: 20m, is_exact: true },
+    timetable.Headway { start: 72h + 40m, end: 73h + 1s, interval: 20m, is_exact: true },
+  ]
+  expect scheduled_at("2027-01-12T00:30:00", 2h, city)
+    == ["00:35 303-A 2027-01-09", "00:55 303-A 2027-01-09", "01:15 303-A 2027-01-09"]
 }
 
 test "a holiday takes away the buses after its own midnight, and not the night before's" {
