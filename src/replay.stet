@@ -46,10 +46,38 @@ fn in_effect(received: [Received], now: Moment) -> List<Received> {
     }
   }
 
+  // The latest snapshot is kept, and comes first. After it come changes, with the oldest first.
+  claim every at, snapshot in received {
+    if is_latest_snapshot(received, at, now) { result.first() == snapshot }
+  }
+
+  claim every at in 1..result.size {
+    result[at].message.kind is :partial and result[at - 1].sent() <= result[at].sent()
+  }
+
+  // Changes from the same second count in the order they were given.
+  claim every later, second in result {
+    every first in result[..later] {
+      if first.message.kind is :partial and first.sent() == second.sent() {
+        appears_before(received, first, second)
+      }
+    }
+  }
+
   var past = received.filter(it => it.sent() <= now)
   past.sort_by(it => (it.sent(), it.message.kind is :partial))
   snapshot = past.find_last_where(it => it.message.kind is :full) else return past
   past.split_off(snapshot)
+}
+
+// Of snapshots from the same second, the one that's given last is the latest.
+spec fn is_latest_snapshot(received: [Received], at: Int, now: Moment) -> Bool {
+  snapshot = received.get(at) else return false
+  snapshot.message.kind is :full and snapshot.sent() <= now and every other_at, other in received {
+    if other.message.kind is :full and other.sent() <= now {
+      (other.sent(), other_at) <= (snapshot.sent(), at)
+    }
+  }
 }
 
 spec fn is_superseded(earlier: Received, received: [Received], now: Moment) -> Bool {

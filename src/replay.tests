@@ -40,6 +40,12 @@ test "messages count in the order they were sent, with a snapshot first in a tie
   expect standing([snapshot, message(:full, 2, [late("b")])]) == ["b"]
 }
 
+test "changes from one second count in the order they were given, however many there are" {
+  ids = List.filled_by(40, index => "{index * 7 % 40}")
+  changes = ids.map(id => message(:partial, 2, [late(id)]))
+  expect standing(changes + [message(:partial, 1, [late("first")])]) == ["first"] + ids
+}
+
 test "a deletion withdraws all that its entity has said so far" {
   deletion = Entity { ..late("a"), is_deleted: true }
   snapshot = message(:full, 1, [late("a"), late("b")])
