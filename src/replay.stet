@@ -1,5 +1,5 @@
 // Combines a full snapshot with the partial updates that came after it.
-import ./feed { Message, TripUpdate }
+import ./feed { Entity, Message, TripUpdate }
 import ./forecast { Report }
 import ./matching
 import ./timetable { Timetable }
@@ -14,11 +14,12 @@ pub fn Received.sent(self) -> Moment { @message.timestamp.moment() }
 
 // What the feed has said about the trips that call at one stop.
 pub type Live {
-  pub reports: List<Report> = [],
+  pub readonly reports: List<Report> = [],
   pub last_heard: Moment? = none,
   pub warnings: List<Text> = [],
   entity_ids: Set<Text> = Set(),  // Of the reports, so that most deletions need no search.
 }
+  claim every report in @reports { @entity_ids.has(report.entity_id) }
 
 pub data WrongEdition { name: Text, edition: Text }
 
@@ -87,21 +88,43 @@ spec fn is_superseded(earlier: Received, received: [Received], now: Moment) -> B
 }
 
 pub fn combine(city: Timetable, stop_id: Str, received: [Received], now: Moment) -> Live {
+  claim fails == any source in in_effect(received, now) { is_for_another_edition(city, source) }
+  claim if succeeds {
+    identical(result.reports, after_messages(city, stop_id, in_effect(received, now)))
+      and result.last_heard == in_effect(received, now).last()?.sent()
+  }
+
   // Every report is from a message that has been sent, that no snapshot has cleared, and that
   // doesn't name another edition.
   claim if succeeds {
     every report in result.reports {
       any source in received {
-        is_source(source, report)
+        is_source(city, source, report)
           and source.sent() <= now
           and not is_superseded(source, received, now)
-          and (source.message.edition is none or source.message.edition == city.edition)
+          and not is_for_another_edition(city, source)
       }
     }
   }
 
+  // News of a bus that comes this way is never lost, unless the feed withdraws it.
+  claim if succeeds {
+    loses_nothing(city, stop_id, in_effect(received, now), result.reports)
+  }
+
   var live = Live {}
-  for source in in_effect(received, now) { live.apply(city, stop_id, source) }
+  sources = in_effect(received, now)
+  for at, source in sources {
+    invariant every done in sources[..at] { not is_for_another_edition(city, done) }
+    invariant identical(live.reports, after_messages(city, stop_id, sources[..at]))
+    invariant live.last_heard == sources[..at].last()?.sent()
+    invariant every report in live.reports {
+      any done in sources[..at] { is_source(city, done, report) }
+    }
+
+    live.apply(city, stop_id, source)
+  }
+
   for source in received {
     if source.sent() > now {
       live.warnings.push("{source.name} is ignored, as it's from after the board's time")
@@ -111,15 +134,102 @@ pub fn combine(city: Timetable, stop_id: Str, received: [Received], now: Moment)
   live
 }
 
-spec fn is_source(source: Received, report: Report) -> Bool {
+spec fn is_for_another_edition(city: Timetable, source: Received) -> Bool {
+  source.message.edition is not none and source.message.edition != city.edition
+}
+
+// One of the message's updates is on the report's run, and says what the report does of each stop.
+spec fn is_source(city: Timetable, source: Received, report: Report) -> Bool {
   report.as_of <= source.sent() and any entity in source.message.entities {
-    entity.id == report.entity_id and entity.trip_update?.trip_id == report.run.trip_id
+    entity.id == report.entity_id
+      and not entity.is_deleted
+      and entity.trip_update is some(update)
+      and matching.could_mean(city, update, report.as_of, report.run)
+      and matching.is_report_of(report, city, update, source.sent())
   }
 }
 
+spec fn loses_nothing(
+  city: Timetable,
+  stop_id: Str,
+  sources: [Received],
+  reports: [Report],
+) -> Bool {
+  every source in sources {
+    every entity in source.message.entities {
+      is_heard(city, stop_id, entity, source.sent(), reports)
+        or any other in sources { deletes(other.message.entities, entity.id) }
+    }
+  }
+}
+
+// If the entity makes a report, it's among these.
+spec fn is_heard(
+  city: Timetable,
+  stop_id: Str,
+  entity: Entity,
+  sent: Moment,
+  reports: [Report],
+) -> Bool {
+  report = report_of(city, stop_id, entity, sent) else return true
+  reports.has(report)
+}
+
+spec fn deletes(entities: [Entity], id: Str) -> Bool {
+  any entity in entities { entity.is_deleted and entity.id == id }
+}
+
+// The reports that stand after some messages, in the order they came.
+spec fn after_messages(city: Timetable, stop_id: Str, sources: [Received]) -> [Report] {
+  claim loses_nothing(city, stop_id, sources, result)
+
+  last = sources.last() else return []
+  before = after_messages(city, stop_id, sources[..sources.size - 1])
+  after_entities(city, stop_id, before, last.message.entities, last.sent())
+}
+
+// A deletion withdraws all that its id has said.
+spec fn after_entities(
+  city: Timetable,
+  stop_id: Str,
+  reports: [Report],
+  entities: [Entity],
+  sent: Moment,
+) -> [Report] {
+  claim every report in reports { result.has(report) or deletes(entities, report.entity_id) }
+  claim every entity in entities {
+    is_heard(city, stop_id, entity, sent, result) or deletes(entities, entity.id)
+  }
+
+  last = entities.last() else return reports
+  before = after_entities(city, stop_id, reports, entities[..entities.size - 1], sent)
+  if last.is_deleted { return before.filter(report => report.entity_id != last.id) }
+  if report_of(city, stop_id, last, sent) is some(report) { before + [report] } else { before }
+}
+
+// An update makes a report if its trip calls at the stop and it can be matched. Only claims call
+// this. It isn't a spec function, since a proof could then not suppose that `to_report` returns.
+fn report_of(city: Timetable, stop_id: Str, entity: Entity, sent: Moment) -> Report? {
+  if entity.is_deleted { return none }
+  update = try entity.trip_update
+  trip = try city.trips.get(try update.trip_id)
+  if not trip.visits.any(visit => visit.stop_id == stop_id) { return none }
+  matching.to_report(city, entity.id, update, sent) catch _ { return none }
+}
+
 fn Live.apply(edit self, city: Timetable, stop_id: Str, source: Received) {
-  claim fails == (source.message.edition is some(edition) and city.edition != edition)
-  claim every report in @reports { (old @reports).has(report) or is_source(source, report) }
+  claim fails == is_for_another_edition(city, source)
+  claim if succeeds {
+    @last_heard == source.sent()
+      and identical(
+        @reports,
+        after_entities(city, stop_id, old @reports, source.message.entities, source.sent()),
+      )
+  }
+
+  claim every report in @reports {
+    (old @reports).has(report) or is_source(city, source, report)
+  }
 
   // Another edition may use the same ids for other trips, so nothing in the message can be trusted.
   if source.message.edition is some(edition) and city.edition != edition {
@@ -127,7 +237,14 @@ fn Live.apply(edit self, city: Timetable, stop_id: Str, source: Received) {
   }
 
   @last_heard = source.sent()
-  for entity in source.message.entities {
+  entities = source.message.entities
+  for at, entity in entities {
+    invariant every report in @reports { @entity_ids.has(report.entity_id) }
+    invariant identical(
+      @reports,
+      after_entities(city, stop_id, old @reports, entities[..at], source.sent()),
+    )
+
     if entity.is_deleted {
       if @entity_ids.swap_remove(entity.id) {
         @reports.retain(report => report.entity_id != entity.id)

@@ -53,6 +53,13 @@ test "a deletion withdraws all that its entity has said so far" {
   expect standing([snapshot, message(:partial, 2, [deletion, late("a")])]) == ["b", "a"]
 }
 
+test "an id can be deleted, used again and deleted again" {
+  deletion = Entity { id: "a", is_deleted: true }
+  snapshot = message(:full, 1, [late("a"), late("b"), deletion, deletion, late("a")])
+  expect standing([snapshot]) == ["b", "a"]
+  expect standing([snapshot, message(:partial, 2, [deletion])]) == ["b"]
+}
+
 test "another edition is refused, unless a snapshot has replaced its messages" {
   december = message(:full, 1, [late("a")], "2026-12")
   expect standing([december]) fails WrongEdition { name: "1.pb", edition: "2026-12" }
