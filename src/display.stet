@@ -28,6 +28,10 @@ pub fn render(city: Timetable, query: Query, last_heard: Moment?, departures: [D
 }
 
 fn cells(city: Timetable, query: Query, departure: Departure) -> List<Text> {
+  claim result.size == 5
+    and result[0] == clock_time(city.zone, departure.time(), query.now)
+    and result[3] == label(departure.status)
+
   trip = city.trip(departure.run)
   var notes = timetable_notes(city, departure)
   if status_note(city.zone, departure, query.now) is some(note) { notes.insert(0, note) }
@@ -46,6 +50,12 @@ table label(status: Status) -> Str {
   :predicted(_)           => "predicted"
   :skipped(_)             => "SKIPPED"
   :canceled(_)            => "CANCELED"
+}
+
+// Only a live prediction is called one, and a bus that won't stop never passes as scheduled.
+claim every status: Status {
+  (label(status) == "predicted") == (status is :predicted(_))
+    and (label(status) == "scheduled") == (status is :scheduled | :stale(_))
 }
 
 fn status_note(local: Zone, departure: Departure, now: Moment) -> Text? {

@@ -59,6 +59,11 @@ pub spec fn carries(report: Report, delay: Duration, position: Int) -> Bool {
     }
 }
 
+// A cancellation gives no delay, whatever comes with it.
+spec fn gives(report: Report, delay: Duration, position: Int) -> Bool {
+  not report.is_canceled and carries(report, delay, position)
+}
+
 // A report skips the visit, and no later one says that it's served.
 pub spec fn is_skipped(reports: [Report], run: Run, position: Int) -> Bool {
   any at, report in reports {
@@ -68,6 +73,18 @@ pub spec fn is_skipped(reports: [Report], run: Run, position: Int) -> Bool {
         reports[later].run != run
           or reports[later].marks.get(position) is none | some(:silent | :skipped)
       }
+  }
+}
+
+// The report neither gives the visit a delay nor takes one away.
+spec fn leaves_unsaid(report: Report, position: Int) -> Bool {
+  not report.is_canceled and report.trip_delay is none and is_undisturbed(report, 0, position)
+}
+
+// No report on the run from `first` onward has anything to say about the visit's time.
+spec fn is_unsaid_from(reports: [Report], first: Int, run: Run, position: Int) -> Bool {
+  every at, report in reports {
+    if at >= first and report.run == run { leaves_unsaid(report, position) }
   }
 }
 
@@ -92,6 +109,25 @@ pub fn status(reports: [Report], run: Run, position: Size, fresh_since: Moment) 
       }
     }
   }
+
+  // Where later reports say nothing of the visit's time, the last one that does still decides it,
+  // and its delay goes stale by its own age.
+  claim every at, report in reports {
+    if result is :scheduled | :stale(_) | :predicted(_)
+        and report.run == run
+        and not leaves_unsaid(report, position)
+        and is_unsaid_from(reports, at + 1, run, position) {
+      match result {
+        :predicted(delay) => report.as_of >= fresh_since and gives(report, delay, position)
+        :stale(as_of) => as_of == report.as_of
+          and as_of < fresh_since
+          and any delay: Duration { gives(report, delay, position) }
+        else => every delay: Duration { not gives(report, delay, position) }
+      }
+    }
+  }
+
+  claim if is_unsaid_from(reports, 0, run, position) { result is :scheduled | :skipped(_) }
 
   // Nobody is told to expect a bus that will skip them, or to give up on one that's coming.
   claim if is_skipped(reports, run, position) { result is :skipped(_) | :canceled(_) }
