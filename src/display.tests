@@ -1,34 +1,34 @@
 import ./feed_codec
 import ./fixtures { sample_timetable }
+import ./gtfs
 import ./model
 import ./replay
 
 test "from a feed's bytes to times and labels, the board agrees with the model" (
-  history: List<model.Sent>,
+  world: model.World,
 ) {
-  city = sample_timetable()
-  now = Moment.from_seconds(model.midnight)
-  received = model.messages(history).reversed().map(message => replay.Received {
+  city = gtfs.parse(model.timetable_files(world.night))
+  now = Moment.from_seconds(world.night.midnight)
+  received = model.messages(world).reversed().map(message => replay.Received {
     name: "f",
     message: feed_codec.decode(feed_codec.encode(message)),
   })
 
-  live = replay.combine(city, "PRA", received, now)
+  live = replay.combine(city, "S", received, now)
   shown = board.departures(city, live.reports, Query {
-    stop_id: "PRA",
+    stop_id: "S",
     now,
-    window: 25h,
-    stale_after: 5m,
+    window: world.window.minutes * 1m,
+    stale_after: world.stale_after * 1m,
   })
 
   expect live.warnings.is_empty()
-  expect shown.map(it => it.time()).is_sorted()
-  for bus in model.Bus.all {
-    rows: List<(Int, Text)> = shown
-      .filter(it => it.run.trip_id == bus.trip_id and it.run.day.day == bus.day)
-      .map(it => ((it.time() - now).seconds() / 60, "{label(it.status)}"))
-    expect rows.sorted() == model.rows(history, bus)
-  }
+  expect model.rows(world) == shown.map(it => model.Row {
+    minute: (it.time() - now) / 1m,
+    route: it.run.trip_id,
+    scheduled: (it.scheduled - now) / 1m,
+    label: label(it.status),
+  })
 }
 
 test "a name in the timetable can't send commands to the terminal" {
@@ -37,7 +37,7 @@ test "a name in the timetable can't send commands to the terminal" {
   city.trips["101-B"].route = "\u{1b}[2J"
   query = Query {
     stop_id: "PRA",
-    now: Moment.from_seconds(model.midnight),
+    now: Moment.from_seconds(model.Night.ordinary.midnight),
     window: 1h,
     stale_after: 5m,
   }
