@@ -7,12 +7,26 @@ import ./replay
 test "from a feed's bytes to times and labels, the board agrees with the model" (
   world: model.World,
 ) {
+  check_against_model(world)
+  check_against_model(world.with_one_edition())
+}
+
+fn check_against_model(world: model.World) {
   city = gtfs.parse(model.timetable_files(world.night))
   now = Moment.from_seconds(world.night.midnight)
-  received = model.messages(world).reversed().map(message => replay.Received {
+  received = model.messages(world).map(message => replay.Received {
     name: "f",
     message: feed_codec.decode(feed_codec.encode(message)),
   })
+
+  if model.is_refused(world) {
+    expect replay.combine(city, "S", received, now) fails replay.WrongEdition {
+      edition: "other",
+      ..,
+    }
+
+    return
+  }
 
   live = replay.combine(city, "S", received, now)
   shown = board.departures(city, live.reports, Query {
@@ -22,7 +36,7 @@ test "from a feed's bytes to times and labels, the board agrees with the model" 
     stale_after: world.stale_after * 1m,
   })
 
-  expect live.warnings.is_empty()
+  expect live.warnings.size == model.warning_count(world)
   expect model.rows(world) == shown.map(it => model.Row {
     minute: (it.time() - now) / 1m,
     route: it.run.trip_id,

@@ -1,7 +1,7 @@
 // Generated feeds, and a plain model of the board that they should give. The program looks backward
 // from one visit for its delay. The model instead writes each update forward into a table of
 // visits, and it calls none of the program's logic.
-import ./feed { Entity, Event, Instant, Message, StopUpdate, TripUpdate }
+import ./feed { Entity, Event, Instant, Message, StopRelationship, StopUpdate, TripUpdate }
 
 // The board is for 24:00 on tonight's service day, and the model counts minutes from that moment.
 // On two of the nights São Paulo's clocks change just then, so tomorrow's service day starts an
@@ -70,6 +70,7 @@ pub fn timetable_files(night: Night) -> Map<Text, Text> {
 
   Map.of_pairs([
     ("agency.txt", "agency_timezone\nAmerica/Sao_Paulo\n"),
+    ("feed_info.txt", "feed_version\nours\n"),
     ("stops.txt", "stop_id\nA\nB\nC\nD\nS\n"),
     ("routes.txt", routes),
     ("trips.txt", trips),
@@ -86,20 +87,32 @@ fn sequence(position: Int) -> u32 { u32(position * 10 + 1) }
 
 pub type Minutes = Int where -20 <= it <= 20
 pub type Age = Int where 0 <= it <= 7
-pub type Said = nothing | delay(Minutes) | time(late: Minutes) | skip | serve | no_data
-pub type Name = a | b | c
+
+// What an update says of an arrival or a departure, in minutes late. A time is sent as a clock
+// time.
+pub type Estimate = unsaid | delay(Minutes) | time(Minutes) | both(time: Minutes, delay: Minutes)
+pub data Times { arrival: Estimate, departure: Estimate }
+pub type Said = nothing | serve(Times) | skip(Times) | no_data(Times)
+pub type Naming = by_sequence | by_stop_id | by_both
 
 pub data Update {
   bus: Bus,
   is_dated: Bool,
-  age: Age,
+  age: Minutes?,  // How long before its message it was measured, by its own timestamp.
   is_canceled: Bool,
   delay: Minutes?,
+  naming: Naming,
   stops: [Said; 5],
 }
 
+pub type Name = a | b | c
+pub type Edition = unnamed | ours | other
+
+// Messages are given in any order. Several may share a minute, and some are from the future.
+pub type SentAt = Int where -7 <= it <= 1
+
 // An entity with no update is a deletion.
-pub data Sent { is_full: Bool, entities: List<(Name, Update?)> }
+pub data Sent { minute: SentAt, is_full: Bool, edition: Edition, entities: List<(Name, Update?)> }
 
 pub table Window | minutes: Int {
   long           | 1560
@@ -113,42 +126,60 @@ fn instant(night: Night, minute: Int) -> Instant {
   Instant { seconds: night.midnight + minute * 60 }
 }
 
-// One message is sent each minute, and the last at midnight.
-fn sent_at(index: Int, history: [Sent]) -> Int { index + 1 - history.size }
+// One message for another edition spoils a board, so most drawn worlds would show nothing else.
+pub fn World.with_one_edition(take self) -> World {
+  for edit sent in @history {
+    if sent.edition is :other { sent.edition = :ours }
+  }
+
+  self
+}
 
 pub fn messages(world: World) -> List<Message> {
-  history = world.history
-  List.filled_by(history.size, index => {
-    minute = sent_at(index, history)
-    Message {
-      kind: if history[index].is_full { :full } else { :partial },
-      timestamp: instant(world.night, minute),
-      entities: history[index].entities.map(((name, update)) => Entity {
-        id: name.name,
-        is_deleted: update is none,
-        trip_update: update.map(it => trip_update(world.night, it, minute)),
-      }),
-    }
+  world.history.map(sent => Message {
+    kind: if sent.is_full { :full } else { :partial },
+    timestamp: instant(world.night, sent.minute),
+    edition: if sent.edition is :unnamed { none } else { sent.edition.name },
+    entities: sent.entities.map(((name, update)) => Entity {
+      id: name.name,
+      is_deleted: update is none,
+      trip_update: update.map(it => trip_update(world.night, it, sent.minute)),
+    }),
   })
+}
+
+fn event(night: Night, estimate: Estimate, scheduled: Int) -> Event? {
+  match estimate {
+    :unsaid => none
+    :delay(late) => Event { delay: i32(late * 60) }
+    :time(late) => Event { time: instant(night, scheduled + late) }
+    :both(late, other) => Event { time: instant(night, scheduled + late), delay: i32(other * 60) }
+  }
 }
 
 fn trip_update(night: Night, update: Update, minute: Int) -> TripUpdate {
   bus = update.bus
   var stops = List<StopUpdate>()
   for position, said in update.stops {
-    var stop = StopUpdate { stop_sequence: sequence(position) }
-    match said {
+    (relationship, times) = match said {
       :nothing => continue
-      :delay(late) => stop.arrival = Event { delay: i32(late * 60) }
-      :time(late) => stop.departure = Event {
-        time: instant(night, leaves(night, bus, position) + late),
-      }
-      :skip => stop.relationship = :skipped
-      :serve => {}
-      :no_data => stop.relationship = :no_data
+      :serve(given) => (StopRelationship.scheduled, given)
+      :skip(given) => (StopRelationship.skipped, given)
+      :no_data(given) => (StopRelationship.no_data, given)
     }
 
-    stops.push(stop)
+    scheduled = leaves(night, bus, position)
+    stops.push(StopUpdate {
+      stop_sequence: if update.naming is :by_stop_id { none } else { sequence(position) },
+      stop_id: if update.naming is :by_sequence {
+        none
+      } else {
+        "{Char(bus.trip.stops[position])}"
+      },
+      relationship,
+      arrival: event(night, times.arrival, scheduled - 1),
+      departure: event(night, times.departure, scheduled),
+    })
   }
 
   TripUpdate {
@@ -161,20 +192,55 @@ fn trip_update(night: Night, update: Update, minute: Int) -> TripUpdate {
     },
     start_time: gtfs_time(bus.shift + bus.trip.times[0]),
     relationship: if update.is_canceled { :canceled } else { :scheduled },
-    timestamp: instant(night, minute - update.age),
+    timestamp: update.age.map(age => instant(night, minute - age)),
     delay: update.delay.map(late => i32(late * 60)),
     stops,
   }
 }
 
-// The updates that haven't been cleared or deleted, each with the minute it was measured.
+// The messages that count, in the order that they do.
+fn counted(history: [Sent]) -> List<Sent> {
+  var kept = List<Sent>()
+  for minute in -7..=0 {
+    for sent in history {
+      if sent.minute == minute and sent.is_full { kept = [sent] }
+    }
+
+    for sent in history {
+      if sent.minute == minute and not sent.is_full { kept.push(sent) }
+    }
+  }
+
+  kept
+}
+
+pub fn is_refused(world: World) -> Bool { counted(world.history).any(it => it.edition is :other) }
+
+// The update names a stop by its id alone, and the bus comes by there twice.
+fn is_ambiguous(update: Update) -> Bool {
+  if update.is_canceled or update.naming is not :by_stop_id { return false }
+  stops = update.bus.trip.stops.bytes
+  for position, said in update.stops {
+    if said is not :nothing and stops.count(it => it == stops[position]) > 1 { return true }
+  }
+
+  false
+}
+
+pub fn warning_count(world: World) -> Int {
+  world.history.count(sent => sent.minute > 0) + counted(world.history).sum(
+    sent => sent.entities.count(((_, update)) => update is some(given) and is_ambiguous(given))
+  )
+}
+
+// The updates that haven't been cleared, deleted or ignored, each with the minute it was measured.
 fn surviving(history: [Sent]) -> List<(Name, Update, Int)> {
   var kept = List<(Name, Update, Int)>()
-  for index, sent in history {
-    if sent.is_full { kept.clear() }
+  for sent in counted(history) {
     for (name, update) in sent.entities {
       match update {
-        some(given) => kept.push((name, given, sent_at(index, history) - given.age))
+        some(given) if is_ambiguous(given) => {}
+        some(given) => kept.push((name, given, sent.minute - max(given.age else 0, 0)))
         none => kept.retain(it => it.0 != name)
       }
     }
@@ -200,10 +266,17 @@ fn write_forward(edit cells: [Cell], update: Update, measured: Int) {
     }
 
     said = update.stops[position]
-    if said is not :nothing { cell.is_skipped = said is :skip }
-    if said is :delay(_) | :time(_) | :no_data {
+    if said is not :nothing { cell.is_skipped = said is :skip(_) }
+    if said is :no_data(_) {
       is_carrying = true
-      late = if said is :delay(minutes) | :time(minutes) { minutes } else { none }
+      late = none
+    } else if said is :serve(times) {
+      for estimate in [times.arrival, times.departure] {
+        if estimate is :delay(minutes) | :time(minutes) | :both(minutes, _) {
+          is_carrying = true
+          late = minutes
+        }
+      }
     }
 
     if is_carrying {
