@@ -2,6 +2,7 @@
 import tasks
 import server/scenarios { CommandResult, check_all_or_nothing, read_file, run_command, write_file }
 import ./fixtures
+import ./model
 
 const sample = `{"kind": "full", "timestamp": "2027-01-08T23:50:00-03:00", "edition": "v1"}`
 
@@ -239,4 +240,45 @@ test "without --at, a prediction ages by the clock" with scenarios {
     later = run_command("board city PRA f.pb --window 72h").stdout
     expect later.contains("scheduled  no update since") and not later.contains("predicted")
   })
+}
+
+test "the printed board agrees with the model" (drawn: model.World) with scenarios {
+  with_tool(() => {
+    for name, text in model.timetable_files(drawn.night) { write_file("model/{name}", text) }
+    check_printed_board(drawn)
+    check_printed_board(drawn.with_one_edition())
+  })
+}
+
+fn check_printed_board(world: model.World) {
+  now = feed.Instant { seconds: world.night.midnight }
+  var command = "board model S --at {now} --window {world.window.minutes}m"
+  command.add(" --stale-after {world.stale_after}m")
+  for index, message in model.messages(world) {
+    write_file("{index}.pb", feed_codec.encode(message))
+    command.add(" {index}.pb")
+  }
+
+  outcome = run_command(command)
+  if model.is_refused(world) {
+    expect outcome.exit_code == 1 and outcome.stdout == ""
+    expect outcome.stderr.ends_with("is for edition other, but the timetable is edition ours\n")
+    return
+  }
+
+  expect outcome.exit_code == 0
+  expect outcome.stderr.lines().size == model.warning_count(world)
+
+  // Four lines come before the rows. A row that's far off starts with a date, which is left out.
+  rows = model.rows(world)
+  printed = outcome.stdout.lines()[4..]
+  expect printed.size == rows.size
+  for index, row in rows {
+    words = printed[index].words().list()[if row.minute < 12 * 60 { 0 } else { 1 }..]
+    expect words[0] == model.clock(world.night, row.minute)
+    expect words[1] == row.route and words[3] == row.label
+    if row.label == "predicted" {
+      expect words[4..].join(" ").cut(';').0 == model.lateness(row)
+    }
+  }
 }

@@ -318,3 +318,15 @@ fn reading(cell: Cell, minute: Int, stale_after: Age) -> (Int, Text) {
 
   (minute, "scheduled")
 }
+
+// What São Paulo's clocks show, after any change at midnight.
+pub fn clock(night: Night, minute: Int) -> Text {
+  local = (minute - night.tomorrow_starts).floor_mod(24 * 60)
+  "{(local / 60).zero_pad(2)}:{(local % 60).zero_pad(2)}"
+}
+
+pub fn lateness(row: Row) -> Text {
+  if row.minute > row.scheduled { return "{row.minute - row.scheduled} min late" }
+  if row.minute < row.scheduled { return "{row.scheduled - row.minute} min early" }
+  "on time"
+}
