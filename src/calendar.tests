@@ -4,7 +4,7 @@ import ./fixtures { friday, moment, sao_paulo, saturday }
 fn day(text: Str) -> Date { parse_date(text) else panic("the test's date is valid") }
 
 expect parse_date("20270108") == friday
-expect parse_date(each("20270230", "2027-01-08", "2027018", "+2027010")) is none
+expect parse_date(each("20270230", "2027-01-08", "2027018", "020270108", "+2027010")) is none
 expect parse_time("5:07:09") == 5h + 7m + 9s
 expect parse_time("25:30:00") == 25h + 30m
 expect parse_time("65535:59:59") == 65_536h - 1s

@@ -63,6 +63,56 @@ test "a mistake is reported with its place" {
     == "stop_times.txt: trip 101-A goes back in time at stop_sequence 5"
 }
 
+test "a timetable that's in two minds, or names what it doesn't have, is refused" {
+  expect refusal(:agency, "Sao_Paulo\n", "Sao_Paulo\nOutra,,America/Manaus\n")
+    == "agency.txt has to give one time zone"
+  expect refusal(:feed_info, "2027-01\n", "2027-01\n,,,2027-02\n")
+    == "feed_info.txt gives more than one edition"
+  expect refusal(:calendar, "DIARIO", "UTIL") == "calendar.txt: line 3: service_id UTIL is repeated"
+  expect refusal(:calendar_dates, "SABADO", "UTIL")
+    == "calendar_dates.txt: line 3: date 20270209 is repeated"
+  expect refusal(:trips, "101-B", "101-A") == "trips.txt: line 3: trip_id 101-A is repeated"
+  expect refusal(:stop_times, "MER", "XYZ") == "stop_times.txt: line 3: stop_id XYZ is unknown"
+  expect refusal(:stop_times, "101-A", "999") == "stop_times.txt: line 2: trip_id 999 is unknown"
+}
+
+// Trip 101-A is at the square from 23:47 to 23:48, and then at the hospital at 23:58.
+test "a trip's times may stand still, but not go back by even a second" {
+  expect refusal(:stop_times, "23:47:00,23:48:00", "23:48:01,23:48:00")
+    == "stop_times.txt: trip 101-A goes back in time at stop_sequence 3"
+  expect refusal(:stop_times, "23:58:00,23:58:00,HOS", "23:47:59,23:58:00,HOS")
+    == "stop_times.txt: trip 101-A goes back in time at stop_sequence 4"
+  expect refusal(:stop_times, "23:58:00,23:58:00,HOS", "23:48:00,23:48:00,HOS") == "accepted"
+}
+
+test "each column of the calendar is its own day of the week" {
+  (column, day) = each(
+    ("monday", 4),
+    ("tuesday", 5),
+    ("wednesday", 6),
+    ("thursday", 7),
+    ("friday", 8),
+    ("saturday", 9),
+    ("sunday", 10),
+  )
+  others = weekday_columns.filter(it => it != column).join(",")
+  var files = sample_files()
+  files["calendar.txt"] = """
+    service_id,start_date,end_date,{column},{others}
+    DIARIO,20270104,20270110,1,0,0,0,0,0,0
+    """
+  service = parse(files).services["DIARIO"]
+  january = Date { year: 2027, month: 1, day: 1 }.through(Date { year: 2027, month: 1, day: 31 })
+  expect january.filter(it => service.runs_on(it)).map(it => Int(it.day)) == [day]
+}
+
+test "only a pickup_type of 1 turns riders away" {
+  pickup = each("", "0", "1", "2", "3")
+  var files = sample_files()
+  files["stop_times.txt"] = files["stop_times.txt"].replace("HOS,4,,1", "HOS,4,,{pickup}")
+  expect parse(files).trips["101-C"].visits[3].takes_riders == (pickup != "1")
+}
+
 test "stops with no times are spaced evenly between those that have them" {
   var files = sample_files()
   files["stop_times.txt"] = """
@@ -82,6 +132,12 @@ test "stops with no times are spaced evenly between those that have them" {
     == "stop_times.txt: trip 101-A needs times at its first and last stops"
 }
 
+test "a blank time is spaced by the driving, and not by a wait at the next stop" {
+  var files = sample_files()
+  files["stop_times.txt"] = files["stop_times.txt"].replace("23:38:00", "")
+  expect parse(files).trips["101-A"].visits[1].departure == 23h + 38m + 30s
+}
+
 test "blank times between the furthest times there are can't leave the service day" {
   var files = sample_files()
   files["stop_times.txt"] = """
@@ -93,6 +149,23 @@ test "blank times between the furthest times there are can't leave the service d
   expect parse(files) fails Invalid {
     reason: "stop_times.txt: trip 101-A goes back in time at stop_sequence 2",
   }
+}
+
+// Trip 101-A is made to wait five minutes at its first stop. A run starts when it leaves.
+test "a run is exact only if its own period says so" {
+  var files = sample_files()
+  files["stop_times.txt"] =
+    files["stop_times.txt"].replace("23:30:00,23:30:00", "23:25:00,23:30:00")
+  files["frequencies.txt"] = """
+    trip_id,start_time,end_time,headway_secs,exact_times
+    101-A,23:30:00,23:50:00,600,
+    101-A,23:50:00,24:00:00,600,1
+    101-A,24:00:00,24:01:00,600,0
+    101-A,25:00:00,25:00:00,600,1
+    """
+  trip = parse(files).trips["101-A"]
+  expect trip.shifts().map(shift => (shift, trip.is_exact(shift)))
+    == [(0s, false), (10m, false), (20m, true), (30m, false)]
 }
 
 test "a period of repeats has to move forward" {
