@@ -63,6 +63,40 @@ test "a relationship from a later standard isn't taken for a scheduled trip" {
   expect message.entities[0].trip_update?.relationship == :unrecognized
 }
 
+// A wrong code would survive a round trip, and could turn a canceled bus into a running one.
+test "each relationship has the code that GTFS Realtime gives it" {
+  trips = List.filled_by(10, code => {
+    message = decode(hex("{plain_header} 1209 0a0165 1a04 0a02 200{code}"))
+    message.entities[0].trip_update?.relationship else panic("it has an update")
+  })
+
+  expect trips == [
+    :scheduled,
+    :added,
+    :unscheduled,
+    :canceled,
+    :unrecognized,
+    :replacement,
+    :duplicated,
+    :deleted,
+    :new,
+    :unrecognized,
+  ]
+
+  stops = List.filled_by(5, code => {
+    message = decode(hex("{plain_header} 120b 0a0165 1a06 0a00 1202 280{code}"))
+    update = message.entities[0].trip_update else panic("it has an update")
+    update.stops[0].relationship
+  })
+
+  expect stops == [:scheduled, :skipped, :no_data, :unscheduled, :unrecognized]
+}
+
+test "a feed may be of version 1.0, and spell out that it's full and that nothing is deleted" {
+  expect decode(hex("0a09 0a03312e30 1000 1864 1205 0a0165 1000"))
+    == Message { kind: :full, timestamp: Instant { seconds: 100 }, entities: [Entity { id: "e" }] }
+}
+
 test "a message that can't be trusted is refused" {
   for (digits, reason) in [
     ("", "it has no header"),
