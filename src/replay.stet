@@ -27,6 +27,8 @@ pub data WrongEdition { name: Text, edition: Text }
 // fetched from being ignored as one from the future.
 pub fn present(clock: Moment, received: [Received]) -> Moment {
   claim clock <= result <= clock + 1m
+  claim every it in received { it.sent() <= result or it.sent() > clock + 1m }
+  claim result == clock or any it in received { it.sent() == result }
 
   received.map(it => it.sent()).filter(sent => clock < sent <= clock + clock_tolerance).max()
     else clock
