@@ -51,6 +51,13 @@ test "the window includes both of its ends" {
   expect scheduled_at("2027-01-08T23:48:01", 8m + 58s).is_empty()
 }
 
+test "buses that leave together are in the order of their trips' ids" {
+  var city = sample_timetable()
+  city.trips["100-Z"] = city.trips["101-A"]
+  expect scheduled_at("2027-01-08T23:48:00", 0s, city)
+    == ["23:48 100-Z 2027-01-08", "23:48 101-A 2027-01-08"]
+}
+
 test "a delay moves a bus into the window or out of it" {
   now = moment("2027-01-11T23:48:00-03:00")
   monday = friday.plus_days(3) else panic("that's a date")

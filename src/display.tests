@@ -1,8 +1,9 @@
 import ./feed_codec
-import ./fixtures { sample_timetable }
+import ./fixtures { friday, moment, sample_timetable, sao_paulo }
 import ./gtfs
 import ./model
 import ./replay
+import ./timetable { Run }
 
 test "from a feed's bytes to times and labels, the board agrees with the model" (
   world: model.World,
@@ -43,6 +44,24 @@ fn check_against_model(world: model.World) {
     scheduled: (it.scheduled - now) / 1m,
     label: label(it.status),
   })
+}
+
+// Route 202 is due at the square at 23:57 on Friday.
+test "a late bus's time, minutes and service day agree with a printed timetable" {
+  (delay, time, note) =
+    each((59s, "23:57", "on time"), (-1s, "23:56", "1 min early"), (5m, "00:02", "5 min late"))
+  scheduled = moment("2027-01-08T23:57:00-03:00")
+  query = Query { stop_id: "PRA", now: scheduled - 10m, window: 1h, stale_after: 5m }
+  run = Run { trip_id: "202-A", day: friday }
+  departure = Departure { run, position: 1, scheduled, status: :predicted(delay) }
+  expect cells(sample_timetable(), query, departure)
+    == [time, "202", "Hospital São José", "predicted", note]
+}
+
+test "a time has its date from 12 hours away, in either direction" {
+  noon = moment("2027-01-08T12:00:00-03:00")
+  expect [-12h, -12h + 1s, 12h - 1s, 12h].map(away => clock_time(sao_paulo(), noon + away, noon))
+    == ["2027-01-08 00:00", "00:00", "23:59", "2027-01-09 00:00"]
 }
 
 test "a name in the timetable can't send commands to the terminal" {

@@ -113,6 +113,19 @@ test "a wrong stop, time or timetable is refused" with scenarios {
   })
 }
 
+// Without its calendar_dates.txt, the board would promise buses on a holiday.
+test "an optional file that can't be read isn't taken for a missing one" with scenarios {
+  with_tool(() => {
+    write_file("city/calendar_dates.txt", concat(["service_id\n", [0xff]]))
+    expect run_command("board city PRA")
+      == refused(1, "city/calendar_dates.txt: it isn't UTF-8 text")
+
+    write_file("city/calendar_dates.txt", fixtures.sample_files()["calendar_dates.txt"])
+    write_file("city/frequencies.txt/inside", "")
+    expect run_command("board city PRA") == refused(2, "city/frequencies.txt: it's a folder")
+  })
+}
+
 const sample_feeds = embed "../samples/feeds/"
 
 // Encodes the sample feeds, and prints the square's board from all three, given out of order.
@@ -156,6 +169,15 @@ test "when the feed goes quiet, predictions go back to scheduled times" with sce
     ]
     expect sample_board("--at 2027-01-09T00:00 --stale-after 6m").stdout
       .contains("00:21  202      Terminal Central  predicted  4 min late")
+  })
+}
+
+test "unless told otherwise, a prediction is trusted for exactly five minutes" with scenarios {
+  with_tool(() => {
+    expect sample_board("--at 2027-01-08T23:59:00").stdout
+      .contains("00:21  202      Terminal Central  predicted")
+    expect sample_board("--at 2027-01-08T23:59:01").stdout
+      .contains("00:17  202      Terminal Central  scheduled")
   })
 }
 
