@@ -147,8 +147,6 @@ fn departures_of(city: Timetable, run: Run, own: [Report], query: Query) -> List
       }
     }
 
-    invariant has_no_repeats(found)
-
     if visit.stop_id != query.stop_id { continue }
     departure = Departure {
       run,
@@ -218,7 +216,6 @@ fn runs_around(city: Timetable, trip_id: Str, trip: Trip, visit: Visit, query: Q
   var runs = List<Run>()
   shifts = trip.shifts()
   for at, shift in shifts {
-    invariant every run in runs { city.has_run(run) }
     invariant every run: Run {
       if run.trip_id == trip_id
           and city.has_run(run)

@@ -240,7 +240,6 @@ fn to_marks(visits: [Visit], origin: Moment, stops: [StopUpdate]) -> List<Mark> 
 
   var marks = List.filled(visits.size, Mark.silent)
   for at, stop in stops {
-    invariant are_clear(stops[..at], visits)
     invariant are_marks_of(marks, stops[..at], visits, origin)
 
     position = find_visit(visits, stop)

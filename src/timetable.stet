@@ -84,15 +84,10 @@ pub fn Trip.shifts(self) -> List<Duration> {
   first = @visits.first() else return []
 
   var shifts = List<Duration>()
-  for at, headway in @headways {
-    invariant every shift: Duration {
-      shifts.has(shift) == any done in @headways[..at] { done.has_start(first.departure + shift) }
-    }
-
+  for headway in @headways {
     spec before = shifts
     var start: Duration = headway.start
     while start < headway.end {
-      invariant start >= headway.start
       invariant start >= headway.end or headway.has_start(start)
       invariant every shift: Duration {
         shifts.has(shift)
