@@ -10,7 +10,11 @@ const clock_tolerance = 1m
 // A message, and the name of the file that it came from.
 pub data Received { name: Text, message: Message }
 
-pub fn Received.sent(self) -> Moment { @message.timestamp.moment() }
+pub fn Received.sent(self) -> Moment {
+  claim result.micros() == @message.timestamp.seconds * 1_000_000
+
+  @message.timestamp.moment()
+}
 
 // What the feed has said about the trips that call at one stop.
 pub type Live {
