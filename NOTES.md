@@ -11,6 +11,11 @@
 - **When is a prediction stale?** Here, when it's more than five minutes old. An option changes that.
 - **Do cancellations and skipped stops go stale?** Here they don't. A terse feed says them once, and
   going back to "scheduled" would leave a rider waiting for a bus that isn't coming.
+- **Is the latest update the one that was sent last, or measured last?** Here it's the one sent
+  last. So an old measurement in a new message replaces a newer delay, and lifts a cancellation or a
+  skip.
+- **Should a skip count when the rest of its update doesn't fit the timetable?** Here it doesn't, as
+  the update may be for other stops than ours. Rule 7 then wins over rule 5, and there's a warning.
 
 ## Rules that must always hold
 
@@ -56,6 +61,7 @@ The board:
 
 - A row is shown if its time is within the window, ends included. Stale, skipped and canceled rows
   have their scheduled time, so they leave the board once that has passed.
+- Rows with the very same time are in the order of their trips' ids.
 - Seconds are dropped. A time that's 12 hours or more away also has its date.
 - A trip's last stop is listed as "ends here", and a stop with no pickup as "drop-off only".
 - A time is "approximate" if its headway isn't exact, or if the timetable leaves it blank. Blank

@@ -45,25 +45,45 @@ finer rules.
 
 ## What's proved, and what's tested
 
-Proved, of the updates that have been matched to the timetable and still stand:
+These are proved, from the decoded messages and the timetable as it was read, to the board's rows:
 
-- A time on the board only differs from the scheduled one by a fresh delay, given for the same trip
-  and service day, for the whole trip or at that visit or an earlier one.
-- A fresh delay in a trip's latest update reaches every later visit that isn't skipped, until that
-  update overrides it.
-- A canceled trip or a skipped visit never gets a prediction or passes as scheduled.
-- None of them comes from before the latest snapshot, from after the board's time, or from a message
-  that names another edition.
+- **Messages.** The latest snapshot counts, and then every change from its second onward, oldest
+  first. Nothing older counts, and nothing from after the board's time. The feed is refused exactly
+  when a message that counts names another edition.
+- **Updates.** Every update in those messages whose trip calls at the stop stands, in the order it
+  came, unless it doesn't fit the timetable or its entity is deleted later. No other does.
+- **Runs.** An update goes to a run that the timetable has, on the service day that it names and, if
+  the trip repeats, with the start time that it names. With no date, it goes to the nearest such run
+  within 12 hours. A stop is matched only when exactly one visit fits it.
+- **Stops.** A skipped stop is a skip, whatever times come with it. A clock time becomes the delay
+  that brings that very run there at that time. A departure outranks an arrival, and a time a delay.
+- **Delays.** A visit's time is decided by the last update on its run that gives or ends a delay
+  there or earlier on the trip. A later stop, another trip or another day never moves it. A delay
+  that's too old gives the scheduled time, labeled as scheduled.
+- **Skips and cancellations.** While one stands, the visit is never labeled as predicted or
+  scheduled. No other visit is shown as skipped or canceled.
+- **The board.** It has every visit to the stop whose time is in the window, once, with the soonest
+  first, and nothing else. A scheduled time counts from 12 hours before noon on its own service day,
+  however long ago that was and whether or not the clocks change.
 
-It's also proved that an update gets the service day that it names, and that a stop is matched only
-when exactly one visit fits it.
+Where the proofs stop:
 
-Only tested: decoding and encoding, reading the timetable and its dates, scheduled times around
-midnight and clock changes, choosing the day of an undated update, turning an update's times into
-delays, deletions, which earlier update fills in what the latest leaves unsaid, that no update or
-departure is left out, and the printed text. Boards from generated feeds are compared with a plain
-model. The field numbers are checked against bytes assembled by hand, and no real agency's feed has
-been tried.
+- They cover runs of the program that finish. A timetable with a broken reference would make it
+  panic, and it's only tested that the reader refuses one.
+- That no departure or fitting update is missed, and that the nearest run is chosen, is proved for a
+  time zone within a day of UTC. A test checks that of every zone that the program knows.
+- An update that doesn't fit is ignored whole, so a skip in it isn't shown. The warning is only
+  tested.
+- Each stage is proved by itself. That the command passes one's answer to the next is only tested.
+
+Also only tested: decoding and encoding, reading the timetable, reading dates and times from text,
+estimating blank times, the order of rows that tie, and the printed text apart from the choice of
+each row's time and label. That a timetable's times are in range is checked as it's read.
+
+The command's output is compared with a plain model, on generated feeds. They have repeating trips,
+a trip of two days, both clock changes, stops named either way, skips that carry times, editions,
+and messages that are tied, out of order or from the future. The field numbers are checked against
+bytes assembled by hand, and no real agency's feed has been tried.
 
 All input is held in memory. A board from 5 million stop times and 100,000 trip updates takes about
 1.5 seconds and 800 MB.
