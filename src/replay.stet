@@ -73,6 +73,17 @@ fn in_effect(received: [Received], now: Moment) -> List<Received> {
 
   var past = received.filter(it => it.sent() <= now)
   past.sort_by(it => (it.sent(), it.message.kind is :partial))
+
+  // The sort is stable. Without this step, the claim on ties needs a long search.
+  prove every later in 0..past.size {
+    every earlier in 0..later {
+      if past[earlier].sent() == past[later].sent()
+          and past[earlier].message.kind == past[later].message.kind {
+        appears_before(received, past[earlier], past[later])
+      }
+    }
+  }
+
   snapshot = past.find_last_where(it => it.message.kind is :full) else return past
   past.split_off(snapshot)
 }
