@@ -57,3 +57,24 @@ test "a cancellation stands until the trip is reported again, without its old de
   expect along([delay, cancellation, report([:silent, :silent, :delayed(4m)])])
     == [:scheduled, :scheduled, :predicted(4m), :predicted(4m)]
 }
+
+test "an old measurement that arrives late doesn't undo newer news" {
+  resent = report([:silent, :delayed(1m)], age: each(1s, 10m))
+  expect along([Report { ..report([]), is_canceled: true }, resent])[1] == :canceled(now)
+  expect along([report([:silent, :skipped]), resent])[1] == :skipped(now)
+  expect along([report([:delayed(9m)]), resent])[1] == :predicted(9m)
+  expect along([report([:no_data]), resent])[1] == :scheduled
+}
+
+test "an old measurement still counts where nothing newer is known" {
+  expect along([report([:skipped, :silent, :delayed(9m)]), report([:delayed(1m)], age: 1m)])
+    == [:skipped(now), :predicted(1m), :predicted(9m), :predicted(9m)]
+}
+
+// A dispatcher's decision can reach the feed after a newer position from the bus itself.
+test "a cancellation or a skip that's sent last counts, however old it is" {
+  running = report([:delayed(1m)])
+  expect along([running, Report { ..report([], age: 1h), is_canceled: true }])[0]
+    == :canceled(now - 1h)
+  expect along([running, report([:skipped], age: 1h)])[0] == :skipped(now - 1h)
+}
