@@ -64,15 +64,21 @@ spec fn gives(report: Report, delay: Duration, position: Int) -> Bool {
   not report.is_canceled and carries(report, delay, position)
 }
 
-// A report skips the visit, and no later one says that it's served.
-pub spec fn is_skipped(reports: [Report], run: Run, position: Int) -> Bool {
-  any at, report in reports {
-    report.run == run
-      and report.marks.get(position) == :skipped
-      and every later in at + 1..reports.size {
-        reports[later].run != run
-          or reports[later].marks.get(position) is none | some(:silent | :skipped)
-      }
+// The report at `at` cancels the run, and all later word that it's running was measured before it.
+spec fn cancellation_stands(reports: [Report], at: Int, run: Run) -> Bool {
+  report = reports.get(at) else return false
+  report.run == run and report.is_canceled and every later, other in reports {
+    if later > at and other.run == run and other.as_of >= report.as_of { other.is_canceled }
+  }
+}
+
+// The report at `at` skips the visit, and all later word that it's served was measured before it.
+spec fn skip_stands(reports: [Report], at: Int, run: Run, position: Int) -> Bool {
+  report = reports.get(at) else return false
+  report.run == run and report.marks.get(position) == :skipped and every later, other in reports {
+    if later > at and other.run == run and other.as_of >= report.as_of {
+      other.marks.get(position) is none | some(:silent | :skipped)
+    }
   }
 }
 
@@ -81,10 +87,14 @@ spec fn leaves_unsaid(report: Report, position: Int) -> Bool {
   not report.is_canceled and report.trip_delay is none and is_undisturbed(report, 0, position)
 }
 
-// No report on the run from `first` onward has anything to say about the visit's time.
-spec fn is_unsaid_from(reports: [Report], first: Int, run: Run, position: Int) -> Bool {
-  every at, report in reports {
-    if at >= first and report.run == run { leaves_unsaid(report, position) }
+// Of the reports that speak of the visit's time, the one at `at` was measured last. In a tie, it
+// came last.
+spec fn is_newest(reports: [Report], at: Int, run: Run, position: Int) -> Bool {
+  report = reports.get(at) else return false
+  report.run == run and not leaves_unsaid(report, position) and every other_at, other in reports {
+    if other.run == run and not leaves_unsaid(other, position) {
+      (other.as_of, other_at) <= (report.as_of, at)
+    }
   }
 }
 
@@ -97,26 +107,31 @@ pub fn status(reports: [Report], run: Run, position: Size, fresh_since: Moment) 
     }
   }
 
-  // Whatever the latest report on the run says about the visit is what's shown, except that a
-  // delay passes over a visit that's still skipped.
-  claim match reports.last_where(report => report.run == run) {
-    none => result == :scheduled
-    some(last) if last.is_canceled => result == :canceled(last.as_of)
-    some(last) if last.marks.get(position) == :skipped => result == :skipped(last.as_of)
-    some(last) => every delay: Duration {
-      if carries(last, delay, position) and not is_skipped(reports, run, position) {
-        result == if last.as_of >= fresh_since { :predicted(delay) } else { :stale(last.as_of) }
-      }
+  // Nobody is told to expect a bus that won't stop for them.
+  claim every at in 0..reports.size {
+    if cancellation_stands(reports, at, run) { result is :canceled(_) }
+  }
+
+  claim every at in 0..reports.size {
+    if skip_stands(reports, at, run, position) { result is :skipped(_) | :canceled(_) }
+  }
+
+  // Nobody is told to give up on one that's coming.
+  claim if result is :canceled(as_of) {
+    any at, report in reports {
+      report.as_of == as_of and cancellation_stands(reports, at, run)
     }
   }
 
-  // Where later reports say nothing of the visit's time, the last one that does still decides it,
-  // and its delay goes stale by its own age.
+  claim if result is :skipped(as_of) {
+    any at, report in reports {
+      report.as_of == as_of and skip_stands(reports, at, run, position)
+    }
+  }
+
+  // The newest word on the visit's time decides it, and its delay goes stale by its own age.
   claim every at, report in reports {
-    if result is :scheduled | :stale(_) | :predicted(_)
-        and report.run == run
-        and not leaves_unsaid(report, position)
-        and is_unsaid_from(reports, at + 1, run, position) {
+    if result is :scheduled | :stale(_) | :predicted(_) and is_newest(reports, at, run, position) {
       match result {
         :predicted(delay) => report.as_of >= fresh_since and gives(report, delay, position)
         :stale(as_of) => as_of == report.as_of
@@ -127,13 +142,8 @@ pub fn status(reports: [Report], run: Run, position: Size, fresh_since: Moment) 
     }
   }
 
-  claim if is_unsaid_from(reports, 0, run, position) { result is :scheduled | :skipped(_) }
-
-  // Nobody is told to expect a bus that will skip them, or to give up on one that's coming.
-  claim if is_skipped(reports, run, position) { result is :skipped(_) | :canceled(_) }
-  claim if result is :skipped(_) { is_skipped(reports, run, position) }
-  claim if result is :canceled(_) {
-    reports.last_where(report => report.run == run)?.is_canceled == true
+  claim if reports.all(report => report.run != run or leaves_unsaid(report, position)) {
+    result is :scheduled | :skipped(_)
   }
 
   latest = reports.last_where(it => it.run == run) else return :scheduled

@@ -249,25 +249,24 @@ fn surviving(history: [Sent]) -> List<(Name, Update, Int)> {
   kept
 }
 
-data Cell {
-  late: Int? = none,
-  measured: Int = 0,
-  is_skipped: Bool = false,
-  is_canceled: Bool = false,
-}
+// All but `late` are the minute at which that news was measured, or none if there's no such news.
+data Cell { late: Int? = none, measured: Int? = none, skipped: Int? = none, canceled: Int? = none }
+
+fn is_newer(known: Int?, measured: Int) -> Bool { known is some(minute) and minute > measured }
 
 fn write_forward(edit cells: [Cell], update: Update, measured: Int) {
   var late: Int? = update.delay, is_carrying = update.delay is not none
   for position, edit cell in cells {
-    cell.is_canceled = update.is_canceled
-    if update.is_canceled {
-      cell.late = none
-      continue
+    if not is_newer(cell.canceled, measured) {
+      cell.canceled = if update.is_canceled { measured } else { none }
     }
 
-    said = update.stops[position]
-    if said is not :nothing { cell.is_skipped = said is :skip(_) }
-    if said is :no_data(_) {
+    said = if update.is_canceled { Said.nothing } else { update.stops[position] }
+    if said is not :nothing and not is_newer(cell.skipped, measured) {
+      cell.skipped = if said is :skip(_) { measured } else { none }
+    }
+
+    if update.is_canceled or said is :no_data(_) {
       is_carrying = true
       late = none
     } else if said is :serve(times) {
@@ -279,7 +278,7 @@ fn write_forward(edit cells: [Cell], update: Update, measured: Int) {
       }
     }
 
-    if is_carrying {
+    if is_carrying and not is_newer(cell.measured, measured) {
       cell.late = late
       cell.measured = measured
     }
@@ -310,9 +309,9 @@ pub fn rows(world: World) -> List<Row> {
 }
 
 fn reading(cell: Cell, minute: Int, stale_after: Age) -> (Int, Text) {
-  if cell.is_canceled { return (minute, "CANCELED") }
-  if cell.is_skipped { return (minute, "SKIPPED") }
-  if cell.late is some(late) and cell.measured >= -stale_after {
+  if cell.canceled is not none { return (minute, "CANCELED") }
+  if cell.skipped is not none { return (minute, "SKIPPED") }
+  if cell.late is some(late) and cell.measured is some(measured) and measured >= -stale_after {
     return (minute + late, "predicted")
   }
 
