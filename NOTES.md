@@ -11,15 +11,12 @@
 - **When is a prediction stale?** Here, when it's more than five minutes old. An option changes that.
 - **Do cancellations and skipped stops go stale?** Here they don't. A terse feed says them once, and
   going back to "scheduled" would leave a rider waiting for a bus that isn't coming.
-- **Is the latest update the one that was sent last, or measured last?** Here it's the one sent
-  last. So an old measurement in a new message replaces a newer delay, and lifts a cancellation or a
-  skip.
 - **Should a skip count when the rest of its update doesn't fit the timetable?** Here it doesn't, as
   the update may be for other stops than ours. Rule 7 then wins over rule 5, and there's a warning.
 
 ## Rules that must always hold
 
-1. My bus is shown with the latest delay that was reported at or before my stop.
+1. My bus is shown with the most recently measured delay at or before my stop.
 2. A delay further down the line, on another trip or on another day never changes my time.
 3. What a new full snapshot leaves out is gone from the board.
 4. An old prediction is never passed off as live: I see the timetable's time, labeled as scheduled.
@@ -49,8 +46,11 @@ Updates:
 - A departure outranks an arrival, and a time outranks a delay. A trip's own delay holds from its
   first stop. A scheduled wait at a stop isn't assumed to absorb a delay.
 - A delay passes over a skipped stop, and ends at a stop with `no_data`.
-- A skip lasts until a later update mentions that visit. A cancellation lasts until any later update
-  on that run, and the delays from before it don't come back. A `deleted` trip shows as canceled.
+- Of two delays that were measured at the same time, the one that came last counts.
+- A skip or a cancellation counts when it comes, however old it is. Only an update that comes later,
+  and wasn't measured earlier, lifts it. For a skip, that update has to mention the visit. For a
+  cancellation, any on that run will do, and the delays that came before it don't come back.
+- A `deleted` trip shows as canceled.
 - An update is ignored whole if one of its stops is unknown, is given twice, or is visited twice and
   has no `stop_sequence`. A cancellation's stops aren't looked at.
 - Trips that the timetable lacks (added, duplicated, unscheduled and so on) get a warning and no row.

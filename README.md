@@ -57,11 +57,12 @@ These are proved, from the decoded messages and the timetable as it was read, to
   within 12 hours. A stop is matched only when exactly one visit fits it.
 - **Stops.** A skipped stop is a skip, whatever times come with it. A clock time becomes the delay
   that brings that very run there at that time. A departure outranks an arrival, and a time a delay.
-- **Delays.** A visit's time is decided by the last update on its run that gives or ends a delay
-  there or earlier on the trip. A later stop, another trip or another day never moves it. A delay
-  that's too old gives the scheduled time, labeled as scheduled.
+- **Delays.** Of the updates on a run since any cancellation, a visit's time is decided by the most
+  recently measured one that gives or ends a delay there or earlier on the trip. A later stop,
+  another trip or another day never moves it. A delay that's too old gives the scheduled time,
+  labeled as scheduled.
 - **Skips and cancellations.** While one stands, the visit is never labeled as predicted or
-  scheduled. No other visit is shown as skipped or canceled.
+  scheduled, and an older measurement never lifts one. No other visit is skipped or canceled.
 - **The board.** It has every visit to the stop whose time is in the window, once, with the soonest
   first, and nothing else. A scheduled time counts from 12 hours before noon on its own service day,
   however long ago that was and whether or not the clocks change.

@@ -40,8 +40,10 @@ fn Report.timing(self, position: Size) -> Timing {
   }
 }
 
-fn Report.mentions(self, position: Size) -> Bool {
-  @marks.get(position) is some(mark) and mark is not :silent
+// Returns none if the report doesn't mention the visit.
+fn Report.skips(self, position: Size) -> Bool? {
+  mark = try @marks.get(position)
+  if mark is :silent { none } else { mark is :skipped }
 }
 
 // No mark from `first` through `last` replaces a delay.
@@ -87,13 +89,19 @@ spec fn leaves_unsaid(report: Report, position: Int) -> Bool {
   not report.is_canceled and report.trip_delay is none and is_undisturbed(report, 0, position)
 }
 
-// Of the reports that speak of the visit's time, the one at `at` was measured last. In a tie, it
-// came last.
-spec fn is_newest(reports: [Report], at: Int, run: Run, position: Int) -> Bool {
+// The report at `at` speaks of the visit's time, and the run hasn't been canceled since it came.
+spec fn timing_stands(reports: [Report], at: Int, run: Run, position: Int) -> Bool {
   report = reports.get(at) else return false
-  report.run == run and not leaves_unsaid(report, position) and every other_at, other in reports {
-    if other.run == run and not leaves_unsaid(other, position) {
-      (other.as_of, other_at) <= (report.as_of, at)
+  report.run == run and not leaves_unsaid(report, position) and every later, other in reports {
+    if later > at and other.run == run { not other.is_canceled }
+  }
+}
+
+// Of those reports, the one at `at` was measured last. In a tie, it came last.
+spec fn is_newest(reports: [Report], at: Int, run: Run, position: Int) -> Bool {
+  timing_stands(reports, at, run, position) and every other_at, other in reports {
+    if timing_stands(reports, other_at, run, position) {
+      (other.as_of, other_at) <= (reports[at].as_of, at)
     }
   }
 }
@@ -146,15 +154,72 @@ pub fn status(reports: [Report], run: Run, position: Size, fresh_since: Moment) 
     result is :scheduled | :skipped(_)
   }
 
-  latest = reports.last_where(it => it.run == run) else return :scheduled
-  if latest.is_canceled { return :canceled(latest.as_of) }
-
-  if reports.last_where(it => it.run == run and it.mentions(position)) is some(mention) {
-    if mention.marks[position] is :skipped { return :skipped(mention.as_of) }
+  if standing_since(reports, run, it => it.is_canceled) is some(as_of) { return :canceled(as_of) }
+  if standing_since(reports, run, it => it.skips(position)) is some(as_of) {
+    return :skipped(as_of)
   }
 
-  timed = reports.last_where(it => it.run == run and it.timing(position) is not :unsaid)
-    else return :scheduled
+  timed = reports[find_newest_timing(reports, run, position) else return :scheduled]
   :delayed(delay) = timed.timing(position) else return :scheduled
   if timed.as_of < fresh_since { :stale(timed.as_of) } else { :predicted(delay) }
+}
+
+// The time of the last report that says that something is so, and hasn't been taken back. That
+// takes a report that came later, and wasn't measured earlier.
+fn standing_since(reports: [Report], run: Run, says: fn(Report) -> Bool?) -> Moment? {
+  claim match result {
+    some(as_of) => any at, report in reports {
+      report.as_of == as_of and stands(reports, at, run, says)
+    }
+    none => every at in 0..reports.size { not stands(reports, at, run, says) }
+  }
+
+  var denied: Moment? = none
+  for at, report in reverse reports {
+    invariant every later in at..reports.size { not stands(reports, later, run, says) }
+    invariant every other in reports[at..] {
+      if other.run == run and says(other) == false {
+        denied is some(moment) and other.as_of <= moment
+      }
+    }
+
+    invariant denied is none or any other in reports[at..] {
+      other.run == run and says(other) == false and other.as_of == denied
+    }
+
+    if report.run != run or (denied is some(moment) and report.as_of <= moment) { continue }
+    is_so = says(report) else continue
+    if is_so { return report.as_of }
+    denied = report.as_of
+  }
+
+  none
+}
+
+spec fn stands(reports: [Report], at: Int, run: Run, says: fn(Report) -> Bool?) -> Bool {
+  report = reports.get(at) else return false
+  report.run == run and says(report) == true and every later, other in reports {
+    if later > at and other.run == run and other.as_of >= report.as_of { says(other) != false }
+  }
+}
+
+fn find_newest_timing(reports: [Report], run: Run, position: Size) -> Size? {
+  claim match result {
+    some(at) => is_newest(reports, at, run, position)
+    none => reports.all(report => report.run != run or leaves_unsaid(report, position))
+  }
+
+  var newest: Size? = none
+  for at, report in reports {
+    invariant match newest {
+      some(best) => is_newest(reports[..at], best, run, position)
+      none => reports[..at].all(done => done.run != run or leaves_unsaid(done, position))
+    }
+
+    if report.run != run or report.timing(position) is :unsaid { continue }
+    is_outdated = newest is some(best) and reports[best].as_of > report.as_of
+    if report.is_canceled or not is_outdated { newest = at }
+  }
+
+  newest
 }

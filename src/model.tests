@@ -278,7 +278,7 @@ fn write_forward(edit cells: [Cell], update: Update, measured: Int) {
       }
     }
 
-    if is_carrying and not is_newer(cell.measured, measured) {
+    if update.is_canceled or (is_carrying and not is_newer(cell.measured, measured)) {
       cell.late = late
       cell.measured = measured
     }
