@@ -33,6 +33,24 @@ test "an update with no date reaches exactly 12 hours from either end of a run" 
   expect matched(weekday, each("2027-01-09T12:31", "2027-01-11T11:49")) fails Unmatched { .. }
 }
 
+// Route 202 runs from 23:45 to 00:30, so until Friday's noon has passed, Thursday's run is nearer.
+test "an update with no date isn't pinned on a run that its own clock times rule out" {
+  event = "\"{each("arrival", "departure")}\": " + `{"time": "2027-01-08T23:59:00-03:00"}`
+  update = circular(`{"stop_sequence": 20, ` + event + "}")
+  report = matched(update, "2027-01-08T12:00")
+  expect report.run.day == friday and report.marks[1] == :delayed(2m)
+  expect matched(update, "2027-01-08T11:00") fails Unmatched { .. }
+}
+
+test "a clock time tells apart two runs that are both under way" {
+  var city = sample_timetable()
+  city.trips["202-A"].visits[4].arrival += 24h
+  city.trips["202-A"].visits[4].departure += 24h
+  departure = Event { time: feed.Instant.read("2027-01-08T23:59:00-03:00") }
+  update = TripUpdate { trip_id: "202-A", stops: [StopUpdate { stop_sequence: 20, departure }] }
+  expect to_report(city, "e", update, moment("2027-01-08T23:55:00-03:00")).run.day == friday
+}
+
 test "an update with a date means that day's run" {
   expect matched(`{"trip_id": "202-A", "start_date": "20270109"}`).run.day == saturday
 }
