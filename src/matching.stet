@@ -28,6 +28,13 @@ pub fn to_report(city: Timetable, entity_id: Str, update: TripUpdate, sent: Mome
     is_nearest(city, update, result.as_of, result.run)
   }
 
+  // Guessing the day never makes up a bus that's a day late or early.
+  claim if succeeds and update.start_date is none {
+    every mark in result.marks {
+      if mark is :delayed(delay) { delay.abs() <= 12h or states_delay(update, delay) }
+    }
+  }
+
   // Sending an old measurement again doesn't make it fresh, and nor does dating it in the future.
   claim if succeeds { result.as_of <= sent }
   claim if succeeds and update.timestamp is some(measured) { result.as_of <= measured.moment() }
@@ -64,6 +71,13 @@ pub fn to_report(city: Timetable, entity_id: Str, update: TripUpdate, sent: Mome
       city.origin(run),
       if is_canceled { [] } else { update.stops[..] },
     ),
+  }
+}
+
+spec fn states_delay(update: TripUpdate, delay: Duration) -> Bool {
+  any stop in update.stops {
+    (stop.arrival?.delay is some(arriving) and delay == arriving * 1s)
+      or (stop.departure?.delay is some(leaving) and delay == leaving * 1s)
   }
 }
 

@@ -51,6 +51,28 @@ test "a clock time tells apart two runs that are both under way" {
   expect to_report(city, "e", update, moment("2027-01-08T23:55:00-03:00")).run.day == friday
 }
 
+type HalfDay = Int where -720 <= it <= 720
+
+// Route 202 is due at the square at 23:57 every night. The times are minutes from Friday's noon.
+test "a clock time with no date goes to the run that's due nearest to it, or to none" (
+  sent: HalfDay,
+  leaves: HalfDay,
+) {
+  noon = moment("2027-01-08T12:00:00-03:00")
+  departure = Event { time: feed.Instant { seconds: noon.seconds() + leaves * 60 } }
+  update = TripUpdate { trip_id: "202-A", stops: [StopUpdate { stop_sequence: 20, departure }] }
+  could_be_thursday = sent <= 30 and leaves <= -3
+  could_be_friday = sent >= -15 and leaves >= -3
+
+  report = to_report(sample_timetable(), "e", update, noon + sent * 1m) catch _ {
+    expect not could_be_thursday and not could_be_friday
+    return
+  }
+
+  expect (report.run.day.day == 7 and could_be_thursday)
+    or (report.run.day == friday and could_be_friday)
+}
+
 test "an update with a date means that day's run" {
   expect matched(`{"trip_id": "202-A", "start_date": "20270109"}`).run.day == saturday
 }
