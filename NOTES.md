@@ -42,7 +42,8 @@ Updates:
 
 - An update's age counts from its own timestamp, or from its message's if that's earlier or the only
   one. Sending a skip doesn't refresh an earlier delay.
-- With no `start_date`, it means the run that's nearest to that time, if one is within 12 hours.
+- With no `start_date`, it means the run that's nearest to that time, or in a tie the earlier. The
+  run has to be within 12 hours of it, and no clock time may make it over 12 hours late or early.
 - A departure outranks an arrival, and a time outranks a delay. A trip's own delay holds from its
   first stop. A scheduled wait at a stop isn't assumed to absorb a delay.
 - A delay passes over a skipped stop, and ends at a stop with `no_data`.

@@ -54,7 +54,8 @@ These are proved, from the decoded messages and the timetable as it was read, to
   came, unless it doesn't fit the timetable or its entity is deleted later. No other does.
 - **Runs.** An update goes to a run that the timetable has, on the service day that it names and, if
   the trip repeats, with the start time that it names. With no date, it goes to the nearest such run
-  within 12 hours. A stop is matched only when exactly one visit fits it.
+  within 12 hours, and never to one that its clock times would make over 12 hours late or early. A
+  stop is matched only when exactly one visit fits it.
 - **Stops.** A skipped stop is a skip, whatever times come with it. A clock time becomes the delay
   that brings that very run there at that time. A departure outranks an arrival, and a time a delay.
 - **Delays.** Of the updates on a run since any cancellation, a visit's time is decided by the most

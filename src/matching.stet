@@ -6,7 +6,8 @@ import ./feed { Event, StopUpdate, TripUpdate }
 import ./forecast { Mark, Report }
 import ./timetable { Run, Timetable, Trip, Visit }
 
-// An update with no date is only taken to mean a run that's this close to it.
+// An update with no date is only taken to mean a run that's this close to it, and to each of its
+// clock times.
 const undated_reach = 12h
 
 pub data Unmatched { reason: Text }
@@ -66,12 +67,13 @@ pub fn to_report(city: Timetable, entity_id: Str, update: TripUpdate, sent: Mome
     as_of,
     is_canceled,
     trip_delay: update.delay.map(seconds => Duration.from_seconds(seconds)),
-    marks: to_marks(
-      city.trip(run).visits,
-      city.origin(run),
-      if is_canceled { [] } else { update.stops[..] },
-    ),
+    marks: to_marks(city.trip(run).visits, city.origin(run), stops_to_read(update)),
   }
+}
+
+// A cancellation counts whatever its stops say.
+fn stops_to_read(update: TripUpdate) -> [StopUpdate] {
+  if update.relationship is :scheduled { update.stops[..] } else { [] }
 }
 
 spec fn states_delay(update: TripUpdate, delay: Duration) -> Bool {
@@ -122,7 +124,7 @@ pub spec fn could_mean(city: Timetable, update: TripUpdate, as_of: Moment, run: 
     and sets_out_at(trip, run.shift, update.start_time)
     and match update.start_date {
       some(text) => calendar.parse_date(text) == run.day
-      none => is_in_reach(city, trip, run, as_of)
+      none => is_in_reach(city, trip, run, as_of, stops_in_force(update))
     }
 }
 
@@ -133,11 +135,35 @@ spec fn sets_out_at(trip: Trip, shift: Duration, start_time: Str?) -> Bool {
       and calendar.parse_time(text) == first.departure + shift)
 }
 
-spec fn is_in_reach(city: Timetable, trip: Trip, run: Run, as_of: Moment) -> Bool {
+spec fn is_in_reach(
+  city: Timetable,
+  trip: Trip,
+  run: Run,
+  as_of: Moment,
+  stops: [StopUpdate],
+) -> Bool {
   not trip.visits.is_empty()
     and city.services.get(trip.service_id) is some(service)
     and service.runs_on(run.day)
     and time_away(city, trip, run, as_of) <= 12h
+    and are_times_in_reach(stops, trip.visits, calendar.day_start(city.zone, run.day) + run.shift)
+}
+
+// No clock time that counts would make the run more than 12 hours late or early.
+spec fn are_times_in_reach(stops: [StopUpdate], visits: [Visit], origin: Moment) -> Bool {
+  every stop in stops {
+    every visit in visits {
+      (event, due) = if is_timed(stop.departure) {
+        (stop.departure, visit.departure)
+      } else {
+        (stop.arrival, visit.arrival)
+      }
+
+      if names(stop, visit) and stop.relationship is :scheduled and event?.time is some(instant) {
+        (instant.moment() - (origin + due)).abs() <= 12h
+      }
+    }
+  }
 }
 
 // How long it is until the run sets out, or since it ended. It's zero while the run is under way.
@@ -172,7 +198,8 @@ fn find_run(city: Timetable, update: TripUpdate, as_of: Moment) -> Run {
   trip = city.trips.get(trip_id)
     else fail Unmatched { reason: "trip {trip_id} isn't in the timetable" }
   shift = find_shift(trip_id, trip, update.start_time)
-  date = update.start_date else return nearest_run(city, trip_id, trip, shift, as_of)
+  date = update.start_date
+    else return nearest_run(city, trip_id, trip, shift, as_of, stops_to_read(update))
   day = calendar.parse_date(date) else fail Unmatched { reason: "{date} isn't a date" }
   if not city.runs_on(trip, day) {
     fail Unmatched { reason: "trip {trip_id} doesn't run on {day}" }
@@ -198,15 +225,24 @@ fn find_shift(trip_id: Str, trip: Trip, start_time: Str?) -> Duration {
 }
 
 // Of two runs that are equally near, this takes the earlier.
-fn nearest_run(city: Timetable, trip_id: Str, trip: Trip, shift: Duration, as_of: Moment) -> Run {
+fn nearest_run(
+  city: Timetable,
+  trip_id: Str,
+  trip: Trip,
+  shift: Duration,
+  as_of: Moment,
+  stops: [StopUpdate],
+) -> Run {
   proved require trip.has_shift(shift)
   claim if succeeds {
-    result.trip_id == trip_id and result.shift == shift and is_in_reach(city, trip, result, as_of)
+    result.trip_id == trip_id
+      and result.shift == shift
+      and is_in_reach(city, trip, result, as_of, stops)
   }
 
   claim every day: Date {
     other = Run { trip_id, day, shift }
-    if calendar.is_realistic(city.zone) and is_in_reach(city, trip, other, as_of) {
+    if calendar.is_realistic(city.zone) and is_in_reach(city, trip, other, as_of, stops) {
       succeeds
         and (time_away(city, trip, result, as_of), result.day)
           <= (time_away(city, trip, other, as_of), day)
@@ -221,24 +257,29 @@ fn nearest_run(city: Timetable, trip_id: Str, trip: Trip, shift: Duration, as_of
   days = calendar.days_starting_around(earliest, latest)
   prove every day: Date {
     run = Run { trip_id, day, shift }
-    if calendar.is_realistic(city.zone) and is_in_reach(city, trip, run, as_of) { days.has(day) }
+    if calendar.is_realistic(city.zone) and is_in_reach(city, trip, run, as_of, stops) {
+      days.has(day)
+    }
   }
 
   var candidates = List<(Duration, Date)>()
   for at, day in days {
     invariant every found in candidates {
       run = Run { trip_id, day: found.1, shift }
-      is_in_reach(city, trip, run, as_of) and found.0 == time_away(city, trip, run, as_of)
+      is_in_reach(city, trip, run, as_of, stops) and found.0 == time_away(city, trip, run, as_of)
     }
 
     invariant every done in days[..at] {
       run = Run { trip_id, day: done, shift }
-      if is_in_reach(city, trip, run, as_of) {
+      if is_in_reach(city, trip, run, as_of, stops) {
         candidates.has((time_away(city, trip, run, as_of), done))
       }
     }
 
-    elapsed = as_of - city.origin(Run { trip_id, day, shift })
+    origin = city.origin(Run { trip_id, day, shift })
+    if stops.any(stop => trip.visits.any(visit => rules_out(stop, visit, origin))) { continue }
+
+    elapsed = as_of - origin
     distance = max(max(first.departure - elapsed, elapsed - last.arrival), 0s)
     if city.runs_on(trip, day) and distance <= undated_reach { candidates.push((distance, day)) }
   }
@@ -246,6 +287,13 @@ fn nearest_run(city: Timetable, trip_id: Str, trip: Trip, shift: Duration, as_of
   (_, day) = candidates.min()
     else fail Unmatched { reason: "it has no start_date, and trip {trip_id} isn't near its time" }
   Run { trip_id, day, shift }
+}
+
+// The stop has a clock time that's too far off to be for this run's visit.
+fn rules_out(stop: StopUpdate, visit: Visit, origin: Moment) -> Bool {
+  if stop.relationship is not :scheduled or not fits(stop, visit) { return false }
+  (event, scheduled) = deciding_event(stop, visit, origin)
+  event?.time is some(instant) and (instant.moment() - scheduled).abs() > undated_reach
 }
 
 fn to_marks(visits: [Visit], origin: Moment, stops: [StopUpdate]) -> List<Mark> {
@@ -348,7 +396,8 @@ fn find_visit(visits: [Visit], stop: StopUpdate) -> Size {
 }
 
 fn fits(stop: StopUpdate, visit: Visit) -> Bool {
-  (stop.stop_sequence is none or stop.stop_sequence == visit.sequence)
+  (stop.stop_sequence is not none or stop.stop_id is not none)
+    and (stop.stop_sequence is none or stop.stop_sequence == visit.sequence)
     and (stop.stop_id is none or stop.stop_id == visit.stop_id)
 }
 
@@ -367,13 +416,21 @@ fn to_mark(visit: Visit, origin: Moment, stop: StopUpdate) -> Mark {
     :skipped => :skipped
     :no_data => :no_data
     :scheduled => {
-      delay = delay_of(stop.departure, origin + visit.departure)
-        else delay_of(stop.arrival, origin + visit.arrival)
-      if delay is some(known) { :delayed(known) } else { :served }
+      (event, scheduled) = deciding_event(stop, visit, origin)
+      if delay_of(event, scheduled) is some(delay) { :delayed(delay) } else { :served }
     }
     :unscheduled | :unrecognized => fail Unmatched {
       reason: "{stop.relationship.name} stops aren't supported",
     }
+  }
+}
+
+// The departure, or if that says nothing the arrival, with the time that the timetable gives it.
+fn deciding_event(stop: StopUpdate, visit: Visit, origin: Moment) -> (Event?, Moment) {
+  if stop.departure?.time is none and stop.departure?.delay is none {
+    (stop.arrival, origin + visit.arrival)
+  } else {
+    (stop.departure, origin + visit.departure)
   }
 }
 
