@@ -1,6 +1,8 @@
 // These tests run the real main on a simulated machine.
 import tasks
-import server/scenarios { CommandResult, check_all_or_nothing, read_file, run_command, write_file }
+import server/scenarios {
+  CommandResult, check_all_or_nothing, read_file, read_file_bytes, run_command, write_file,
+}
 import ./fixtures
 import ./model
 
@@ -189,6 +191,20 @@ test "a new snapshot clears the delay, the skip and the cancellation that it omi
       "00:28  101      Universidade      scheduled  Fri service",
       "00:35  Corujão  Terminal Central  scheduled",
     ]
+  })
+}
+
+test "messages that are joined together, as by cat, aren't taken for one" with scenarios {
+  with_tool(() => {
+    _ = sample_board("--at 2027-01-09T00:05")
+    var joined = List<u8>()
+    for name in ["2-changes.pb", "3-snapshot.pb"] {
+      joined.extend(read_file_bytes(name) else panic("it was just encoded"))
+    }
+
+    write_file("all.pb", joined)
+    expect run_command("board city PRA all.pb --at 2027-01-09T00:05")
+      == refused(1, "all.pb isn't a valid feed message: it holds more than one message")
   })
 }
 
