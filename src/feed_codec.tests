@@ -52,6 +52,16 @@ test "every field has the number that GTFS Realtime gives it" {
 
 test "a message reads back" (message: Message) { expect decode(encode(message)) == message }
 
+test "no two messages read as one" (first: Message, second: Message) {
+  expect decode(encode(first) + encode(second)) fails Malformed {
+    reason: "it holds more than one message",
+  }
+}
+
+test "one message's header may come in parts" {
+  expect decode(hex("0a05 0a03322e30 0a02 1864")) == decode(hex(plain_header))
+}
+
 test "vehicle positions and extensions are passed over" {
   message = decode(hex("{plain_header} 1207 0a0176 22020801 c03e01"))
   expect message.kind == :full
