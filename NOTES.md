@@ -35,7 +35,8 @@ Messages:
 - A message from after the board's time is ignored, with a warning. Without `--at`, the board's time
   moves on by up to a minute to meet a feed whose clock is ahead.
 - A message that names no edition is accepted. One that names an edition that the timetable doesn't
-  is refused, unless a later snapshot has replaced it. A damaged message is always refused.
+  is refused, unless a later snapshot has replaced it. A damaged message is always refused, and so
+  are several that are joined in one file.
 - Deleting an entity withdraws all that was said under its id.
 
 Updates:

@@ -10,6 +10,9 @@ pub fn decode(bytes: [u8]) -> Message {
     fail Malformed { reason: "format version {version} isn't supported" }
   }
 
+  // Messages that are joined end to end would merge, and all get the last one's timestamp.
+  if header.count(3) > 1 { fail Malformed { reason: "it holds more than one message" } }
+
   code = header.int(2) else feed.Kind.full.code
   Message {
     kind: feed.Kind.all.first_where(kind => kind.code == code)

@@ -67,6 +67,8 @@ fn wrong_type(number: FieldNumber) -> Malformed {
   Malformed { reason: "field {number} has the wrong wire type" }
 }
 
+pub fn Fields.count(self, number: FieldNumber) -> Int { @all.count(each => each.number == number) }
+
 // Reads a varint as 64 bits of two's complement, which is how int32 and int64 are sent.
 pub fn Fields.int(self, number: FieldNumber) -> Int? {
   field = try @all.last_where(each => each.number == number)
