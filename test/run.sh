@@ -29,5 +29,11 @@ expect_exit 1 "$PROGRAM" decode sample.json
 expect_exit 2 "$PROGRAM" decode missing
 expect_text err 'no such file or folder'
 
+# Output that's lost is a file that can't be written.
+to_full_disk() { "$PROGRAM" "$@" > /dev/full; }
+expect_exit 2 to_full_disk encode sample.json
+expect_exit 2 to_full_disk decode sample.pb
+expect_text err 'busboard: standard output: the disk is full'
+
 expect_exit 0 "$PROGRAM" --help
 expect_text out usage
