@@ -131,11 +131,16 @@ fn encode_sample(sample: cli.FileOrDash, options: EncodeOptions) {
   io.save_or_print(out, add => add(feed_codec.encode(message)))
 }
 
+fn print_message(file: cli.FileOrDash) {
+  text = json.pretty(json.encode(read_message(file)))
+  io.with_stdout(add => add("{text}\n"))
+}
+
 fn run(command: Command) {
   match command {
     :board(options) => print_board(options)
     :encode(sample, options) => encode_sample(sample, options)
-    :decode(file) => Console.print(json.pretty(json.encode(read_message(file))))
+    :decode(file) => print_message(file)
   }
 }
 
