@@ -29,6 +29,12 @@ expect_exit 1 "$PROGRAM" decode sample.json
 expect_exit 2 "$PROGRAM" decode missing
 expect_text err 'no such file or folder'
 
+# A sample on standard input is as safe as one that's named.
+expect_exit 0 "$PROGRAM" encode - -o sample.pb < sample.json
+expect_exit 2 "$PROGRAM" encode - -o sample.json < sample.json
+expect_text err '--out would overwrite the sample'
+"$PROGRAM" encode sample.json | cmp - sample.pb
+
 # Output that's lost is a file that can't be written.
 to_full_disk() { "$PROGRAM" "$@" > /dev/full; }
 expect_exit 2 to_full_disk encode sample.json
