@@ -117,13 +117,22 @@ fn print_board(options: BoardOptions) {
   io.with_stdout(add => add(display.render(city, query, live.last_heard, departures)))
 }
 
-fn encode_sample(sample: cli.FileOrDash, options: EncodeOptions) {
-  out = options.out?.path()
-  if sample.path() is some(from) and out is some(to) and io.is_same_file(from, to) {
-    fail Failure.bad_usage("--out would overwrite the sample")
+// Refuses a sample that's the same file as `out`, whether it's named or on standard input.
+fn read_sample(sample: cli.FileOrDash, out: Path?) -> List<u8> {
+  overwrite = Failure.bad_usage("--out would overwrite the sample")
+  if sample.path() is some(from) {
+    if out is some(to) and io.is_same_file(from, to) { fail overwrite }
+  } else if out is some(to) and io.open_stdin() is some(file) {
+    if io.stat(to) is some(existing) and existing.is_same_file(file.stat()) { fail overwrite }
+    return file.read_all()
   }
 
-  source = io.reader_or_stdin(sample.path()).read_all()
+  io.reader_or_stdin(sample.path()).read_all()
+}
+
+fn encode_sample(sample: cli.FileOrDash, options: EncodeOptions) {
+  out = options.out?.path()
+  source = read_sample(sample, out)
   message = json.decode_strict<feed.Message>(source) catch e {
     fail Failure.bad_input("{sample.text()} isn't a valid sample: {e}")
   }
