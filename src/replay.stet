@@ -18,12 +18,10 @@ pub fn Received.sent(self) -> Moment {
 
 // What the feed has said about the trips that call at one stop.
 pub type Live {
-  pub readonly reports: List<Report> = [],
-  pub last_heard: Moment? = none,
-  pub warnings: List<Text> = [],
-  entity_ids: Set<Text> = Set(),  // Of the reports, so that most deletions need no search.
+  pub readonly reports: List<Report>,
+  pub readonly last_heard: Moment?,
+  pub readonly warnings: List<Text>,
 }
-  claim every report in @reports { @entity_ids.has(report.entity_id) }
 
 pub data WrongEdition { name: Text, edition: Text }
 
@@ -129,26 +127,24 @@ pub fn combine(city: Timetable, stop_id: Str, received: [Received], now: Moment)
     loses_nothing(city, stop_id, in_effect(received, now), result.reports)
   }
 
-  var live = Live {}
   sources = in_effect(received, now)
-  for at, source in sources {
-    invariant every done in sources[..at] { not is_for_another_edition(city, done) }
-    invariant identical(live.reports, after_messages(city, stop_id, sources[..at]))
-    invariant live.last_heard == sources[..at].last()?.sent()
-    invariant every report in live.reports {
-      any done in sources[..at] { is_source(city, done, report) }
-    }
 
-    live.apply(city, stop_id, source)
+  // Another edition may use the same ids for other trips, so nothing in its message can be trusted.
+  for source in sources {
+    if source.message.edition is some(edition) and city.edition != edition {
+      fail WrongEdition { name: source.name, edition }
+    }
   }
 
+  var warnings = List<Text>()
+  reports = standing_reports(city, stop_id, sources, edit warnings)
   for source in received {
     if source.sent() > now {
-      live.warnings.push("{source.name} is ignored, as it's from after the board's time")
+      warnings.push("{source.name} is ignored, as it's from after the board's time")
     }
   }
 
-  live
+  Live { reports, last_heard: sources.last()?.sent(), warnings }
 }
 
 spec fn is_for_another_edition(city: Timetable, source: Received) -> Bool {
@@ -234,47 +230,84 @@ fn report_of(city: Timetable, stop_id: Str, entity: Entity, sent: Moment) -> Rep
   matching.to_report(city, entity.id, update, sent) catch _ { return none }
 }
 
-fn Live.apply(edit self, city: Timetable, stop_id: Str, source: Received) {
-  claim fails == is_for_another_edition(city, source)
-  claim if succeeds {
-    @last_heard == source.sent()
-      and identical(
-        @reports,
-        after_entities(city, stop_id, old @reports, source.message.entities, source.sent()),
-      )
+// This goes from the last entity to the first, so that it meets each deletion before the reports
+// that it withdraws, and never has to search for them.
+fn standing_reports(
+  city: Timetable,
+  stop_id: Str,
+  sources: [Received],
+  edit warnings: List<Text>,
+) -> List<Report> {
+  claim identical(result, after_messages(city, stop_id, sources))
+  claim every report in result {
+    any source in sources { is_source(city, source, report) }
   }
 
-  claim every report in @reports {
-    (old @reports).has(report) or is_source(city, source, report)
-  }
-
-  // Another edition may use the same ids for other trips, so nothing in the message can be trusted.
-  if source.message.edition is some(edition) and city.edition != edition {
-    fail WrongEdition { name: source.name, edition }
-  }
-
-  @last_heard = source.sent()
-  entities = source.message.entities
-  for at, entity in entities {
-    invariant every report in @reports { @entity_ids.has(report.entity_id) }
+  spec all = after_messages(city, stop_id, sources)
+  var reports = List<Report>(), ignored = List<Text>(), deleted = Set<Text>()
+  for source_at, source in reverse sources {
     invariant identical(
-      @reports,
-      after_entities(city, stop_id, old @reports, entities[..at], source.sent()),
+      all,
+      without(after_messages(city, stop_id, sources[..source_at]), deleted) + reports.reversed(),
     )
-
-    if entity.is_deleted {
-      if @entity_ids.swap_remove(entity.id) {
-        @reports.retain(report => report.entity_id != entity.id)
-      }
-    } else if entity.trip_update is some(update) and may_concern(city, stop_id, update) {
-      report = matching.to_report(city, entity.id, update, source.sent()) catch e {
-        @warnings.push("{source.name}: entity {entity.id} is ignored: {e.reason}")
-        continue
-      }
-
-      @entity_ids.add(entity.id)
-      @reports.push(report)
+    invariant every report in reports {
+      any it in sources { is_source(city, it, report) }
     }
+
+    spec earlier = after_messages(city, stop_id, sources[..source_at])
+    entities = source.message.entities
+    for at, entity in reverse entities {
+      invariant identical(
+        all,
+        without(after_entities(city, stop_id, earlier, entities[..at], source.sent()), deleted)
+          + reports.reversed(),
+      )
+      invariant every report in reports {
+        any it in sources { is_source(city, it, report) }
+      }
+
+      spec before = after_entities(city, stop_id, earlier, entities[..at], source.sent())
+      spec after = after_entities(city, stop_id, earlier, entities[..at + 1], source.sent())
+      if entity.is_deleted {
+        spec old_deleted = deleted
+        deleted.add(entity.id)
+        prove identical(without(after, old_deleted), without(before, deleted)) by {
+          deletions_add_up(before, entity.id, old_deleted, deleted)
+        }
+      } else if entity.trip_update is some(update) and may_concern(city, stop_id, update) {
+        report = matching.to_report(city, entity.id, update, source.sent()) catch e {
+          ignored.push("{source.name}: entity {entity.id} is ignored: {e.reason}")
+          continue
+        }
+
+        prove identical(after, before + [report])
+        prove identical(
+          without(after, deleted),
+          without(before, deleted) + without([report], deleted),
+        )
+        if not deleted.has(entity.id) { reports.push(report) }
+      }
+    }
+  }
+
+  warnings.append(ignored.reversed())
+  reports.reverse()
+  reports
+}
+
+spec fn without(reports: [Report], deleted: Set<Text>) -> [Report] {
+  reports.filter(report => not deleted.has(report.entity_id))
+}
+
+proof fn deletions_add_up(reports: [Report], id: Str, others: Set<Text>, both: Set<Text>) {
+  require every it: Text { both.has(it) == (it == id or others.has(it)) }
+  claim identical(
+    without(reports.filter(report => report.entity_id != id), others),
+    without(reports, both),
+  )
+
+  if reports.size > 0 {
+    deletions_add_up(reports[..reports.size - 1], id, others, both)
   }
 }
 

@@ -78,6 +78,16 @@ test "what's ignored is warned of, unless its trip doesn't come this way" {
   ]
 }
 
+test "warnings are in the order that their updates came" {
+  received = [
+    message(:partial, 2, [late("c", "9")]),
+    message(:full, 1, [late("a", "9"), late("b", "9")]),
+  ]
+  expect combine(sample_timetable(), "MER", received, at(100)).warnings
+      .map(it => it.cut_text(" is").0)
+    == ["1.pb: entity a", "1.pb: entity b", "2.pb: entity c"]
+}
+
 test "the present allows for a feed whose clock is a little ahead" {
   expect present(at(10), [message(:full, 5, []), message(:full, 71, [])]) == at(10)
   expect present(at(10), [message(:full, 70, [])]) == at(70)
