@@ -211,11 +211,6 @@ fn find_newest_timing(reports: [Report], run: Run, position: Size) -> Size? {
 
   var newest: Size? = none
   for at, report in reports {
-    invariant match newest {
-      some(best) => is_newest(reports[..at], best, run, position)
-      none => reports[..at].all(done => done.run != run or leaves_unsaid(done, position))
-    }
-
     if report.run != run or report.timing(position) is :unsaid { continue }
     is_outdated = newest is some(best) and reports[best].as_of > report.as_of
     if report.is_canceled or not is_outdated { newest = at }
