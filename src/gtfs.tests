@@ -37,6 +37,23 @@ test "stop times may come in any order, with CR LF, spaces and a byte-order mark
   expect parse(files).trips == sample_timetable().trips
 }
 
+test "visits are in the order of their sequences, whatever numbers those are" (
+  sequences: Set<u32>,
+) {
+  var files = sample_files(), text = "trip_id,departure_time,stop_id,stop_sequence\n"
+  for sequence in sequences { text.add("101-A,08:00:00,PRA,{sequence}\n") }
+  files["stop_times.txt"] = text
+  expect parse(files).trips["101-A"].visits.map(visit => visit.sequence)
+    == sequences.keys().sorted()
+}
+
+test "the timetable keeps its own agency's time" {
+  var files = sample_files()
+  files["agency.txt"] = "agency_timezone\nAmerica/Manaus\n"
+  expect calendar.day_start(parse(files).zone, friday)
+    == fixtures.moment("2027-01-08T00:00:00-04:00")
+}
+
 test "only the optional files may be missing" {
   var files = sample_files()
   _ = files.swap_remove("feed_info.txt")

@@ -78,6 +78,12 @@ test "what's ignored is warned of, unless its trip doesn't come this way" {
   ]
 }
 
+test "an update that names no trip might be for this stop, so it's warned of" {
+  received = [message(:full, 1, [Entity { id: "a", trip_update: TripUpdate {} }])]
+  expect combine(sample_timetable(), "MER", received, at(100)).warnings
+    == ["1.pb: entity a is ignored: it has no trip_id"]
+}
+
 test "warnings are in the order that their updates came" {
   received = [
     message(:partial, 2, [late("c", "9")]),
