@@ -8,11 +8,33 @@
   "says as little as possible". What it leaves unsaid stands.
 - **Which wins, a newer delay at an earlier stop or an older delay at a later one?** Here the newer
   one does, for the whole rest of the trip.
-- **When is a prediction stale?** Here, when it's more than five minutes old. An option changes that.
+- **When is a prediction stale?** Here, when it's more than five minutes old. An option changes
+  that.
 - **Do cancellations and skipped stops go stale?** Here they don't. A terse feed says them once, and
   going back to "scheduled" would leave a rider waiting for a bus that isn't coming.
+- **Is the latest update the one that was sent last, or measured last?** Here it's the one measured
+  last, except that a cancellation or a skip always counts when it comes. One with no timestamp of
+  its own counts as measured when it was sent, so it outranks a change that's dated just before.
 - **Should a skip count when the rest of its update doesn't fit the timetable?** Here it doesn't, as
-  the update may be for other stops than ours. Rule 7 then wins over rule 5, and there's a warning.
+  the update may be for other stops than ours. Rule 7 then wins over rule 5. There's a warning, but
+  an earlier prediction stays on the board. The alternative is to keep a skip that names its stop.
+- **Which day is meant by an update with no date and no clock time?** Here it's the nearest run,
+  even one that has ended. So a cancellation at 09:00 goes to last night's 23:45 bus, and tonight's
+  shows as scheduled, with no warning. The alternative is the next run, which would misread a
+  leftover.
+- **Should an unlikely update be believed if it has a date?** Here it is, with no warning. A clock
+  time in 1970 takes its bus off the board, and a `start_time` that isn't the trip's is overlooked
+  unless the trip repeats. So a feed that dates a 24:10 trip by the calendar gets the next night's
+  run. The alternative is to ignore such updates, with a warning.
+- **Do buses on an inexact headway need live times?** Here they get none if the feed calls them
+  `unscheduled`, or gives a `start_time` off the headway, though GTFS Realtime allows both. The
+  alternative is a row for each such bus, which might double one of the approximate rows.
+- **Should a late bus stay on the board once it's canceled, skipped or stale?** Here its row goes
+  back to its scheduled time, so it vanishes if that has passed. It could stay until its last
+  prediction.
+- **Does a scheduled wait absorb a delay?** Here it doesn't. A bus that's due to wait from 00:00 to
+  00:08, and arrives at 00:04, is shown at 00:12, though it could leave on time.
+- **Should an expired timetable be refused?** Here it gives "No departures", with no warning.
 
 ## Rules that must always hold
 
@@ -35,9 +57,11 @@ Messages:
 - A message from after the board's time is ignored, with a warning. Without `--at`, the board's time
   moves on by up to a minute to meet a feed whose clock is ahead.
 - A message that names no edition is accepted. One that names an edition that the timetable doesn't
-  is refused, unless a later snapshot has replaced it. A damaged message is always refused, and so
-  are several that are joined in one file.
-- Deleting an entity withdraws all that was said under its id.
+  is refused, unless a later snapshot has replaced it.
+- A message that can't be decoded is always refused, and so are several that are joined in one file.
+  One that's cut off between two entities looks whole, since the format has no end mark.
+- Deleting an entity withdraws all that was said under its id, on any trip. What that had overridden
+  counts again.
 
 Updates:
 
@@ -46,7 +70,7 @@ Updates:
 - With no `start_date`, it means the run that's nearest to that time, or in a tie the earlier. The
   run has to be within 12 hours of it, and no clock time may make it over 12 hours late or early.
 - A departure outranks an arrival, and a time outranks a delay. A trip's own delay holds from its
-  first stop. A scheduled wait at a stop isn't assumed to absorb a delay.
+  first stop.
 - A delay passes over a skipped stop, and ends at a stop with `no_data`.
 - Of two delays that were measured at the same time, the one that came last counts.
 - A skip or a cancellation counts when it comes, however old it is. Only an update that comes later,
@@ -55,7 +79,8 @@ Updates:
 - A `deleted` trip shows as canceled.
 - An update is ignored whole if one of its stops is unknown, is given twice, or is visited twice and
   has no `stop_sequence`. A cancellation's stops aren't looked at.
-- Trips that the timetable lacks (added, duplicated, unscheduled and so on) get a warning and no row.
+- Trips that the timetable lacks (added, duplicated, unscheduled and so on) get a warning and no
+  row.
 - An update on a trip in frequencies.txt needs a `start_time` that falls on its headway.
 - Updates on trips that don't call at the stop are passed over without a warning.
 

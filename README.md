@@ -76,6 +76,7 @@ Where the proofs stop:
   time zone within a day of UTC. A test checks that of every zone that the program knows.
 - An update that doesn't fit is ignored whole, so a skip in it isn't shown. The warning is only
   tested.
+- For an update with no date, the nearest run is a guess, and may not be the one that's meant.
 - Each stage is proved by itself. That the command passes one's answer to the next is only tested.
 
 Also only tested: decoding and encoding, reading the timetable, reading dates and times from text,

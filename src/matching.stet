@@ -115,8 +115,9 @@ spec fn stops_in_force(update: TripUpdate) -> [StopUpdate] {
   if update.relationship is :scheduled { update.stops } else { [] }
 }
 
-// The timetable has the run, and it agrees with all that the update says of it. The service day
-// that an update names is the one that it gets, whatever the clock says.
+// The timetable has the run, and it has the update's trip, its day and, if the trip repeats, its
+// start time. The service day that an update names is the one that it gets, whatever the clock
+// says.
 pub spec fn could_mean(city: Timetable, update: TripUpdate, as_of: Moment, run: Run) -> Bool {
   trip = city.trips.get(run.trip_id) else return false
   update.trip_id == run.trip_id
