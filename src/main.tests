@@ -261,6 +261,53 @@ test "a trip that repeats has a row for each run, and a delay stays with its own
   })
 }
 
+// Friday's evening, or the small hours of Saturday.
+fn tonight(time: Str) -> Text { "2027-01-{if time < "12" { "09" } else { "08" }}T{time}" }
+
+// An entity with an update on a trip's run of that day. The rest of its fields are given in JSON.
+fn run_update(id: Str, trip_id: Str, rest: Str, day: Str = "20270108") -> Text {
+  trip = "\"trip_id\": \"{trip_id}\", \"start_date\": \"{day}\""
+  "\{\"id\": \"{id}\", \"trip_update\": \{{trip}, {rest}}}"
+}
+
+// Encodes a message that's sent tonight, and returns the name of its file.
+fn send(kind: feed.Kind, time: Str, entities: [Text]) -> Text {
+  header = "\"kind\": \"{kind.name}\", \"timestamp\": \"{tonight(time)}:00-03:00\""
+  source = "\{{header}, \"edition\": \"2027-01\", \"entities\": [{entities.join(", ")}]}"
+  name = "{time.replace(":", "")}.pb"
+  expect run_command("encode - -o {name}", input: source) == CommandResult {}
+  name
+}
+
+fn square(time: Str, feeds: [Text]) -> CommandResult {
+  run_command("board city PRA {feeds.join(" ")} --at {tonight(time)}")
+}
+
+// The board's rows, each with single spaces between its cells.
+fn rows_of(outcome: CommandResult) -> List<Text> {
+  outcome.stdout.lines()[4..].map(line => line.words().list().join(" "))
+}
+
+const skip_square = `{"stop_id": "PRA", "relationship": "skipped"}`
+
+test "a skip counts, though the rest of its update doesn't fit" with scenarios {
+  (misfit, reason) = each(
+    (`{"stop_id": "XXX"}`, "the trip has no stop XXX"),
+    (`{"stop_sequence": 3, "departure": {"delay": 60}}`, "it gives stop_sequence 3 twice"),
+    (`{"stop_id": "HOS", "relationship": "unscheduled"}`, "unscheduled stops aren't supported"),
+  )
+
+  with_tool(() => {
+    outcome = square("23:53", [
+      send(:full, "23:50", [run_update("b", "101-B", `"delay": 120`)]),
+      send(:partial, "23:52", [run_update("b", "101-B", "\"stops\": [{skip_square}, {misfit}]")]),
+    ])
+    expect rows_of(outcome)[1] == "00:08 101 Universidade SKIPPED as of 23:52; Fri service"
+    expect outcome.stderr
+      == "busboard: warning: 2352.pb: entity b counts only for the skips that fit: {reason}\n"
+  })
+}
+
 test "without --at, a prediction ages by the clock" with scenarios {
   with_tool(() => {
     now = Clock.now()
