@@ -10,6 +10,7 @@ test "from a feed's bytes to times and labels, the board agrees with the model" 
 ) {
   check_against_model(world)
   check_against_model(world.with_one_edition())
+  check_against_model(world.with_one_edition().without_flaws())
 }
 
 fn check_against_model(world: model.World) {

@@ -332,6 +332,7 @@ test "the printed board agrees with the model" (drawn: model.World) with scenari
     for name, text in model.timetable_files(drawn.night) { write_file("model/{name}", text) }
     check_printed_board(drawn)
     check_printed_board(drawn.with_one_edition())
+    check_printed_board(drawn.with_one_edition().without_flaws())
   })
 }
 

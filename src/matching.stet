@@ -51,6 +51,20 @@ pub fn to_report(city: Timetable, entity_id: Str, update: TripUpdate, sent: Mome
     }
   }
 
+  // That's so whatever else the update gets wrong, as long as its run and that visit are clear.
+  claim every run: Run {
+    if calendar.is_realistic(city.zone)
+        and update.relationship is :scheduled
+        and is_meant(city, update, sent, run)
+        and city.trips.get(run.trip_id) is some(trip) {
+      every position, visit in trip.visits {
+        if clearly_skips(update.stops, trip.visits, visit) {
+          succeeds and result.run == run and result.marks.get(position) == :skipped
+        }
+      }
+    }
+  }
+
   is_canceled = match update.relationship {
     :scheduled => false
     :canceled | :deleted => true
@@ -88,6 +102,21 @@ pub spec fn is_usable(city: Timetable, update: TripUpdate, sent: Moment) -> Bool
     could_mean(city, update, measured_at(update, sent), run)
       and city.trips.get(run.trip_id) is some(trip)
       and are_clear(stops_in_force(update), trip.visits)
+  }
+}
+
+// Of the runs that the update could mean, this is the nearest.
+spec fn is_meant(city: Timetable, update: TripUpdate, sent: Moment, run: Run) -> Bool {
+  as_of = measured_at(update, sent)
+  could_mean(city, update, as_of, run) and is_nearest(city, update, as_of, run)
+}
+
+// One of the stops skips this visit, and can mean no other.
+spec fn clearly_skips(stops: [StopUpdate], visits: [Visit], visit: Visit) -> Bool {
+  any stop in stops {
+    stop.relationship is :skipped
+      and names(stop, visit)
+      and visits.count(other => names(stop, other)) == 1
   }
 }
 

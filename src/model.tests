@@ -95,6 +95,10 @@ pub data Times { arrival: Estimate, departure: Estimate }
 pub type Said = nothing | serve(Times) | skip(Times) | no_data(Times)
 pub type Naming = by_sequence | by_stop_id | by_both
 
+// A mistake that's added to an update's stops.
+pub type Position = Int where 0 <= it <= 4
+pub type Flaw = unknown_stop | given_twice(Position) | unsupported(Position)
+
 pub data Update {
   bus: Bus,
   is_dated: Bool,
@@ -103,6 +107,7 @@ pub data Update {
   delay: Minutes?,
   naming: Naming,
   stops: [Said; 5],
+  flaw: Flaw?,
 }
 
 pub type Name = a | b | c
@@ -130,6 +135,17 @@ fn instant(night: Night, minute: Int) -> Instant {
 pub fn World.with_one_edition(take self) -> World {
   for edit sent in @history {
     if sent.edition is :other { sent.edition = :ours }
+  }
+
+  self
+}
+
+// Likewise, a flaw leaves little of its update.
+pub fn World.without_flaws(take self) -> World {
+  for edit sent in @history {
+    for edit entity in sent.entities {
+      if edit entity.1 is some(update) { update.flaw = none }
+    }
   }
 
   self
@@ -182,6 +198,17 @@ fn trip_update(night: Night, update: Update, minute: Int) -> TripUpdate {
     })
   }
 
+  match update.flaw {
+    none => {}
+    some(:unknown_stop) => stops.insert(0, StopUpdate { stop_id: "X", relationship: :skipped })
+    some(:given_twice(position)) => {
+      stops.insert(0, StopUpdate { stop_sequence: sequence(position) })
+      stops.push(StopUpdate { stop_sequence: sequence(position) })
+    }
+    some(:unsupported(position)) =>
+      stops.push(StopUpdate { stop_sequence: sequence(position), relationship: :unscheduled })
+  }
+
   TripUpdate {
     trip_id: bus.trip.name,
     // An update with no date means the nearest run, which the next night's circular never is.
@@ -216,30 +243,32 @@ fn counted(history: [Sent]) -> List<Sent> {
 
 pub fn is_refused(world: World) -> Bool { counted(world.history).any(it => it.edition is :other) }
 
-// The update names a stop by its id alone, and the bus comes by there twice.
-fn is_ambiguous(update: Update) -> Bool {
-  if update.is_canceled or update.naming is not :by_stop_id { return false }
+// The update names this stop by its id alone, and the bus comes by there twice.
+fn is_ambiguous(update: Update, position: Int) -> Bool {
   stops = update.bus.trip.stops.bytes
+  update.naming is :by_stop_id and stops.count(it => it == stops[position]) > 1
+}
+
+fn is_misfit(update: Update) -> Bool {
+  if update.is_canceled { return false }
   for position, said in update.stops {
-    if said is not :nothing and stops.count(it => it == stops[position]) > 1 { return true }
+    if said is not :nothing and is_ambiguous(update, position) { return true }
   }
 
-  false
+  update.flaw is not none
 }
 
 pub fn warning_count(world: World) -> Int {
-  world.history.count(sent => sent.minute > 0) + counted(world.history).sum(
-    sent => sent.entities.count(((_, update)) => update is some(given) and is_ambiguous(given))
-  )
+  world.history.count(sent => sent.minute > 0) + counted(world.history)
+    .sum(sent => sent.entities.count(((_, update)) => update is some(given) and is_misfit(given)))
 }
 
-// The updates that haven't been cleared, deleted or ignored, each with the minute it was measured.
+// The updates that haven't been cleared or deleted, each with the minute it was measured.
 fn surviving(history: [Sent]) -> List<(Name, Update, Int)> {
   var kept = List<(Name, Update, Int)>()
   for sent in counted(history) {
     for (name, update) in sent.entities {
       match update {
-        some(given) if is_ambiguous(given) => {}
         some(given) => kept.push((name, given, sent.minute - max(given.age else 0, 0)))
         none => kept.retain(it => it.0 != name)
       }
@@ -253,6 +282,13 @@ fn surviving(history: [Sent]) -> List<(Name, Update, Int)> {
 data Cell { late: Int? = none, measured: Int? = none, skipped: Int? = none, canceled: Int? = none }
 
 fn is_newer(known: Int?, measured: Int) -> Bool { known is some(minute) and minute > measured }
+
+fn write_skips(edit cells: [Cell], update: Update, measured: Int) {
+  for position, edit cell in cells {
+    if update.stops[position] is not :skip(_) or is_ambiguous(update, position) { continue }
+    if not is_newer(cell.skipped, measured) { cell.skipped = measured }
+  }
+}
 
 fn write_forward(edit cells: [Cell], update: Update, measured: Int) {
   var late: Int? = update.delay, is_carrying = update.delay is not none
@@ -293,7 +329,12 @@ pub fn rows(world: World) -> List<Row> {
   for bus in Bus.all {
     var cells = List.filled(5, Cell {})
     for (_, update, measured) in surviving(world.history) {
-      if update.bus == bus { write_forward(edit cells, update, measured) }
+      if update.bus != bus { continue }
+      if is_misfit(update) {
+        write_skips(edit cells, update, measured)
+      } else {
+        write_forward(edit cells, update, measured)
+      }
     }
 
     for position, cell in cells {
