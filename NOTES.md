@@ -15,9 +15,6 @@
 - **Is the latest update the one that was sent last, or measured last?** Here it's the one measured
   last, except that a cancellation or a skip always counts when it comes. One with no timestamp of
   its own counts as measured when it was sent, so it outranks a change that's dated just before.
-- **Should a skip count when the rest of its update doesn't fit the timetable?** Here it doesn't, as
-  the update may be for other stops than ours. Rule 7 then wins over rule 5. There's a warning, but
-  an earlier prediction stays on the board. The alternative is to keep a skip that names its stop.
 - **Which day is meant by an update with no date and no clock time?** Here it's the nearest run,
   even one that has ended. So a cancellation at 09:00 goes to last night's 23:45 bus, and tonight's
   shows as scheduled, with no warning. The alternative is the next run, which would misread a
@@ -42,7 +39,8 @@
 2. A delay further down the line, on another trip or on another day never changes my time.
 3. What a new full snapshot leaves out is gone from the board.
 4. An old prediction is never passed off as live: I see the timetable's time, labeled as scheduled.
-5. I'm never told to expect a bus that is canceled or will skip my stop.
+5. I'm never told to expect a bus that is canceled or will skip my stop. That's so when the feed
+   clearly names its run and skips my visit, whatever else that update gets wrong.
 6. A bus that runs past midnight belongs to the day on which its service began.
 7. An update is never pinned on the wrong thing: not on another edition of the timetable, and not on
    the other visit of a route that comes by twice.
@@ -75,10 +73,13 @@ Updates:
 - Of two delays that were measured at the same time, the one that came last counts.
 - A skip or a cancellation counts when it comes, however old it is. Only an update that comes later,
   and wasn't measured earlier, lifts it. For a skip, that update has to mention the visit. For a
-  cancellation, any on that run will do, and the delays that came before it don't come back.
+  cancellation, any that fits the run will do, and the delays that came before it don't come back.
 - A `deleted` trip shows as canceled.
-- An update is ignored whole if one of its stops is unknown, is given twice, or is visited twice and
-  has no `stop_sequence`. A cancellation's stops aren't looked at.
+- An update doesn't fit if one of its stops is unknown, is of an unsupported kind, is given twice,
+  or is visited twice and has no `stop_sequence`. A cancellation's stops aren't looked at.
+- If its run is known, each skip in it that fits exactly one visit still counts, even if that visit
+  is given twice. It gives no delay, and lifts no skip or cancellation. It gets one warning.
+- An update whose run can't be found is ignored whole.
 - Trips that the timetable lacks (added, duplicated, unscheduled and so on) get a warning and no
   row.
 - An update on a trip in frequencies.txt needs a `start_time` that falls on its headway.

@@ -38,10 +38,10 @@ stale, and the row goes back to `00:17`, `scheduled`.
   [src/feed.stet](src/feed.stet) for every field.
 - `decode FEED` prints a message as that same JSON, without the fields that the board doesn't use.
 
-A FEED or SAMPLE of `-` is standard input. An update that doesn't fit the timetable is ignored, with
-a warning on standard error. The exit code is 1 for invalid input or a feed for another edition, and
-2 for a wrong command line or a file that can't be read or written. [NOTES.md](NOTES.md) has the
-finer rules.
+A FEED or SAMPLE of `-` is standard input. An update that doesn't fit the timetable gets a warning
+on standard error, and only its clear skips count. The exit code is 1 for invalid input or a feed
+for another edition, and 2 for a wrong command line or a file that can't be read or written.
+[NOTES.md](NOTES.md) has the finer rules.
 
 ## What's proved, and what's tested
 
@@ -51,7 +51,8 @@ These are proved, from the decoded messages and the timetable as it was read, to
   first. Nothing older counts, and nothing from after the board's time. The feed is refused exactly
   when a message that counts names another edition.
 - **Updates.** Every update in those messages whose trip calls at the stop stands, in the order it
-  came, unless it doesn't fit the timetable or its entity is deleted later. No other does.
+  came, unless its run can't be found or its entity is deleted later. No other does. Of one that
+  doesn't fit its run, each skip that can mean only one visit stands, and nothing else.
 - **Runs.** An update goes to a run that the timetable has, on the service day that it names and, if
   the trip repeats, with the start time that it names. With no date, it goes to the nearest such run
   within 12 hours, and never to one that its clock times would make over 12 hours late or early. A
@@ -72,16 +73,16 @@ Where the proofs stop:
 
 - They cover runs of the program that finish. A timetable with a broken reference would make it
   panic, and it's only tested that the reader refuses one.
-- That no departure or fitting update is missed, and that the nearest run is chosen, is proved for a
-  time zone within a day of UTC. A test checks that of every zone that the program knows.
-- An update that doesn't fit is ignored whole, so a skip in it isn't shown. The warning is only
-  tested.
+- That no departure, fitting update or clear skip is missed, and that the nearest run is chosen, is
+  proved for a time zone within a day of UTC. A test checks that of every zone that the program
+  knows.
 - For an update with no date, the nearest run is a guess, and may not be the one that's meant.
 - Each stage is proved by itself. That the command passes one's answer to the next is only tested.
 
 Also only tested: decoding and encoding, reading the timetable, reading dates and times from text,
-estimating blank times, the order of rows that tie, and the printed text apart from the choice of
-each row's time and label. That a timetable's times are in range is checked as it's read.
+estimating blank times, the order of rows that tie, the warnings, and the printed text apart from
+the choice of each row's time and label. That a timetable's times are in range is checked as it's
+read.
 
 The command's output is compared with a plain model, on generated feeds. They have repeating trips,
 a trip of two days, both clock changes, stops named either way, skips that carry times, editions,

@@ -18,6 +18,7 @@ pub data Report {
   is_canceled: Bool = false,
   trip_delay: Duration? = none,  // Holds from the first visit until a mark overrides it.
   marks: List<Mark>,
+  misfit: Text? = none,  // What didn't fit, if only the update's skips were kept.
 }
 
 pub type Status =
@@ -38,6 +39,11 @@ fn Report.timing(self, position: Size) -> Timing {
     some(_) => :unknown
     none => if @trip_delay is some(delay) { :delayed(delay) } else { :unsaid }
   }
+}
+
+// Returns none if only skips were kept, since those are no word that the bus is running.
+fn Report.cancels(self) -> Bool? {
+  if @is_canceled or @misfit is none { @is_canceled } else { none }
 }
 
 // Returns none if the report doesn't mention the visit.
@@ -66,11 +72,13 @@ spec fn gives(report: Report, delay: Duration, position: Int) -> Bool {
   not report.is_canceled and carries(report, delay, position)
 }
 
+spec fn is_running(report: Report) -> Bool { not report.is_canceled and report.misfit is none }
+
 // The report at `at` cancels the run, and all later word that it's running was measured before it.
 spec fn cancellation_stands(reports: [Report], at: Int, run: Run) -> Bool {
   report = reports.get(at) else return false
   report.run == run and report.is_canceled and every later, other in reports {
-    if later > at and other.run == run and other.as_of >= report.as_of { other.is_canceled }
+    if later > at and other.run == run and other.as_of >= report.as_of { not is_running(other) }
   }
 }
 
@@ -154,7 +162,7 @@ pub fn status(reports: [Report], run: Run, position: Size, fresh_since: Moment) 
     result is :scheduled | :skipped(_)
   }
 
-  if standing_since(reports, run, it => it.is_canceled) is some(as_of) { return :canceled(as_of) }
+  if standing_since(reports, run, it => it.cancels()) is some(as_of) { return :canceled(as_of) }
   if standing_since(reports, run, it => it.skips(position)) is some(as_of) {
     return :skipped(as_of)
   }

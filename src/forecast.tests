@@ -58,6 +58,14 @@ test "a cancellation stands until the trip is reported again, without its old de
     == [:scheduled, :scheduled, :predicted(4m), :predicted(4m)]
 }
 
+test "a skip that's kept from a misfit lifts no cancellation, and is lifted like any other" {
+  kept = Report { ..report([:skipped]), misfit: "the trip has no stop XXX" }
+  cancellation = Report { ..report([]), is_canceled: true }
+  expect along([cancellation, kept])[0] == :canceled(now)
+  expect along([cancellation, kept, report([])])[0] == :skipped(now)
+  expect along([kept, report([:served])])[0] == :scheduled
+}
+
 test "an old measurement that arrives late doesn't undo newer news" {
   resent = report([:silent, :delayed(1m)], age: each(1s, 10m))
   expect along([Report { ..report([]), is_canceled: true }, resent])[1] == :canceled(now)

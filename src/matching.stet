@@ -1,5 +1,6 @@
-// Works out which run and which visits a trip update means. An update that's in any doubt is set
-// aside whole, because leaving out one of its stops could carry a delay past the stop that ends it.
+// Works out which run and which visits a trip update means. Of an update that's in any doubt, only
+// the clear skips are kept, because leaving out one of its stops could carry a delay past the stop
+// that ends it.
 import time { Date }
 import ./calendar
 import ./feed { Event, StopUpdate, TripUpdate }
@@ -22,7 +23,7 @@ pub fn to_report(city: Timetable, entity_id: Str, update: TripUpdate, sent: Mome
     result.entity_id == entity_id and is_report_of(result, city, update, sent)
   }
 
-  // Every update that fits the timetable is taken, and no other.
+  // Every update on a known run is taken if it fits or has a clear skip, and no other.
   claim if calendar.is_realistic(city.zone) { succeeds == is_usable(city, update, sent) }
   claim if succeeds { could_mean(city, update, result.as_of, result.run) }
   claim if succeeds and calendar.is_realistic(city.zone) {
@@ -44,7 +45,7 @@ pub fn to_report(city: Timetable, entity_id: Str, update: TripUpdate, sent: Mome
   claim if succeeds and not result.is_canceled {
     every position, visit in city.trip(result.run).visits {
       every stop in update.stops {
-        if names(stop, visit) and stop.relationship is :skipped {
+        if result.misfit is none and names(stop, visit) and stop.relationship is :skipped {
           result.marks.get(position) == :skipped
         }
       }
@@ -75,14 +76,16 @@ pub fn to_report(city: Timetable, entity_id: Str, update: TripUpdate, sent: Mome
 
   as_of = min(update.timestamp?.moment() else sent, sent)
   run = find_run(city, update, as_of)
-  Report {
-    entity_id,
-    run,
-    as_of,
-    is_canceled,
-    trip_delay: update.delay.map(seconds => Duration.from_seconds(seconds)),
-    marks: to_marks(city.trip(run).visits, city.origin(run), stops_to_read(update)),
+  visits = city.trip(run).visits
+  stops = stops_to_read(update)
+  marks = to_marks(visits, city.origin(run), stops) catch e {
+    skips = clear_skips(visits, stops)
+    if not skips.has(:skipped) { fail e }
+    return Report { entity_id, run, as_of, marks: skips, misfit: e.reason }
   }
+
+  trip_delay = update.delay.map(seconds => Duration.from_seconds(seconds))
+  Report { entity_id, run, as_of, is_canceled, trip_delay, marks }
 }
 
 // A cancellation counts whatever its stops say.
@@ -98,10 +101,12 @@ spec fn states_delay(update: TripUpdate, delay: Duration) -> Bool {
 }
 
 pub spec fn is_usable(city: Timetable, update: TripUpdate, sent: Moment) -> Bool {
+  stops = stops_in_force(update)
   update.relationship is :scheduled | :canceled | :deleted and any run: Run {
     could_mean(city, update, measured_at(update, sent), run)
       and city.trips.get(run.trip_id) is some(trip)
-      and are_clear(stops_in_force(update), trip.visits)
+      and (are_clear(stops, trip.visits)
+        or any visit in trip.visits { clearly_skips(stops, trip.visits, visit) })
   }
 }
 
@@ -120,8 +125,9 @@ spec fn clearly_skips(stops: [StopUpdate], visits: [Visit], visit: Visit) -> Boo
   }
 }
 
-// The report says what the update does. Clock times count against the run's own times, which for a
-// trip that repeats are later than the listed ones.
+// The report says what the update does, or if that doesn't fit, only what it clearly skips. Clock
+// times count against the run's own times, which for a trip that repeats are later than those
+// listed.
 pub spec fn is_report_of(
   report: Report,
   city: Timetable,
@@ -130,10 +136,18 @@ pub spec fn is_report_of(
 ) -> Bool {
   trip = city.trips.get(report.run.trip_id) else return false
   origin = calendar.day_start(city.zone, report.run.day) + report.run.shift
+  stops = stops_in_force(update)
   report.as_of == measured_at(update, sent)
     and report.is_canceled == (update.relationship is :canceled | :deleted)
-    and report.trip_delay == update.delay.map(seconds => seconds * 1s)
-    and are_marks_of(report.marks, stops_in_force(update), trip.visits, origin)
+    and if are_clear(stops, trip.visits) {
+      report.misfit is none
+        and report.trip_delay == update.delay.map(seconds => seconds * 1s)
+        and are_marks_of(report.marks, stops, trip.visits, origin)
+    } else {
+      report.misfit is not none
+        and report.trip_delay is none
+        and are_skips_of(report.marks, stops, trip.visits)
+    }
 }
 
 spec fn measured_at(update: TripUpdate, sent: Moment) -> Moment {
@@ -343,6 +357,27 @@ fn to_marks(visits: [Visit], origin: Moment, stops: [StopUpdate]) -> List<Mark> 
   }
 
   marks
+}
+
+fn clear_skips(visits: [Visit], stops: [StopUpdate]) -> List<Mark> {
+  claim are_skips_of(result, stops, visits)
+
+  var marks = List.filled(visits.size, Mark.silent)
+  for at, stop in stops {
+    invariant are_skips_of(marks, stops[..at], visits)
+
+    if stop.relationship is not :skipped { continue }
+    position = find_visit(visits, stop) catch _ { continue }
+    marks[position] = :skipped
+  }
+
+  marks
+}
+
+spec fn are_skips_of(marks: [Mark], stops: [StopUpdate], visits: [Visit]) -> Bool {
+  marks.size == visits.size and every position, visit in visits {
+    marks[position] == if clearly_skips(stops, visits, visit) { :skipped } else { :silent }
+  }
 }
 
 // Each stop is of a known kind and can mean only one visit, and no visit is given twice.

@@ -126,6 +126,27 @@ test "a stop that's skipped or has no data stays so, whatever times come with it
   expect matched(circular(stop)).marks == [:silent, :silent, mark, :silent, :silent]
 }
 
+test "of an update that doesn't fit, only the skips that fit one visit are kept" {
+  stops = [
+    `{"stop_sequence": 10, "departure": {"delay": 60}}`,
+    `{"stop_id": "PRA", "relationship": "skipped"}`,
+    `{"stop_id": "HOS", "relationship": "skipped"}`,
+    `{"stop_id": "HOS"}`,
+    `{"stop_sequence": 40, "stop_id": "TER", "relationship": "skipped"}`,
+    `{"stop_sequence": 50, "relationship": "no_data"}`,
+  ]
+  report = matched(`{"trip_id": "202-A", "delay": 60, "stops": [` + stops.join(", ") + "]}")
+  expect report.marks == [:silent, :silent, :skipped, :silent, :silent]
+  expect report.trip_delay is none
+  expect report.misfit == "the trip visits stop PRA more than once, so it needs a stop_sequence"
+}
+
+test "a skip is ignored if its run can't be found" {
+  run = each(`"start_date": "20270109"`, `"relationship": "duplicated"`)
+  stops = `"stops": [{"stop_id": "PRA", "relationship": "skipped"}]`
+  expect matched(`{"trip_id": "101-B", ` + "{run}, {stops}}") fails Unmatched { .. }
+}
+
 test "a cancellation counts, whatever its stops say" {
   update = `{"trip_id": "202-A", "relationship": "canceled", "stops": [{"stop_id": "PRA"}]}`
   expect matched(update).is_canceled

@@ -244,7 +244,7 @@ fn standing_reports(
   }
 
   spec all = after_messages(city, stop_id, sources)
-  var reports = List<Report>(), ignored = List<Text>(), deleted = Set<Text>()
+  var reports = List<Report>(), problems = List<Text>(), deleted = Set<Text>()
   for source_at, source in reverse sources {
     invariant identical(
       all,
@@ -276,8 +276,14 @@ fn standing_reports(
         }
       } else if entity.trip_update is some(update) and may_concern(city, stop_id, update) {
         report = matching.to_report(city, entity.id, update, source.sent()) catch e {
-          ignored.push("{source.name}: entity {entity.id} is ignored: {e.reason}")
+          problems.push("{source.name}: entity {entity.id} is ignored: {e.reason}")
           continue
+        }
+
+        if report.misfit is some(reason) {
+          problems.push(
+            "{source.name}: entity {entity.id} counts only for the skips that fit: {reason}"
+          )
         }
 
         prove identical(after, before + [report])
@@ -290,7 +296,7 @@ fn standing_reports(
     }
   }
 
-  warnings.append(ignored.reversed())
+  warnings.append(problems.reversed())
   reports.reverse()
   reports
 }
