@@ -308,6 +308,46 @@ test "a skip counts, though the rest of its update doesn't fit" with scenarios {
   })
 }
 
+// Trip 101-A is due at the square at 23:48, and this has it there at 00:08.
+fn late_snapshot() -> Text {
+  send(:full, "23:44", [run_update("a", "101-A", `"delay": 1200`)])
+}
+
+const cancellation = `"relationship": "canceled"`
+
+test "a stale, skipped or canceled bus stays through its last predicted time" with scenarios {
+  (news, status) = each(
+    (`"stops": []`, "scheduled no update since 23:44"),
+    ("\"stops\": [{skip_square}]", "SKIPPED as of 23:49"),
+    (cancellation, "CANCELED as of 23:49"),
+  )
+
+  with_tool(() => {
+    feeds = [late_snapshot(), send(:partial, "23:49", [run_update("b", "101-A", news)])]
+    for time in ["23:50", "00:08:00"] {
+      expect rows_of(square(time, feeds))[0] == "23:48 101 Universidade {status}"
+    }
+
+    expect not square("00:08:01", feeds).stdout.contains("23:48")
+  })
+}
+
+test "a bus whose prediction is withdrawn leaves at its scheduled time" with scenarios {
+  no_data = `"stops": [{"stop_id": "MER", "relationship": "no_data"}]`
+  (kind, withdrawal) = each<(feed.Kind, List<Text>)>(
+    (:partial, [run_update("a", "101-A", no_data)]),
+    (:partial, [`{"id": "a", "is_deleted": true}`]),
+    (:full, []),
+  )
+
+  with_tool(() => {
+    canceled = run_update("b", "101-A", cancellation)
+    feeds = [late_snapshot(), send(kind, "23:46", withdrawal + [canceled])]
+    expect rows_of(square("23:48:00", feeds))[0] == "23:48 101 Universidade CANCELED as of 23:46"
+    expect not square("23:48:01", feeds).stdout.contains("CANCELED")
+  })
+}
+
 test "without --at, a prediction ages by the clock" with scenarios {
   with_tool(() => {
     now = Clock.now()
