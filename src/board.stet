@@ -106,8 +106,16 @@ spec fn reports_on(reports: [Report], run: Run) -> [Report] {
 // The board should have this row, given the reports on its run.
 spec fn belongs(city: Timetable, own: [Report], query: Query, due: Departure) -> Bool {
   is_timetabled(city, query.stop_id, due)
-    and query.now <= due.time() <= query.now + query.window
+    and is_awaited(own, query.now, due)
+    and due.time() <= query.now + query.window
     and due.status == forecast.status(own, due.run, due.position, query.now - query.stale_after)
+}
+
+// The time that's shown hasn't passed, or the last one that was predicted hasn't.
+spec fn is_awaited(own: [Report], now: Moment, due: Departure) -> Bool {
+  now <= due.time() or any delay: Duration {
+    forecast.is_last_delay(delay, own, due.run, due.position) and now <= due.scheduled + delay
+  }
 }
 
 // The departure is a visit to the stop, and its scheduled time counts from its own service day.

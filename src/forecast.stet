@@ -97,12 +97,18 @@ spec fn leaves_unsaid(report: Report, position: Int) -> Bool {
   not report.is_canceled and report.trip_delay is none and is_undisturbed(report, 0, position)
 }
 
-// The report at `at` speaks of the visit's time, and the run hasn't been canceled since it came.
+// The report at `at` speaks of the visit's time, and no cancellation has come and been lifted
+// since. One that still stands is left out, as it only hides the time.
 spec fn timing_stands(reports: [Report], at: Int, run: Run, position: Int) -> Bool {
   report = reports.get(at) else return false
-  report.run == run and not leaves_unsaid(report, position) and every later, other in reports {
-    if later > at and other.run == run { not other.is_canceled }
-  }
+  report.run == run
+    and not leaves_unsaid(report, position)
+    and not cancellation_stands(reports, at, run)
+    and every later, other in reports {
+      if later > at and other.run == run and other.is_canceled {
+        cancellation_stands(reports, later, run)
+      }
+    }
 }
 
 // Of those reports, the one at `at` was measured last. In a tie, it came last.
@@ -111,6 +117,13 @@ spec fn is_newest(reports: [Report], at: Int, run: Run, position: Int) -> Bool {
     if timing_stands(reports, other_at, run, position) {
       (other.as_of, other_at) <= (reports[at].as_of, at)
     }
+  }
+}
+
+// The visit would have this delay if it weren't stale, skipped or canceled.
+pub spec fn is_last_delay(delay: Duration, reports: [Report], run: Run, position: Int) -> Bool {
+  any at, report in reports {
+    is_newest(reports, at, run, position) and gives(report, delay, position)
   }
 }
 

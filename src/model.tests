@@ -29,6 +29,7 @@ pub table Bus   | trip: Trip | day: Day   | shift: Int {
   line          | :line      | :tonight   | 0
   circular      | :circular  | :tonight   | 0
   circular_next | :circular  | :tomorrow  | 0
+  past_repeat   | :repeating | :tonight   | 1040
   first_repeat  | :repeating | :tonight   | 1060
   second_repeat | :repeating | :tonight   | 1080
   overland      | :overland  | :yesterday | 0
@@ -78,7 +79,7 @@ pub fn timetable_files(night: Night) -> Map<Text, Text> {
     ("stop_times.txt", times),
     (
       "frequencies.txt",
-      "trip_id,start_time,end_time,headway_secs\nrepeating,23:40:00,24:20:00,1200",
+      "trip_id,start_time,end_time,headway_secs\nrepeating,23:20:00,24:20:00,1200",
     ),
   ])
 }
@@ -323,24 +324,44 @@ fn write_forward(edit cells: [Cell], update: Update, measured: Int) {
 
 pub data Row { minute: Int, route: Text, scheduled: Int, label: Text }
 
+// The updates are one bus's, each with the minute it was measured.
+fn cells_after(updates: [(Update, Int)]) -> List<Cell> {
+  var cells = List.filled(5, Cell {})
+  for (update, measured) in updates {
+    if is_misfit(update) {
+      write_skips(edit cells, update, measured)
+    } else {
+      write_forward(edit cells, update, measured)
+    }
+  }
+
+  cells
+}
+
+// Leaves out each cancellation that hasn't been lifted.
+fn as_if_running(updates: [(Update, Int)]) -> List<(Update, Int)> {
+  var kept = List<(Update, Int)>()
+  for at, (update, measured) in updates {
+    is_lifted = updates[at..].any(
+      ((later, minute)) => not later.is_canceled and not is_misfit(later) and minute >= measured
+    )
+    if not update.is_canceled or is_lifted { kept.push((update, measured)) }
+  }
+
+  kept
+}
+
 // The whole board, in order.
 pub fn rows(world: World) -> List<Row> {
   var shown = List<Row>()
   for bus in Bus.all {
-    var cells = List.filled(5, Cell {})
-    for (_, update, measured) in surviving(world.history) {
-      if update.bus != bus { continue }
-      if is_misfit(update) {
-        write_skips(edit cells, update, measured)
-      } else {
-        write_forward(edit cells, update, measured)
-      }
-    }
-
-    for position, cell in cells {
+    updates = surviving(world.history).filter(it => it.1.bus == bus).map(it => (it.1, it.2))
+    running = cells_after(as_if_running(updates))
+    for position, cell in cells_after(updates) {
       scheduled = leaves(world.night, bus, position)
       (minute, label) = reading(cell, scheduled, world.stale_after)
-      if bus.trip.stops[position] == 'S' and 0 <= minute <= world.window.minutes {
+      has_passed = minute < 0 and scheduled + (running[position].late else 0) < 0
+      if bus.trip.stops[position] == 'S' and not has_passed and minute <= world.window.minutes {
         shown.push(Row { minute, route: bus.trip.name, scheduled, label })
       }
     }
@@ -359,9 +380,10 @@ fn reading(cell: Cell, minute: Int, stale_after: Age) -> (Int, Text) {
   (minute, "scheduled")
 }
 
-// What São Paulo's clocks show, after any change at midnight.
+// What São Paulo's clocks show. Any change is at midnight.
 pub fn clock(night: Night, minute: Int) -> Text {
-  local = (minute - night.tomorrow_starts).floor_mod(24 * 60)
+  change = if minute < 0 { 0 } else { night.tomorrow_starts }
+  local = (minute - change).floor_mod(24 * 60)
   "{(local / 60).zero_pad(2)}:{(local % 60).zero_pad(2)}"
 }
 
