@@ -26,9 +26,6 @@
 - **Do buses on an inexact headway need live times?** Here they get none if the feed calls them
   `unscheduled`, or gives a `start_time` off the headway, though GTFS Realtime allows both. The
   alternative is a row for each such bus, which might double one of the approximate rows.
-- **Should a late bus stay on the board once it's canceled, skipped or stale?** Here its row goes
-  back to its scheduled time, so it vanishes if that has passed. It could stay until its last
-  prediction.
 - **Does a scheduled wait absorb a delay?** Here it doesn't. A bus that's due to wait from 00:00 to
   00:08, and arrives at 00:04, is shown at 00:12, though it could leave on time.
 - **Should an expired timetable be refused?** Here it gives "No departures", with no warning.
@@ -44,6 +41,8 @@
 6. A bus that runs past midnight belongs to the day on which its service began.
 7. An update is never pinned on the wrong thing: not on another edition of the timetable, and not on
    the other visit of a route that comes by twice.
+8. My late bus stays on the board through its last predicted time, unless the feed withdraws that
+   prediction.
 
 ## Other rules
 
@@ -87,8 +86,12 @@ Updates:
 
 The board:
 
-- A row is shown if its time is within the window, ends included. Stale, skipped and canceled rows
-  have their scheduled time, so they leave the board once that has passed.
+- A row is shown if its time is within the window, ends included.
+- A stale, skipped or canceled row has its scheduled time, which sorts it and mustn't be beyond the
+  window's end. It stays until that time and its last predicted time have both passed.
+- That prediction comes from the delay that the visit would have if it weren't stale, skipped or
+  canceled. There's none after `no_data`, a deletion, a snapshot that omits it or a cancellation
+  that has been lifted.
 - Rows with the very same time are in the order of their trips' ids.
 - Seconds are dropped. A time that's 12 hours or more away also has its date.
 - A trip's last stop is listed as "ends here", and a stop with no pickup as "drop-off only".

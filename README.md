@@ -25,7 +25,7 @@ Time   Route    To                 Status     Notes
 ```
 
 Route 202 comes by twice, and is held up in between. With `--at 2027-01-09T00:00` that prediction is
-stale, and the row goes back to `00:17`, `scheduled`.
+stale, and the row goes back to `00:17`, `scheduled`. It stays on the board through 00:21.
 
 ## Commands
 
@@ -62,12 +62,15 @@ These are proved, from the decoded messages and the timetable as it was read, to
 - **Delays.** Of the updates on a run since any cancellation, a visit's time is decided by the most
   recently measured one that gives or ends a delay there or earlier on the trip. A later stop,
   another trip or another day never moves it. A delay that's too old gives the scheduled time,
-  labeled as scheduled.
+  labeled as scheduled. Neither age, a skip nor a cancellation that stands changes the last
+  predicted time.
 - **Skips and cancellations.** While one stands, the visit is never labeled as predicted or
   scheduled, and an older measurement never lifts one. No other visit is skipped or canceled.
-- **The board.** It has every visit to the stop whose time is in the window, once, with the soonest
-  first, and nothing else. A scheduled time counts from 12 hours before noon on its own service day,
-  however long ago that was and whether or not the clocks change.
+- **The board.** It has every visit to the stop whose time is in the window, and every stale,
+  skipped or canceled one whose scheduled time has passed but whose last predicted time hasn't. It
+  has each once, with the earliest first, and nothing else. A scheduled time counts from 12 hours
+  before noon on its own service day, however long ago that was and whether or not the clocks
+  change.
 
 Where the proofs stop:
 

@@ -20,7 +20,8 @@ pub fn Departure.time(self) -> Moment {
   if @status is :predicted(delay) { @scheduled + delay } else { @scheduled }
 }
 
-// Lists the departures from now to the end of the window, both included, with the soonest first.
+// Lists the departures from now to the end of the window, both included, with the soonest first. A
+// late bus that's shown at its scheduled time stays through its last predicted time.
 pub fn departures(city: Timetable, reports: [Report], query: Query) -> List<Departure> {
   // Each row is a real visit to this stop, with the status that its own run's reports give it.
   claim every shown in result {
@@ -163,10 +164,20 @@ fn departures_of(city: Timetable, run: Run, own: [Report], query: Query) -> List
       status: forecast.status(own, run, position, query.fresh_since()),
     }
 
-    if query.now <= departure.time() <= query.until() { found.push(departure) }
+    if departure.time() <= query.until() and not has_passed(departure, own, query.now) {
+      found.push(departure)
+    }
   }
 
   found
+}
+
+fn has_passed(departure: Departure, own: [Report], now: Moment) -> Bool {
+  claim result == not is_awaited(own, now, departure)
+
+  if now <= departure.time() { return false }
+  delay = forecast.last_delay(own, departure.run, departure.position) else return true
+  departure.scheduled + delay < now
 }
 
 // Includes every run that the timetable has at the stop during the window, however many days ago

@@ -72,3 +72,23 @@ test "a delay moves a bus into the window or out of it" {
   query = Query { stop_id: "PRA", now, window: 1m, stale_after: 5m }
   expect departures(sample_timetable(), reports, query).map(it => it.run.day) == [friday]
 }
+
+// Trip 101-A is due at the square at 23:48.
+test "an early bus that has gone stale is only shown while its scheduled time is in the window" {
+  (time, window, is_shown) = each(
+    ("23:30:00", 17m, false),
+    ("23:30:00", 18m, true),
+    ("23:48:00", 0s, true),
+    ("23:48:01", 0s, false),
+  )
+  report = Report {
+    entity_id: "e",
+    run: Run { trip_id: "101-A", day: friday },
+    as_of: moment("2027-01-08T23:00:00-03:00"),
+    trip_delay: -10m,
+    marks: [],
+  }
+
+  query = Query { stop_id: "PRA", now: moment("2027-01-08T{time}-03:00"), window, stale_after: 5m }
+  expect departures(sample_timetable(), [report], query).any(it => it.run == report.run) == is_shown
+}

@@ -185,6 +185,25 @@ pub fn status(reports: [Report], run: Run, position: Size, fresh_since: Moment) 
   if timed.as_of < fresh_since { :stale(timed.as_of) } else { :predicted(delay) }
 }
 
+// The delay that was last predicted for the visit, even if it's now stale, skipped or canceled.
+pub fn last_delay(reports: [Report], run: Run, position: Size) -> Duration? {
+  claim every delay: Duration {
+    (result == delay) == is_last_delay(delay, reports, run, position)
+  }
+
+  timed = reports[try find_newest_timing(reports, run, position)]
+  if timed.timing(position) is :delayed(delay) { delay } else { none }
+}
+
+// A live prediction isn't forgotten when the next news is a cancellation, or gives no time.
+pub proof fn outlasts_bad_news(reports: [Report], run: Run, position: Size, fresh_since: Moment) {
+  claim if reports.last() is some(news)
+      and (news.is_canceled or leaves_unsaid(news, position))
+      and status(reports[..reports.size - 1], run, position, fresh_since) is :predicted(delay) {
+    is_last_delay(delay, reports, run, position)
+  }
+}
+
 // The time of the last report that says that something is so, and hasn't been taken back. That
 // takes a report that came later, and wasn't measured earlier.
 fn standing_since(reports: [Report], run: Run, says: fn(Report) -> Bool?) -> Moment? {
@@ -227,14 +246,44 @@ spec fn stands(reports: [Report], at: Int, run: Run, says: fn(Report) -> Bool?) 
 fn find_newest_timing(reports: [Report], run: Run, position: Size) -> Size? {
   claim match result {
     some(at) => is_newest(reports, at, run, position)
-    none => reports.all(report => report.run != run or leaves_unsaid(report, position))
+    none => every at in 0..reports.size { not timing_stands(reports, at, run, position) }
   }
 
-  var newest: Size? = none
-  for at, report in reports {
-    if report.run != run or report.timing(position) is :unsaid { continue }
-    is_outdated = newest is some(best) and reports[best].as_of > report.as_of
-    if report.is_canceled or not is_outdated { newest = at }
+  var newest: Size? = none, last_running: Moment? = none
+  for at, report in reverse reports {
+    invariant every other in reports[at..] {
+      if other.run == run and is_running(other) {
+        last_running is some(moment) and other.as_of <= moment
+      }
+    }
+
+    invariant last_running is none or any other in reports[at..] {
+      other.run == run and is_running(other) and other.as_of == last_running
+    }
+
+    invariant every later, other in reports {
+      if later >= at and other.run == run and other.is_canceled {
+        cancellation_stands(reports, later, run)
+      }
+    }
+
+    invariant if newest is some(best) { best >= at and timing_stands(reports, best, run, position) }
+    invariant every later, other in reports {
+      if later >= at and timing_stands(reports, later, run, position) {
+        newest is some(best) and (other.as_of, later) <= (reports[best].as_of, best)
+      }
+    }
+
+    if report.run != run { continue }
+    is_overtaken = last_running is some(moment) and report.as_of <= moment
+    if report.cancels() == false and not is_overtaken { last_running = report.as_of }
+    if report.is_canceled and not is_overtaken { continue }
+
+    is_outdated = newest is some(best) and reports[best].as_of >= report.as_of
+    if not is_outdated and report.timing(position) is not :unsaid { newest = at }
+
+    // This cancellation was lifted, and the delays that came before it don't come back.
+    if report.is_canceled { break }
   }
 
   newest

@@ -66,6 +66,16 @@ test "a skip that's kept from a misfit lifts no cancellation, and is lifted like
   expect along([kept, report([:served])])[0] == :scheduled
 }
 
+test "the last delay outlasts a cancellation, but not one that has been lifted" {
+  late = report([:delayed(20m)], age: 10m)
+  cancellation = Report { ..report([], age: 1m), is_canceled: true, trip_delay: 1m }
+  older = report([:delayed(30m)], age: 2m)
+  expect last_delay([late, cancellation, cancellation], my_run(), 1) == 20m
+  expect last_delay([late, cancellation, older], my_run(), 1) == 30m
+  expect last_delay([late, cancellation, report([])], my_run(), 1) is none
+  expect last_delay([late, cancellation, report([]), cancellation], my_run(), 1) is none
+}
+
 test "an old measurement that arrives late doesn't undo newer news" {
   resent = report([:silent, :delayed(1m)], age: each(1s, 10m))
   expect along([Report { ..report([]), is_canceled: true }, resent])[1] == :canceled(now)
