@@ -348,6 +348,22 @@ test "a bus whose prediction is withdrawn leaves at its scheduled time" with sce
   })
 }
 
+test "an absurd time gets a warning, and leaves the scheduled rows" with scenarios {
+  (day, sequence, time, place) = each(
+    ("20270108", 10, "1970-01-01T00:00:00Z", "TER"),
+    ("20270109", 30, "2027-01-09T00:09:00-03:00", "HOS"),
+  )
+  stops = "\"stops\": [\{\"stop_sequence\": {sequence}, \"departure\": \{\"time\": \"{time}\"}}]"
+
+  with_tool(() => {
+    outcome = square("00:09", [send(:full, "00:09", [run_update("e", "202-A", stops, day)])])
+    expect rows_of(outcome) == rows_of(square("00:09", []))
+    expect outcome.stderr
+      == "busboard: warning: 0009.pb: entity e is ignored: "
+        + "it makes the bus more than 12 hours early at stop {place}\n"
+  })
+}
+
 test "without --at, a prediction ages by the clock" with scenarios {
   with_tool(() => {
     now = Clock.now()
