@@ -416,7 +416,7 @@ fn check_printed_board(world: model.World) {
   printed = outcome.stdout.lines()[4..]
   expect printed.size == rows.size
   for index, row in rows {
-    words = printed[index].words().list()[if row.minute < 12 * 60 { 0 } else { 1 }..]
+    words = printed[index].words().list()[if row.minute.abs() < 12 * 60 { 0 } else { 1 }..]
     expect words[0] == model.clock(world.night, row.minute)
     expect words[1] == row.route and words[3] == row.label
     if row.label == "predicted" {

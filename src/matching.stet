@@ -37,6 +37,15 @@ pub fn to_report(city: Timetable, entity_id: Str, update: TripUpdate, sent: Mome
     }
   }
 
+  // No update makes its run more than 12 hours late or early at any stop.
+  claim if succeeds and not result.is_canceled {
+    every position in 0..result.marks.size {
+      every delay: Duration {
+        if forecast.carries(result, delay, position) { delay.abs() <= 12h }
+      }
+    }
+  }
+
   // Sending an old measurement again doesn't make it fresh, and nor does dating it in the future.
   claim if succeeds { result.as_of <= sent }
   claim if succeeds and update.timestamp is some(measured) { result.as_of <= measured.moment() }

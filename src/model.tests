@@ -100,6 +100,14 @@ pub type Naming = by_sequence | by_stop_id | by_both
 pub type Position = Int where 0 <= it <= 4
 pub type Flaw = unknown_stop | given_twice(Position) | unsupported(Position)
 
+// This is added to every estimate in an update, which puts each just within 12 hours or just
+// beyond.
+pub table Skew | minutes: Int {
+  sound        | 0
+  late         | 720
+  early        | -720
+}
+
 pub data Update {
   bus: Bus,
   is_dated: Bool,
@@ -109,6 +117,7 @@ pub data Update {
   naming: Naming,
   stops: [Said; 5],
   flaw: Flaw?,
+  skew: Skew,
 }
 
 pub type Name = a | b | c
@@ -141,11 +150,14 @@ pub fn World.with_one_edition(take self) -> World {
   self
 }
 
-// Likewise, a flaw leaves little of its update.
+// Likewise, a flaw or a skew leaves little of its update.
 pub fn World.without_flaws(take self) -> World {
   for edit sent in @history {
     for edit entity in sent.entities {
-      if edit entity.1 is some(update) { update.flaw = none }
+      if edit entity.1 is some(update) {
+        update.flaw = none
+        update.skew = :sound
+      }
     }
   }
 
@@ -165,14 +177,19 @@ pub fn messages(world: World) -> List<Message> {
   })
 }
 
-fn event(night: Night, estimate: Estimate, scheduled: Int) -> Event? {
+fn event(night: Night, estimate: Estimate, scheduled: Int, skew: Skew) -> Event? {
   match estimate {
     :unsaid => none
-    :delay(late) => Event { delay: i32(late * 60) }
-    :time(late) => Event { time: instant(night, scheduled + late) }
-    :both(late, other) => Event { time: instant(night, scheduled + late), delay: i32(other * 60) }
+    :delay(late) => Event { delay: seconds(late, skew) }
+    :time(late) => Event { time: instant(night, scheduled + late + skew.minutes) }
+    :both(late, other) => Event {
+      time: instant(night, scheduled + late + skew.minutes),
+      delay: seconds(other, skew),
+    }
   }
 }
+
+fn seconds(late: Minutes, skew: Skew) -> i32 { i32((late + skew.minutes) * 60) }
 
 fn trip_update(night: Night, update: Update, minute: Int) -> TripUpdate {
   bus = update.bus
@@ -194,8 +211,8 @@ fn trip_update(night: Night, update: Update, minute: Int) -> TripUpdate {
         "{Char(bus.trip.stops[position])}"
       },
       relationship,
-      arrival: event(night, times.arrival, scheduled - 1),
-      departure: event(night, times.departure, scheduled),
+      arrival: event(night, times.arrival, scheduled - 1, update.skew),
+      departure: event(night, times.departure, scheduled, update.skew),
     })
   }
 
@@ -212,8 +229,9 @@ fn trip_update(night: Night, update: Update, minute: Int) -> TripUpdate {
 
   TripUpdate {
     trip_id: bus.trip.name,
-    // An update with no date means the nearest run, which the next night's circular never is.
-    start_date: if update.is_dated or bus is :circular_next {
+    // An update with no date means the nearest run, which the next night's circular never is. A
+    // skewed clock time could make it mean another.
+    start_date: if update.is_dated or bus is :circular_next or update.skew is not :sound {
       night.dates[Int(bus.day)]
     } else {
       none
@@ -221,7 +239,7 @@ fn trip_update(night: Night, update: Update, minute: Int) -> TripUpdate {
     start_time: gtfs_time(bus.shift + bus.trip.times[0]),
     relationship: if update.is_canceled { :canceled } else { :scheduled },
     timestamp: update.age.map(age => instant(night, minute - age)),
-    delay: update.delay.map(late => i32(late * 60)),
+    delay: update.delay.map(late => seconds(late, update.skew)),
     stops,
   }
 }
@@ -256,7 +274,9 @@ fn is_misfit(update: Update) -> Bool {
     if said is not :nothing and is_ambiguous(update, position) { return true }
   }
 
-  update.flaw is not none
+  var cells = List.filled(5, Cell {})
+  write_forward(edit cells, update, 0)
+  update.flaw is not none or cells.any(cell => cell.late is some(late) and late.abs() > 720)
 }
 
 pub fn warning_count(world: World) -> Int {
@@ -316,7 +336,7 @@ fn write_forward(edit cells: [Cell], update: Update, measured: Int) {
     }
 
     if update.is_canceled or (is_carrying and not is_newer(cell.measured, measured)) {
-      cell.late = late
+      cell.late = late.map(minutes => minutes + update.skew.minutes)
       cell.measured = measured
     }
   }
