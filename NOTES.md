@@ -19,10 +19,6 @@
   even one that has ended. So a cancellation at 09:00 goes to last night's 23:45 bus, and tonight's
   shows as scheduled, with no warning. The alternative is the next run, which would misread a
   leftover.
-- **Should an unlikely update be believed if it has a date?** Here it is, with no warning. A clock
-  time in 1970 takes its bus off the board, and a `start_time` that isn't the trip's is overlooked
-  unless the trip repeats. So a feed that dates a 24:10 trip by the calendar gets the next night's
-  run. The alternative is to ignore such updates, with a warning.
 - **Do buses on an inexact headway need live times?** Here they get none if the feed calls them
   `unscheduled`, or gives a `start_time` off the headway, though GTFS Realtime allows both. The
   alternative is a row for each such bus, which might double one of the approximate rows.
@@ -66,6 +62,8 @@ Updates:
   one. Sending a skip doesn't refresh an earlier delay.
 - With no `start_date`, it means the run that's nearest to that time, or in a tie the earlier. The
   run has to be within 12 hours of it, and no clock time may make it over 12 hours late or early.
+- A `start_date` is the service day, so a feed that dates a 24:10 trip by the calendar names the
+  next night's run. A `start_time` is overlooked unless the trip repeats.
 - A departure outranks an arrival, and a time outranks a delay. A trip's own delay holds from its
   first stop.
 - A delay passes over a skipped stop, and ends at a stop with `no_data`.
@@ -76,8 +74,12 @@ Updates:
 - A `deleted` trip shows as canceled.
 - An update doesn't fit if one of its stops is unknown, is of an unsupported kind, is given twice,
   or is visited twice and has no `stop_sequence`. A cancellation's stops aren't looked at.
-- If its run is known, each skip in it that fits exactly one visit still counts, even if that visit
-  is given twice. It gives no delay, and lifts no skip or cancellation. It gets one warning.
+- Nor does it fit if it would make its run more than 12 hours late or early at any stop, by a clock
+  time or a delay, the trip's own included. A time that's outranked, or comes with a skip, `no_data`
+  or a cancellation, isn't looked at. Nor is a trip's own delay that its first stop overrides.
+- If an update doesn't fit but its run is known, each skip in it that fits exactly one visit still
+  counts, even if that visit is given twice. It gives no delay, and lifts no skip or cancellation.
+  It gets one warning.
 - An update whose run can't be found is ignored whole.
 - Trips that the timetable lacks (added, duplicated, unscheduled and so on) get a warning and no
   row.

@@ -59,6 +59,7 @@ These are proved, from the decoded messages and the timetable as it was read, to
   stop is matched only when exactly one visit fits it.
 - **Stops.** A skipped stop is a skip, whatever times come with it. A clock time becomes the delay
   that brings that very run there at that time. A departure outranks an arrival, and a time a delay.
+  No update makes its run more than 12 hours late or early at any stop.
 - **Delays.** Of the updates on a run since any cancellation, a visit's time is decided by the most
   recently measured one that gives or ends a delay there or earlier on the trip. A later stop,
   another trip or another day never moves it. A delay that's too old gives the scheduled time,

@@ -11,6 +11,9 @@ import ./timetable { Run, Timetable, Trip, Visit }
 // clock times.
 const undated_reach = 12h
 
+// An update that makes its run any later or earlier than this isn't believed.
+const max_delay = 12h
+
 pub data Unmatched { reason: Text }
 
 pub fn to_report(city: Timetable, entity_id: Str, update: TripUpdate, sent: Moment) -> Report {
@@ -28,13 +31,6 @@ pub fn to_report(city: Timetable, entity_id: Str, update: TripUpdate, sent: Mome
   claim if succeeds { could_mean(city, update, result.as_of, result.run) }
   claim if succeeds and calendar.is_realistic(city.zone) {
     is_nearest(city, update, result.as_of, result.run)
-  }
-
-  // Guessing the day never makes up a bus that's a day late or early.
-  claim if succeeds and update.start_date is none {
-    every mark in result.marks {
-      if mark is :delayed(delay) { delay.abs() <= 12h or states_delay(update, delay) }
-    }
   }
 
   // No update makes its run more than 12 hours late or early at any stop.
@@ -86,14 +82,13 @@ pub fn to_report(city: Timetable, entity_id: Str, update: TripUpdate, sent: Mome
   as_of = min(update.timestamp?.moment() else sent, sent)
   run = find_run(city, update, as_of)
   visits = city.trip(run).visits
-  stops = stops_to_read(update)
-  marks = to_marks(visits, city.origin(run), stops) catch e {
-    skips = clear_skips(visits, stops)
+  trip_delay = update.delay.map(seconds => Duration.from_seconds(seconds))
+  marks = fitting_marks(visits, city.origin(run), update) catch e {
+    skips = clear_skips(visits, stops_to_read(update))
     if not skips.has(:skipped) { fail e }
     return Report { entity_id, run, as_of, marks: skips, misfit: e.reason }
   }
 
-  trip_delay = update.delay.map(seconds => Duration.from_seconds(seconds))
   Report { entity_id, run, as_of, is_canceled, trip_delay, marks }
 }
 
@@ -102,20 +97,13 @@ fn stops_to_read(update: TripUpdate) -> [StopUpdate] {
   if update.relationship is :scheduled { update.stops[..] } else { [] }
 }
 
-spec fn states_delay(update: TripUpdate, delay: Duration) -> Bool {
-  any stop in update.stops {
-    (stop.arrival?.delay is some(arriving) and delay == arriving * 1s)
-      or (stop.departure?.delay is some(leaving) and delay == leaving * 1s)
-  }
-}
-
 pub spec fn is_usable(city: Timetable, update: TripUpdate, sent: Moment) -> Bool {
-  stops = stops_in_force(update)
   update.relationship is :scheduled | :canceled | :deleted and any run: Run {
-    could_mean(city, update, measured_at(update, sent), run)
+    origin = calendar.day_start(city.zone, run.day) + run.shift
+    is_meant(city, update, sent, run)
       and city.trips.get(run.trip_id) is some(trip)
-      and (are_clear(stops, trip.visits)
-        or any visit in trip.visits { clearly_skips(stops, trip.visits, visit) })
+      and (fits_run(update, trip.visits, origin)
+        or any visit in trip.visits { clearly_skips(stops_in_force(update), trip.visits, visit) })
   }
 }
 
@@ -148,7 +136,7 @@ pub spec fn is_report_of(
   stops = stops_in_force(update)
   report.as_of == measured_at(update, sent)
     and report.is_canceled == (update.relationship is :canceled | :deleted)
-    and if are_clear(stops, trip.visits) {
+    and if fits_run(update, trip.visits, origin) {
       report.misfit is none
         and report.trip_delay == update.delay.map(seconds => seconds * 1s)
         and are_marks_of(report.marks, stops, trip.visits, origin)
@@ -349,13 +337,70 @@ fn rules_out(stop: StopUpdate, visit: Visit, origin: Moment) -> Bool {
   event?.time is some(instant) and (instant.moment() - scheduled).abs() > undated_reach
 }
 
+// Fails if the update doesn't fit the run.
+fn fitting_marks(visits: [Visit], origin: Moment, update: TripUpdate) -> List<Mark> {
+  claim succeeds == fits_run(update, visits, origin)
+  claim if succeeds { are_marks_of(result, stops_in_force(update), visits, origin) }
+
+  marks = to_marks(visits, origin, stops_to_read(update))
+  if update.relationship is :scheduled
+      and update.delay is some(seconds)
+      and marks.first() is some(:silent | :served | :skipped) {
+    check_delay(Duration.from_seconds(seconds), visits[0])
+  }
+
+  marks
+}
+
+fn check_delay(delay: Duration, visit: Visit) {
+  if delay.abs() <= max_delay { return }
+  way = if delay > 0s { "late" } else { "early" }
+  fail Unmatched { reason: "it makes the bus more than 12 hours {way} at stop {visit.stop_id}" }
+}
+
+// The stops are clear, and no delay that counts is over 12 hours.
+spec fn fits_run(update: TripUpdate, visits: [Visit], origin: Moment) -> Bool {
+  stops = stops_in_force(update)
+  are_clear(stops, visits)
+    and are_believable(stops, visits, origin)
+    and is_trip_delay_believable(update, visits)
+}
+
+// It doesn't count if the trip is canceled, or its first stop overrides it.
+spec fn is_trip_delay_believable(update: TripUpdate, visits: [Visit]) -> Bool {
+  (some(seconds), some(first)) = (update.delay, visits.first()) else return true
+  (seconds * 1s).abs() <= 12h
+    or update.relationship is not :scheduled
+    or any stop in update.stops { names(stop, first) and ends_delay(stop) }
+}
+
+spec fn ends_delay(stop: StopUpdate) -> Bool {
+  stop.relationship is :no_data
+    or (stop.relationship is :scheduled and (is_timed(stop.departure) or is_timed(stop.arrival)))
+}
+
+spec fn are_believable(stops: [StopUpdate], visits: [Visit], origin: Moment) -> Bool {
+  every stop in stops {
+    every visit in visits {
+      if names(stop, visit) { is_believable(stop, visit, origin) }
+    }
+  }
+}
+
+spec fn is_believable(stop: StopUpdate, visit: Visit, origin: Moment) -> Bool {
+  every delay: Duration {
+    if is_mark_of(:delayed(delay), stop, visit, origin) { delay.abs() <= 12h }
+  }
+}
+
 fn to_marks(visits: [Visit], origin: Moment, stops: [StopUpdate]) -> List<Mark> {
-  claim succeeds == are_clear(stops, visits)
+  claim succeeds == (are_clear(stops, visits) and are_believable(stops, visits, origin))
   claim if succeeds { are_marks_of(result, stops, visits, origin) }
 
   var marks = List.filled(visits.size, Mark.silent)
   for at, stop in stops {
     invariant are_marks_of(marks, stops[..at], visits, origin)
+    invariant are_believable(stops[..at], visits, origin)
 
     position = find_visit(visits, stop)
     if marks[position] is not :silent {
@@ -483,7 +528,9 @@ fn describe(stop: StopUpdate) -> Text {
 }
 
 fn to_mark(visit: Visit, origin: Moment, stop: StopUpdate) -> Mark {
-  claim succeeds == (stop.relationship is :scheduled | :skipped | :no_data)
+  claim succeeds
+    == (stop.relationship is :scheduled | :skipped | :no_data
+      and is_believable(stop, visit, origin))
   claim if succeeds { is_mark_of(result, stop, visit, origin) }
 
   match stop.relationship {
@@ -491,7 +538,9 @@ fn to_mark(visit: Visit, origin: Moment, stop: StopUpdate) -> Mark {
     :no_data => :no_data
     :scheduled => {
       (event, scheduled) = deciding_event(stop, visit, origin)
-      if delay_of(event, scheduled) is some(delay) { :delayed(delay) } else { :served }
+      delay = delay_of(event, scheduled) else return :served
+      check_delay(delay, visit)
+      :delayed(delay)
     }
     :unscheduled | :unrecognized => fail Unmatched {
       reason: "{stop.relationship.name} stops aren't supported",

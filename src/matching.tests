@@ -147,6 +147,51 @@ test "a skip is ignored if its run can't be found" {
   expect matched(`{"trip_id": "101-B", ` + "{run}, {stops}}") fails Unmatched { .. }
 }
 
+// Friday's run of trip 101-B, which leaves TER at 23:50 and is at PRA from 00:07 to 00:08.
+fn dated(rest: Str) -> Text {
+  `{"trip_id": "101-B", "start_date": "20270108", ` + rest + "}"
+}
+
+fn at_square(rest: Str) -> Text { dated(`"stops": [{"stop_id": "PRA", ` + rest + "}]") }
+
+test "exactly 12 hours fits, and a second more doesn't" {
+  (sign, way) = each((1, "late"), (-1, "early"))
+  due = moment("2027-01-09T00:08:00-03:00").seconds()
+  for (seconds, is_too_far) in [(sign * 43_200, false), (sign * 43_201, true)] {
+    (update, stop) = each(
+      (dated("\"delay\": {seconds}"), "TER"),
+      ("\{\"trip_id\": \"101-B\", \"delay\": {seconds}}", "TER"),
+      (at_square("\"arrival\": \{\"delay\": {seconds}}"), "PRA"),
+      (
+        at_square("\"departure\": \{\"time\": \"{feed.Instant { seconds: due + seconds }}\"}"),
+        "PRA",
+      ),
+    )
+    reason = "it makes the bus more than 12 hours {way} at stop {stop}"
+    expect refusal(update) == if is_too_far { reason } else { "accepted" }
+  }
+}
+
+test "an absurd time that decides nothing isn't looked at" {
+  update = each(
+    at_square(`"arrival": {"time": "1970-01-01T00:00:00Z"}, "departure": {"delay": 60}`),
+    at_square(`"departure": {"time": "2027-01-09T00:11:00-03:00", "delay": 99999}`),
+    at_square(`"relationship": "skipped", "departure": {"delay": 99999}`),
+    at_square(`"relationship": "no_data", "departure": {"delay": 99999}`),
+    dated(`"relationship": "canceled", "delay": 99999`),
+    dated(`"delay": 99999, "stops": [{"stop_id": "TER", "departure": {"delay": 60}}]`),
+  )
+  expect matched(update).misfit is none
+}
+
+test "a skip counts beside an absurd time, unless that leaves an update with no date no run" {
+  stops = `"stops": [{"stop_id": "TER", "relationship": "skipped"},`
+    + `{"stop_id": "MER", "departure": {"time": "1970-01-01T00:00:00Z"}}]`
+  expect matched(dated(stops)).marks == [:skipped, :silent, :silent, :silent, :silent]
+  expect refusal(`{"trip_id": "101-B", ` + stops + "}")
+    == "it has no start_date, and trip 101-B isn't near its time"
+}
+
 test "a cancellation counts, whatever its stops say" {
   update = `{"trip_id": "202-A", "relationship": "canceled", "stops": [{"stop_id": "PRA"}]}`
   expect matched(update).is_canceled
