@@ -98,6 +98,27 @@ test "the board says when a bus can't be boarded, is a day away, or there's none
   })
 }
 
+test "an empty board says if the timetable has ended, or has yet to start" with scenarios {
+  (time, day, line) = each(
+    ("2028-01-03T23:30", "Mon 2028-01-03", "The timetable ended on 2027-12-31."),
+    ("2026-12-28T23:30", "Mon 2026-12-28", "The timetable starts on 2027-01-01."),
+  )
+
+  with_tool(() => {
+    expect run_command("board city PRA --at {time}")
+      == CommandResult { stdout: "Praça da Matriz (PRA), {day} 23:30\nNo live data\n\n{line}\n" }
+  })
+}
+
+test "a calendar row that ends before it starts is refused" with scenarios {
+  with_tool(() => {
+    weeks = fixtures.sample_files()["calendar.txt"]
+    write_file("city/calendar.txt", weeks.replace("1,20270101,20271231", "1,20270102,20270101"))
+    expect run_command("board city PRA")
+      == refused(1, "city: calendar.txt: line 3: end_date 20270101 is before start_date")
+  })
+}
+
 test "a wrong stop, time or timetable is refused" with scenarios {
   with_tool(() => {
     expect run_command("board city XYZ") == refused(2, "no trip in the timetable calls at stop XYZ")
