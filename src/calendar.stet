@@ -14,7 +14,7 @@ pub data Service {
 }
 
 // The weekdays begin with Monday, and both dates are included.
-pub data Weekly { weekdays: [Bool; 7], first: Date, last: Date }
+pub data Weekly { weekdays: [Bool; 7], first: Date, last: Date } where first <= last
 
 pub fn Service.runs_on(self, day: Date) -> Bool {
   claim result == match (@exceptions.get(day), @weekly) {

@@ -47,6 +47,45 @@ fn check_against_model(world: model.World) {
   })
 }
 
+type January = Int where 1 <= it <= 9
+
+// The timetable has no trips. Its date differs from UTC's at 23:59, and the window reaches the
+// next.
+test "a board only passes for a quiet one within the timetable's dates" (
+  weeks: List<(January, January)>,
+  exceptions: List<(January, Bool)>,
+) {
+  var files = fixtures.sample_files(), dates = List<Int>()
+  for name in ["calendar.txt", "calendar_dates.txt", "trips.txt", "stop_times.txt"] {
+    files[name] = files[name].lines()[0] + "\n"
+  }
+
+  for id, (one, other) in weeks {
+    files["calendar.txt"].add(
+      "{id},0,0,0,0,0,1,0,2027010{min(one, other)},2027010{max(one, other)}\n"
+    )
+    dates.extend([one, other])
+  }
+
+  for id, (date, is_added) in exceptions {
+    files["calendar_dates.txt"].add("{id},2027010{date},{if is_added { 1 } else { 2 }}\n")
+    if is_added { dates.push(date) }
+  }
+
+  city = gtfs.parse(files)
+  for today in 1..=9 {
+    for (time, until) in [("00:00", "01:00"), ("23:59", "00:59")] {
+      now = moment("2027-01-0{today}T{time}:00-03:00")
+      query = Query { stop_id: "PRA", now, window: 1h, stale_after: 5m }
+      expect render(city, query, none, []).lines()[3] == match (dates.min(), dates.max()) {
+        (some(first), _) if today < first => "The timetable starts on 2027-01-0{first}."
+        (_, some(last)) if today > last => "The timetable ended on 2027-01-0{last}."
+        else => "No departures through {until}."
+      }
+    }
+  }
+}
+
 // Route 202 is due at the square at 23:57 on Friday.
 test "a late bus's time, minutes and service day agree with a printed timetable" {
   (delay, time, note) =
