@@ -24,7 +24,6 @@
   alternative is a row for each such bus, which might double one of the approximate rows.
 - **Does a scheduled wait absorb a delay?** Here it doesn't. A bus that's due to wait from 00:00 to
   00:08, and arrives at 00:04, is shown at 00:12, though it could leave on time.
-- **Should an expired timetable be refused?** Here it gives "No departures", with no warning.
 
 ## Rules that must always hold
 
@@ -99,4 +98,8 @@ The board:
 - A trip's last stop is listed as "ends here", and a stop with no pickup as "drop-off only".
 - A time is "approximate" if its headway isn't exact, or if the timetable leaves it blank. Blank
   times are spaced evenly between their neighbors.
-- A timetable with a broken reference, a repeated id or times that go backward is refused whole.
+- The timetable's dates run from the earliest `start_date` or added date to the latest `end_date` or
+  added date. A board with no rows, whose local date is outside these, says when the timetable ended
+  or starts. The exit code is still 0.
+- A timetable with a broken reference, a repeated id, times that go backward or a calendar row that
+  ends before it starts is refused whole.

@@ -72,6 +72,8 @@ These are proved, from the decoded messages and the timetable as it was read, to
   has each once, with the earliest first, and nothing else. A scheduled time counts from 12 hours
   before noon on its own service day, however long ago that was and whether or not the clocks
   change.
+- **Dates.** No service runs on a day outside the timetable's dates. That these are its very first
+  and last dates, and that an empty board outside them says so, is only tested.
 
 Where the proofs stop:
 

@@ -29,6 +29,21 @@ pub fn Service.runs_on(self, day: Date) -> Bool {
   weekly.first <= day <= weekly.last and weekly.weekdays[day.weekday() - 1]
 }
 
+// The service's start date, end date and added dates.
+pub fn Service.named_dates(self) -> List<Date> {
+  claim every day: Date {
+    if @runs_on(day) { is_within(day, result) }
+  }
+
+  var dates = @exceptions.filter_map((day, is_added) => if is_added { day } else { none })
+  if @weekly is some(week) { dates.extend([week.first, week.last]) }
+  dates
+}
+
+pub spec fn is_within(day: Date, dates: [Date]) -> Bool {
+  dates.any(it => it <= day) and dates.any(it => day <= it)
+}
+
 // The moment from which a service day's times count. GTFS defines it as 12 hours before noon, which
 // isn't midnight on a day when the clocks change.
 pub fn day_start(local: Zone, day: Date) -> Moment {

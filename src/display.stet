@@ -17,7 +17,7 @@ pub fn render(city: Timetable, query: Query, last_heard: Moment?, departures: [D
   }
 
   body = if departures.is_empty() {
-    "No departures through {clock_time(city.zone, query.until(), query.now)}.\n"
+    "{why_empty(city, query)}\n"
   } else {
     var rows: List<List<Text>> = [["Time", "Route", "To", "Status", "Notes"]]
     for departure in departures { rows.push(cells(city, query, departure)) }
@@ -25,6 +25,15 @@ pub fn render(city: Timetable, query: Query, last_heard: Moment?, departures: [D
   }
 
   "{printf.replace_control_chars(title)}\n{feed_line}\n\n{body}"
+}
+
+fn why_empty(city: Timetable, query: Query) -> Text {
+  today = city.zone.to_local(query.now).date
+  match city.date_range() {
+    some((first, _)) if today < first => "The timetable starts on {first}."
+    some((_, last)) if today > last => "The timetable ended on {last}."
+    else => "No departures through {clock_time(city.zone, query.until(), query.now)}."
+  }
 }
 
 fn cells(city: Timetable, query: Query, departure: Departure) -> List<Text> {

@@ -80,8 +80,10 @@ fn read_services(files: Files) -> Map<Text, Service> {
     id = new_id(row, "service_id", services)
     var weekdays = [false; 7]
     for index, column in weekday_columns { weekdays[index] = flag(row, column, yes: "1", no: "0") }
-    weekly = Weekly { weekdays, first: date(row, "start_date"), last: date(row, "end_date") }
-    services[id] = Service { weekly }
+    first = date(row, "start_date")
+    last = date(row, "end_date")
+    if last < first { fail bad_cell(row, "end_date", "is before start_date") }
+    services[id] = Service { weekly: Weekly { weekdays, first, last } }
   })
 
   each_row(files, :calendar_dates, row => {

@@ -110,6 +110,13 @@ test "an empty board says if the timetable has ended, or has yet to start" with 
   })
 }
 
+test "the last night's buses are shown after the timetable's last date" with scenarios {
+  with_tool(() => {
+    expect rows_of(run_command("board city PRA --at 2028-01-01T00:20"))
+      == ["00:28 101 Universidade scheduled Fri service"]
+  })
+}
+
 test "a calendar row that ends before it starts is refused" with scenarios {
   with_tool(() => {
     weeks = fixtures.sample_files()["calendar.txt"]

@@ -42,6 +42,29 @@ pub fn Timetable.runs_on(self, trip: Trip, day: Date) -> Bool {
   service.runs_on(day)
 }
 
+// The earliest and the latest of the start dates, end dates and added dates, if there are any.
+pub fn Timetable.date_range(self) -> (Date, Date)? {
+  // A timetable is never said to be over, or not to have begun, on a day when a service runs.
+  claim every _, service in @services {
+    every day: Date {
+      if service.runs_on(day) { result is some((first, last)) and first <= day <= last }
+    }
+  }
+
+  var dates = List<Date>()
+  for _, service in @services {
+    invariant every id, done in @services {
+      every day: Date {
+        if not _rest.has(id) and done.runs_on(day) { calendar.is_within(day, dates) }
+      }
+    }
+
+    dates.append(service.named_dates())
+  }
+
+  (try dates.min(), try dates.max())
+}
+
 pub fn Timetable.stop_name(self, visit: Visit) -> Str {
   @stop_names.get(visit.stop_id) else panic("a visit's stop is checked as it's read")
 }
