@@ -392,6 +392,68 @@ test "an absurd time gets a warning, and leaves the scheduled rows" with scenari
   })
 }
 
+fn troubled_night() -> List<Text> {
+  unknown_stop = `"stops": [{"stop_id": "MER", "departure": {"delay": 600}}, `
+    + skip_square
+    + `, {"stop_id": "XXX", "departure": {"delay": 60}}]`
+  absurd_time = `"stops": [{"stop_sequence": 10, "departure": {"time": "1970-01-01T00:00:00Z"}}, `
+    + `{"stop_sequence": 40, "relationship": "skipped"}]`
+  absurd_delay = `"stops": [{"stop_id": "TER", "departure": {"delay": 43201}}]`
+  [
+    send(:full, "23:44", [
+      run_update("a", "101-A", `"delay": 1200`),
+      run_update("b", "101-B", `"delay": 120`),
+    ]),
+    send(:partial, "23:52", [
+      run_update("a", "101-A", cancellation),
+      run_update("b", "101-B", unknown_stop),
+      run_update("circular", "202-A", absurd_time),
+      run_update("c", "101-C", absurd_delay),
+    ]),
+  ]
+}
+
+test "on a night of stale news and bad updates, no bus or skip goes missing" with scenarios {
+  with_tool(() => {
+    feeds = troubled_night()
+    expect square("23:50", feeds[..1]) == CommandResult {
+      stdout: """
+        Praça da Matriz (PRA), Fri 2027-01-08 23:50
+        Latest feed message: 23:44
+
+        Time   Route    To                 Status     Notes
+        23:48  101      Universidade       scheduled  no update since 23:44
+        23:57  202      Hospital São José  scheduled
+        00:08  101      Universidade       scheduled  no update since 23:44; Fri service
+        00:17  202      Terminal Central   scheduled  Fri service
+        00:28  101      Universidade       scheduled  Fri service
+        00:35  Corujão  Terminal Central   scheduled
+
+        """,
+    }
+
+    outcome = square("23:53", feeds)
+    rows: List<Text> = [
+      "23:48 101 Universidade CANCELED as of 23:52",
+      "23:57 202 Hospital São José scheduled",
+      "00:08 101 Universidade SKIPPED as of 23:52; Fri service",
+      "00:17 202 Terminal Central SKIPPED as of 23:52; Fri service",
+      "00:28 101 Universidade scheduled Fri service",
+      "00:35 Corujão Terminal Central scheduled",
+    ]
+    expect outcome.exit_code == 0 and rows_of(outcome) == rows
+    expect outcome.stderr.replace("busboard: warning: 2352.pb: entity ", "").lines() == [
+      "b counts only for the skips that fit: the trip has no stop XXX",
+      "circular counts only for the skips that fit: it makes the bus more than 12 hours early at stop TER",
+      "c is ignored: it makes the bus more than 12 hours late at stop TER",
+    ]
+
+    // Trip 101-B was last 2 minutes late, as the delay that came with its skip doesn't count.
+    expect rows_of(square("00:10:00", feeds)) == rows[2..]
+    expect rows_of(square("00:10:01", feeds)) == rows[3..]
+  })
+}
+
 test "without --at, a prediction ages by the clock" with scenarios {
   with_tool(() => {
     now = Clock.now()
