@@ -2,28 +2,9 @@
 
 ## Open questions about the spec
 
-- **Which formats?** The spec names none. Its words fit GTFS for the timetable and GTFS Realtime trip
-  updates for the feed, so the program reads those. The edition is `feed_version` in both.
-- **Does a partial update replace all that was known of a trip?** Here it doesn't, since the feed
-  "says as little as possible". What it leaves unsaid stands.
-- **Which wins, a newer delay at an earlier stop or an older delay at a later one?** Here the newer
-  one does, for the whole rest of the trip.
-- **When is a prediction stale?** Here, when it's more than five minutes old. An option changes
-  that.
-- **Do cancellations and skipped stops go stale?** Here they don't. A terse feed says them once, and
-  going back to "scheduled" would leave a rider waiting for a bus that isn't coming.
-- **Is the latest update the one that was sent last, or measured last?** Here it's the one measured
-  last, except that a cancellation or a skip always counts when it comes. One with no timestamp of
-  its own counts as measured when it was sent, so it outranks a change that's dated just before.
-- **Which day is meant by an update with no date and no clock time?** Here it's the nearest run,
-  even one that has ended. So a cancellation at 09:00 goes to last night's 23:45 bus, and tonight's
-  shows as scheduled, with no warning. The alternative is the next run, which would misread a
-  leftover.
-- **Do buses on an inexact headway need live times?** Here they get none if the feed calls them
-  `unscheduled`, or gives a `start_time` off the headway, though GTFS Realtime allows both. The
-  alternative is a row for each such bus, which might double one of the approximate rows.
-- **Does a scheduled wait absorb a delay?** Here it doesn't. A bus that's due to wait from 00:00 to
-  00:08, and arrives at 00:04, is shown at 00:12, though it could leave on time.
+- **Does a `replacement` trip, or one of an unknown kind, clearly name its run?** Here it doesn't,
+  even with the id and date of a real run. Like an added or duplicated trip, it's ignored whole with
+  a warning, skips included, since its stops may not be the timetable's.
 
 ## Rules that must always hold
 
@@ -43,9 +24,12 @@
 
 Messages:
 
-- They count in the order of their timestamps. Within one second, snapshots come before partial
+- A message is GTFS Realtime trip updates, and the timetable is GTFS. The edition is `feed_version`
+  in both.
+- Messages count in the order of their timestamps. Within one second, snapshots come before partial
   updates, and otherwise the command line's order decides.
-- Partial updates with no snapshot before them apply to the bare timetable.
+- What a partial update leaves unsaid of a trip stands. With no snapshot before it, it applies to
+  the bare timetable.
 - A message from after the board's time is ignored, with a warning. Without `--at`, the board's time
   moves on by up to a minute to meet a feed whose clock is ahead.
 - A message that names no edition is accepted. One that names an edition that the timetable doesn't
@@ -57,16 +41,20 @@ Messages:
 
 Updates:
 
-- An update's age counts from its own timestamp, or from its message's if that's earlier or the only
-  one. Sending a skip doesn't refresh an earlier delay.
-- With no `start_date`, it means the run that's nearest to that time, or in a tie the earlier. The
-  run has to be within 12 hours of it, and no clock time may make it over 12 hours late or early.
+- An update is measured at its own timestamp, or at its message's if that's earlier or the only one.
+  So one with no timestamp outranks a later change that's dated just before it.
+- A prediction is stale once it's more than five minutes old, or as `--stale-after` says. Sending a
+  skip doesn't refresh it. Skips and cancellations never go stale.
+- With no `start_date`, an update means the run that's nearest to when it was measured, even one
+  that has ended, or in a tie the earlier. The run has to be within 12 hours of it, and no clock
+  time may make it over 12 hours late or early.
 - A `start_date` is the service day, so a feed that dates a 24:10 trip by the calendar names the
   next night's run. A `start_time` is overlooked unless the trip repeats.
 - A departure outranks an arrival, and a time outranks a delay. A trip's own delay holds from its
   first stop.
 - A delay passes over a skipped stop, and ends at a stop with `no_data`.
-- Of two delays that were measured at the same time, the one that came last counts.
+- The delay that was measured last counts, or in a tie the one that came last. So a newer delay at
+  an earlier stop outranks an older one at a later stop, for the whole rest of the trip.
 - A skip or a cancellation counts when it comes, however old it is. Only an update that comes later,
   and wasn't measured earlier, lifts it. For a skip, that update has to mention the visit. For a
   cancellation, any that fits the run will do, and the delays that came before it don't come back.

@@ -43,6 +43,15 @@ on standard error, and only its clear skips count. The exit code is 1 for invali
 for another edition, and 2 for a wrong command line or a file that can't be read or written.
 [NOTES.md](NOTES.md) has the finer rules.
 
+## Limits
+
+- The run for an update with no date is a guess: the nearest, even if it has ended. A cancellation
+  at 09:00 goes to last night's 23:45 bus, and tonight's shows as scheduled, with no warning.
+- A scheduled wait absorbs no delay. A bus that's due to wait from 00:00 to 00:08, and arrives at
+  00:04, is shown at 00:12, though it could leave on time.
+- Buses off an inexact headway get no live times. That's so if the feed gives a `start_time` that
+  isn't on the headway, or calls them `unscheduled`.
+
 ## What's proved, and what's tested
 
 These are proved, from the decoded messages and the timetable as it was read, to the board's rows:
@@ -82,7 +91,7 @@ Where the proofs stop:
 - That no departure, fitting update or clear skip is missed, and that the nearest run is chosen, is
   proved for a time zone within a day of UTC. A test checks that of every zone that the program
   knows.
-- For an update with no date, the nearest run is a guess, and may not be the one that's meant.
+- For an update with no date, the run is proved to be the nearest, and not the one that's meant.
 - Each stage is proved by itself. That the command passes one's answer to the next is only tested.
 
 Also only tested: decoding and encoding, reading the timetable, reading dates and times from text,
@@ -91,9 +100,10 @@ the choice of each row's time and label. That a timetable's times are in range i
 read.
 
 The command's output is compared with a plain model, on generated feeds. They have repeating trips,
-a trip of two days, both clock changes, stops named either way, skips that carry times, editions,
-and messages that are tied, out of order or from the future. The field numbers are checked against
-bytes assembled by hand, and no real agency's feed has been tried.
+a trip of two days, both clock changes, stops named either way, skips that carry times, updates that
+don't fit, delays of about 12 hours, editions, and messages that are tied, out of order or from the
+future. The field numbers are checked against bytes assembled by hand, and no real agency's feed has
+been tried.
 
 All input is held in memory. A board from 5 million stop times and 100,000 trip updates takes about
 1.5 seconds and 800 MB.
