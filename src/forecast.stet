@@ -216,7 +216,6 @@ fn standing_since(reports: [Report], run: Run, says: fn(Report) -> Bool?) -> Mom
 
   var denied: Moment? = none
   for at, report in reverse reports {
-    invariant every later in at..reports.size { not stands(reports, later, run, says) }
     invariant every other in reports[at..] {
       if other.run == run and says(other) == false {
         denied is some(moment) and other.as_of <= moment

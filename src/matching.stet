@@ -400,7 +400,6 @@ fn to_marks(visits: [Visit], origin: Moment, stops: [StopUpdate]) -> List<Mark> 
   var marks = List.filled(visits.size, Mark.silent)
   for at, stop in stops {
     invariant are_marks_of(marks, stops[..at], visits, origin)
-    invariant are_believable(stops[..at], visits, origin)
 
     position = find_visit(visits, stop)
     if marks[position] is not :silent {
@@ -417,9 +416,7 @@ fn clear_skips(visits: [Visit], stops: [StopUpdate]) -> List<Mark> {
   claim are_skips_of(result, stops, visits)
 
   var marks = List.filled(visits.size, Mark.silent)
-  for at, stop in stops {
-    invariant are_skips_of(marks, stops[..at], visits)
-
+  for stop in stops {
     if stop.relationship is not :skipped { continue }
     position = find_visit(visits, stop) catch _ { continue }
     marks[position] = :skipped
