@@ -2,9 +2,10 @@
 
 ## Open questions about the spec
 
-- **Does a `replacement` trip, or one of an unknown kind, clearly name its run?** Here it doesn't,
-  even with the id and date of a real run. Like an added or duplicated trip, it's ignored whole with
-  a warning, skips included, since its stops may not be the timetable's.
+- **What's a slot where a trip's periods overlap?** GTFS forbids that, but such a timetable is read.
+  Here a start that an exact headway also gives is no slot, so no bus hides it, and one that two
+  inexact headways give is one slot, with the longer headway. An update on a slot inside a period of
+  exact times means that very run, which no other bus then takes.
 
 ## Rules that must always hold
 
@@ -19,6 +20,9 @@
    the other visit of a route that comes by twice.
 8. My late bus stays on the board through its last predicted time, unless the feed withdraws that
    prediction.
+9. One bus is never counted twice, and never hides two: it hides one slot at most, and no slot is
+   shown while a bus within its headway has taken none.
+10. What the feed says of one bus never changes the time or status of another bus that it names.
 
 ## Other rules
 
@@ -68,10 +72,31 @@ Updates:
   counts, even if that visit is given twice. It gives no delay, and lifts no skip or cancellation.
   It gets one warning.
 - An update whose run can't be found is ignored whole.
-- Trips that the timetable lacks (added, duplicated, unscheduled and so on) get a warning and no
-  row.
-- An update on a trip in frequencies.txt needs a `start_time` that falls on its headway.
+- An update marked `added`, `duplicated`, `new` or `replacement`, or of an unknown kind, is ignored
+  whole with a warning, skips included, even with the id and date of a real run.
+- A trip or stop marked `unscheduled` counts as `scheduled` on a bus of an inexact headway. Anywhere
+  else, such a trip is ignored whole, and such a stop doesn't fit.
+- An update on a trip in frequencies.txt needs a `start_time`. Within a period of exact times, which
+  doesn't include its `end_time`, that has to fall on the headway.
 - Updates on trips that don't call at the stop are passed over without a warning.
+
+Inexact headways:
+
+- Each start time that an inexact headway gives is a *slot*.
+- Outside the periods of exact times, a `start_time` names a bus if it's at most one headway from a
+  slot of its trip, by that slot's headway, even before the first slot or after the last.
+- Updates with the same trip, service day and start time are about one bus. Its scheduled times are
+  its own start time plus the trip's running times, and every rule on runs applies to it.
+- A bus exists while any update on it stands, even one that counts only for its skips. It takes at
+  most one slot of its trip and service day, which then has no rows.
+- Of the buses and slots that are unpaired and at most that slot's headway apart, the closest two
+  are paired, and so on. In a tie, the earlier bus goes first, and then the earlier slot.
+- A bus is paired even when it's stale, canceled, skipping the stop, past it or beyond the window.
+  Once no update on it stands, the pairing is as if it had never been named.
+- A bus that's left over is still shown. A slot that's left over is `scheduled`, and says
+  "approximate; every 10 min", with its headway rounded up to whole minutes.
+- A `predicted` bus doesn't say late, early or on time. Its other rows say "approximate", with no
+  headway.
 
 The board:
 
@@ -84,8 +109,8 @@ The board:
 - Rows with the very same time are in the order of their trips' ids.
 - Seconds are dropped. A time that's 12 hours or more away also has its date.
 - A trip's last stop is listed as "ends here", and a stop with no pickup as "drop-off only".
-- A time is "approximate" if its headway isn't exact, or if the timetable leaves it blank. Blank
-  times are spaced evenly between their neighbors.
+- A time is "approximate" if the timetable leaves it blank, or if its headway isn't exact and it
+  isn't predicted. Blank times are spaced evenly between their neighbors.
 - The timetable's dates run from the earliest `start_date` or added date to the latest `end_date` or
   added date. A board with no rows, whose local date is outside these, says when the timetable ended
   or starts. The exit code is still 0.
