@@ -9,7 +9,13 @@ pub fn Query.until(self) -> Moment { @now + @window }
 pub fn Query.fresh_since(self) -> Moment { @now - @stale_after }
 
 // One visit of one run. The position is the visit's place in its trip.
-pub data Departure { run: Run, position: Size, scheduled: Moment, status: Status }
+pub data Departure {
+  run: Run,
+  position: Size,
+  scheduled: Moment,
+  status: Status,
+  is_named: Bool,  // An update on the run stands, though it may say nothing of this visit.
+}
 
 pub fn Departure.time(self) -> Moment {
   claim result == match @status {
@@ -110,6 +116,7 @@ spec fn belongs(city: Timetable, own: [Report], query: Query, due: Departure) ->
     and is_awaited(own, query.now, due)
     and due.time() <= query.now + query.window
     and due.status == forecast.status(own, due.run, due.position, query.now - query.stale_after)
+    and due.is_named == (own.size > 0)
 }
 
 // The time that's shown hasn't passed, or the last one that was predicted hasn't.
@@ -162,6 +169,7 @@ fn departures_of(city: Timetable, run: Run, own: [Report], query: Query) -> List
       position,
       scheduled: city.origin(run) + visit.departure,
       status: forecast.status(own, run, position, query.fresh_since()),
+      is_named: not own.is_empty(),
     }
 
     if departure.time() <= query.until() and not has_passed(departure, own, query.now) {

@@ -88,6 +88,9 @@ fn timetable_notes(city: Timetable, departure: Departure) -> List<Text> {
   visit = trip.visits[departure.position]
   var notes = List<Text>()
   if not (visit.is_timed and trip.is_exact(departure.run.shift)) { notes.push("approximate") }
+  if not departure.is_named and trip.slot_headway(departure.run.shift) is some(headway) {
+    notes.push("every {headway.round_up(1m) / 1m} min")
+  }
 
   if departure.position == trip.visits.size - 1 {
     notes.push("ends here")

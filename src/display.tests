@@ -93,7 +93,7 @@ test "a late bus's time, minutes and service day agree with a printed timetable"
   scheduled = moment("2027-01-08T23:57:00-03:00")
   query = Query { stop_id: "PRA", now: scheduled - 10m, window: 1h, stale_after: 5m }
   run = Run { trip_id: "202-A", day: friday }
-  departure = Departure { run, position: 1, scheduled, status: :predicted(delay) }
+  departure = Departure { run, position: 1, scheduled, status: :predicted(delay), is_named: true }
   expect cells(sample_timetable(), query, departure)
     == [time, "202", "Hospital São José", "predicted", note]
 }

@@ -280,7 +280,7 @@ test "a trip that repeats has a row for each run, and a delay stays with its own
     expect outcome.stdout.lines().filter(line => line.contains("Corujão")) == [
       "23:45  Corujão  Terminal Central   scheduled",
       "00:07  Corujão  Terminal Central   predicted  2 min late; Sat service",
-      "00:25  Corujão  Terminal Central   scheduled  approximate; Sat service",
+      "00:25  Corujão  Terminal Central   scheduled  approximate; every 10 min; Sat service",
     ]
     expect outcome.stderr.lines() == [
       "busboard: warning: f.pb: entity vague is ignored: trip 303-A repeats, so it needs a start_time",
@@ -451,6 +451,42 @@ test "on a night of stale news and bad updates, no bus or skip goes missing" wit
     // Trip 101-B was last 2 minutes late, as the delay that came with its skip doesn't count.
     expect rows_of(square("00:10:00", feeds)) == rows[2..]
     expect rows_of(square("00:10:01", feeds)) == rows[3..]
+  })
+}
+
+fn with_frequent_line(scene: fn()) {
+  with_tool(() => {
+    for name, text in fixtures.frequent_files() { write_file("frequent/{name}", text) }
+    scene()
+  })
+}
+
+fn frequent_square(time: Str, feeds: [Text]) -> CommandResult {
+  run_command("board frequent PRA {feeds.join(" ")} --at {time} --window 70m")
+}
+
+test "a slot says how often its buses come" with scenarios {
+  with_frequent_line(() => {
+    expect frequent_square("2027-01-08T07:18", []) == CommandResult {
+      stdout: """
+        Praça da Matriz (PRA), Fri 2027-01-08 07:18
+        No live data
+
+        Time   Route  To            Status     Notes
+        07:20  404    Universidade  scheduled  approximate; every 10 min
+        07:30  404    Universidade  scheduled  approximate; every 10 min
+        07:35  101    Universidade  scheduled
+        07:40  404    Universidade  scheduled  approximate; every 10 min
+        07:50  404    Universidade  scheduled  approximate; every 10 min
+        08:00  404    Universidade  scheduled  approximate; every 10 min
+        08:10  404    Universidade  scheduled  approximate; every 10 min
+        08:20  404    Universidade  scheduled
+
+        """,
+    }
+
+    expect rows_of(run_command("board frequent UNI --at 2027-01-09T00:55"))
+      == ["00:57 404 Universidade scheduled approximate; every 8 min; ends here; Fri service"]
   })
 }
 

@@ -131,7 +131,34 @@ pub fn Trip.is_exact(self, shift: Duration) -> Bool {
   require not @visits.is_empty()
 
   start = @visits[0].departure + shift
-  @headways.all(headway => headway.is_exact or not (headway.start <= start < headway.end))
+  @headways.all(headway => headway.is_exact or not headway.covers(start))
+}
+
+// A slot is a start that an inexact headway gives. It stands for a bus that sets out about then.
+// Where periods overlap, a start that an exact headway gives too isn't one.
+pub spec fn Trip.has_slot(self, shift: Duration, interval: Duration) -> Bool {
+  first = @visits.first() else return false
+  giving = @headways.filter(headway => headway.has_start(first.departure + shift))
+  giving.all(headway => not headway.is_exact and headway.interval <= interval)
+    and giving.any(headway => headway.interval == interval)
+}
+
+// Returns none if this isn't a slot. If several periods give it, the longest headway counts.
+pub fn Trip.slot_headway(self, shift: Duration) -> Duration? {
+  claim every interval: Duration { (result == interval) == @has_slot(shift, interval) }
+
+  start = (try @visits.first()).departure + shift
+  giving = @headways.filter(headway => headway.gives(start))
+  if giving.any(headway => headway.is_exact) { return none }
+  (try giving.max_by(headway => headway.interval)).interval
+}
+
+fn Headway.covers(self, start: Duration) -> Bool { @start <= start < @end }
+
+fn Headway.gives(self, start: Duration) -> Bool {
+  claim result == @has_start(start)
+
+  @covers(start) and (start - @start).micros() % @interval.micros() == 0
 }
 
 pub fn Timetable.trip(self, run: Run) -> read Trip {

@@ -1,0 +1,3 @@
+route_id,route_short_name
+R101,101
+R404,404

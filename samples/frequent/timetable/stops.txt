@@ -1,0 +1,5 @@
+stop_id,stop_name
+TER,Terminal Central
+MER,Mercado Municipal
+PRA,Praça da Matriz
+UNI,Universidade

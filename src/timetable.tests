@@ -1,0 +1,15 @@
+// A trip whose listed times begin at 00:00, so that a run's shift is its start time.
+fn repeating(take headways: List<Headway>) -> Trip {
+  visit = Visit { sequence: 1, stop_id: "S", arrival: 0s, departure: 0s }
+  Trip { route: "R", headsign: none, service_id: "D", visits: [visit], headways }
+}
+
+test "where periods overlap, a slot has the longer headway, and an exact start is no slot" {
+  trip = repeating([
+    Headway { start: 10m, end: 60m, interval: 10m, is_exact: false },
+    Headway { start: 20m, end: 21m, interval: 15m, is_exact: false },
+    Headway { start: 40m, end: 70m, interval: 20m, is_exact: true },
+  ])
+  expect [0m, 10m, 15m, 20m, 30m, 40m, 50m, 60m].map(start => trip.slot_headway(start))
+    == [none, 10m, none, 15m, 10m, none, 10m, none]
+}
