@@ -24,7 +24,9 @@ pub data Trip {
 // A period in which a trip sets out again and again, from `start` until just before `end`. The
 // visits of such a trip only give the time between its stops.
 pub data Headway { start: ServiceTime, end: ServiceTime, interval: Interval, is_exact: Bool }
-pub type Interval = Duration where it > 0s
+
+// The limit is the most that frequencies.txt can give.
+pub type Interval = Duration where 0s < it <= 4_294_967_295s
 
 // The times count from the start of the service day.
 pub data Visit {
@@ -151,6 +153,47 @@ pub fn Trip.slot_headway(self, shift: Duration) -> Duration? {
   giving = @headways.filter(headway => headway.gives(start))
   if giving.any(headway => headway.is_exact) { return none }
   (try giving.max_by(headway => headway.interval)).interval
+}
+
+// The slot is at most its own headway from a run with this shift.
+pub spec fn Trip.is_near_slot(self, slot: Duration, shift: Duration) -> Bool {
+  any interval: Duration {
+    @has_slot(slot, interval) and (slot - shift).abs() <= interval
+  }
+}
+
+// The shifts of those slots. One that two periods give may be listed twice.
+pub fn Trip.slots_near(self, shift: Duration) -> List<Duration> {
+  claim every slot: Duration { result.has(slot) == @is_near_slot(slot, shift) }
+
+  first = @visits.first() else return []
+  var slots = List<Duration>()
+  for headway in @headways {
+    if headway.is_exact { continue }
+    for start in headway.starts_near(first.departure + shift) {
+      slot = start - first.departure
+      if @slot_headway(slot) is not none { slots.push(slot) }
+    }
+  }
+
+  slots
+}
+
+pub fn Trip.is_in_exact_period(self, shift: Duration) -> Bool {
+  first = @visits.first() else return false
+  @headways.any(headway => headway.is_exact and headway.covers(first.departure + shift))
+}
+
+// The period's starts that are at most one headway from this time.
+fn Headway.starts_near(self, time: Duration) -> List<Duration> {
+  claim every start: Duration {
+    result.has(start) == (@has_start(start) and (start - time).abs() <= @interval)
+  }
+
+  latest = @start + (time - @start).round_down(@interval)
+  [latest - @interval, latest, latest + @interval].filter(
+    start => @gives(start) and (start - time).abs() <= @interval
+  )
 }
 
 fn Headway.covers(self, start: Duration) -> Bool { @start <= start < @end }

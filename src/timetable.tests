@@ -13,3 +13,18 @@ test "where periods overlap, a slot has the longer headway, and an exact start i
   expect [0m, 10m, 15m, 20m, 30m, 40m, 50m, 60m].map(start => trip.slot_headway(start))
     == [none, 10m, none, 15m, 10m, none, 10m, none]
 }
+
+test "a slot is near by its own headway, even from before the first or after the last" {
+  trip = repeating([
+    Headway { start: 20m, end: 41m, interval: 10m, is_exact: false },
+    Headway { start: 45m, end: 50m, interval: 2m, is_exact: false },
+    Headway { start: 60m, end: 60m, interval: 30m, is_exact: false },
+  ])
+  expect trip.slots_near(10m - 1s).is_empty()
+  expect trip.slots_near(10m) == [20m]
+  expect trip.slots_near(30m) == [20m, 30m, 40m]
+  expect trip.slots_near(42m) == [40m]
+  expect trip.slots_near(50m) == [40m, 49m]
+  expect trip.slots_near(51m) == [49m]
+  expect trip.slots_near(51m + 1s).is_empty()
+}

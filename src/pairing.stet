@@ -1,0 +1,68 @@
+// Guesses which slot of an inexact headway each bus stands for, so that no bus is counted twice. It
+// goes by start times alone, so a bus keeps its slot whatever else the feed says of it.
+import ./timetable { Run, Timetable }
+
+data Pair { bus: Run, slot: Run }
+
+// Maps each slot that's taken to its bus. The runs are those that the feed names.
+pub fn taken_slots(city: Timetable, named: [Run]) -> Map<Run, Run> {
+  claim every slot, bus in result { named.has(bus) and may_take(city, bus, slot) }
+
+  // A bus hides one slot at most.
+  claim every slot, bus in result {
+    every other_slot, other_bus in result {
+      if bus == other_bus { slot == other_slot }
+    }
+  }
+
+  // A bus and a slot that could be paired only aren't if a pair that goes first has one of them.
+  claim every bus in named {
+    every slot: Run {
+      if may_take(city, bus, slot) { is_settled(result, bus, slot) }
+    }
+  }
+
+  var pairs = named.flat_map(run => possible_pairs(city, run))
+  pairs.sort_by(pair => ((pair.bus.shift - pair.slot.shift).abs(), pair.bus.shift, pair.slot.shift))
+
+  var taken = Map<Run, Run>(), paired = Set<Run>()
+  for pair in pairs {
+    if taken.has(pair.slot) or paired.has(pair.bus) { continue }
+    taken[pair.slot] = pair.bus
+    paired.add(pair.bus)
+  }
+
+  taken
+}
+
+// The slot is of the bus's trip and service day, and within its own headway of the bus. A run in a
+// period of exact times takes none, though it may itself be one where periods overlap.
+pub spec fn may_take(city: Timetable, bus: Run, slot: Run) -> Bool {
+  trip = city.trips.get(bus.trip_id) else return false
+  slot.trip_id == bus.trip_id
+    and slot.day == bus.day
+    and trip.is_near_slot(slot.shift, bus.shift)
+    and (slot.shift == bus.shift or not trip.is_in_exact_period(bus.shift))
+}
+
+spec fn is_settled(taken: Map<Run, Run>, bus: Run, slot: Run) -> Bool {
+  any other_slot, other_bus in taken {
+    (other_bus == bus or other_slot == slot) and rank(other_bus, other_slot) <= rank(bus, slot)
+  }
+}
+
+// The closest pair goes first. In a tie it's the earlier bus, and then the earlier slot.
+spec fn rank(bus: Run, slot: Run) -> (Duration, Duration, Duration) {
+  (max(bus.shift - slot.shift, slot.shift - bus.shift), bus.shift, slot.shift)
+}
+
+fn possible_pairs(city: Timetable, bus: Run) -> List<Pair> {
+  claim every pair: Pair {
+    result.has(pair) == (pair.bus == bus and may_take(city, bus, pair.slot))
+  }
+
+  trip = city.trip(bus)
+  trip.slots_near(bus.shift)
+    .filter(shift => shift == bus.shift or not trip.is_in_exact_period(bus.shift))
+    .map(shift => Pair { bus, slot: Run { ..bus, shift } })
+}
