@@ -1,6 +1,7 @@
 // Chooses the departures that a stop's board shows.
 import ./calendar
 import ./forecast { Report, Status }
+import ./pairing
 import ./timetable { Run, Timetable, Trip, Visit }
 
 pub data Query { stop_id: Text, now: Moment, window: Duration, stale_after: Duration }
@@ -29,16 +30,18 @@ pub fn Departure.time(self) -> Moment {
 // Lists the departures from now to the end of the window, both included, with the soonest first. A
 // late bus that's shown at its scheduled time stays through its last predicted time.
 pub fn departures(city: Timetable, reports: [Report], query: Query) -> List<Departure> {
+  spec hidden = taken_slots(city, reports)
+
   // Each row is a real visit to this stop, with the status that its own run's reports give it.
   claim every shown in result {
-    is_known(city, reports, shown.run)
+    is_listed(city, reports, hidden, shown.run)
       and belongs(city, reports_on(reports, shown.run), query, shown)
   }
 
   // No bus is left off the board, however long ago its service day began.
   claim every due: Departure {
     if calendar.is_realistic(city.zone)
-        and is_known(city, reports, due.run)
+        and is_listed(city, reports, hidden, due.run)
         and belongs(city, reports_on(reports, due.run), query, due) {
       result.has(due)
     }
@@ -58,16 +61,29 @@ pub fn departures(city: Timetable, reports: [Report], query: Query) -> List<Depa
       })
   }
 
+  // No slot is shown while a bus within its headway has taken none.
+  claim every shown in result {
+    every report in reports {
+      if not shown.is_named and pairing.may_take(city, report.run, shown.run) {
+        any _, bus in hidden { bus == report.run }
+      }
+    }
+  }
+
   // Searching all of the reports for every run would take quadratic time at a busy stop.
   by_run = reports.group_by(report => report.run)
 
-  // A delay can bring in a run that the timetable has far outside the window.
   var runs = scheduled_runs(city, query)
+  taken = taken_slots(city, reports)
+  runs.retain(run => not taken.has(run))
+
+  // A delay can bring in a run that the timetable has far outside the window, and a bus of an
+  // inexact headway may not be in the timetable at all.
   runs.extend(by_run.keys())
-  prove every run in runs { is_known(city, reports, run) }
+  prove every run in runs { is_listed(city, reports, hidden, run) }
   prove every due: Departure {
     if calendar.is_realistic(city.zone)
-        and is_known(city, reports, due.run)
+        and is_listed(city, reports, hidden, due.run)
         and belongs(city, reports_on(reports, due.run), query, due) {
       runs.has(due.run)
     }
@@ -102,8 +118,13 @@ pub fn departures(city: Timetable, reports: [Report], query: Query) -> List<Depa
   found
 }
 
-spec fn is_known(city: Timetable, reports: [Report], run: Run) -> Bool {
-  city.has_run(run) or any report in reports { report.run == run }
+fn taken_slots(city: Timetable, reports: [Report]) -> Map<Run, Run> {
+  pairing.taken_slots(city, Set.of(reports.map(report => report.run)).keys())
+}
+
+// The feed names the run, or the timetable has it and no bus has taken its place.
+spec fn is_listed(city: Timetable, reports: [Report], taken: Map<Run, Run>, run: Run) -> Bool {
+  (city.has_run(run) and not taken.has(run)) or any report in reports { report.run == run }
 }
 
 spec fn reports_on(reports: [Report], run: Run) -> [Report] {

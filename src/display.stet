@@ -4,7 +4,7 @@ import unicode
 import zone { Zone }
 import ./board { Departure, Query }
 import ./forecast { Status }
-import ./timetable { Timetable }
+import ./timetable { Timetable, Trip }
 
 pub fn render(city: Timetable, query: Query, last_heard: Moment?, departures: [Departure]) -> Text {
   require city.stop_names.has(query.stop_id)
@@ -43,7 +43,7 @@ fn cells(city: Timetable, query: Query, departure: Departure) -> List<Text> {
 
   trip = city.trip(departure.run)
   var notes = timetable_notes(city, departure)
-  if status_note(city.zone, departure, query.now) is some(note) { notes.insert(0, note) }
+  if status_note(city.zone, trip, departure, query.now) is some(note) { notes.insert(0, note) }
 
   [
     clock_time(city.zone, departure.time(), query.now),
@@ -67,10 +67,11 @@ claim every status: Status {
     and (label(status) == "scheduled") == (status is :scheduled | :stale(_))
 }
 
-fn status_note(local: Zone, departure: Departure, now: Moment) -> Text? {
+fn status_note(local: Zone, trip: Trip, departure: Departure, now: Moment) -> Text? {
   match departure.status {
     :scheduled => none
     :stale(as_of) => "no update since {clock_time(local, as_of, now)}"
+    :predicted(_) if trip.is_loose(departure.run.shift) => none  // Riders were promised no time.
     :predicted(_) => lateness(departure)
     :skipped(as_of) | :canceled(as_of) => "as of {clock_time(local, as_of, now)}"
   }
@@ -86,9 +87,16 @@ fn lateness(departure: Departure) -> Text {
 fn timetable_notes(city: Timetable, departure: Departure) -> List<Text> {
   trip = city.trip(departure.run)
   visit = trip.visits[departure.position]
+  shift = departure.run.shift
+  is_firm = if trip.is_loose(shift) {
+    departure.status is :predicted(_)
+  } else {
+    trip.is_exact(shift)
+  }
+
   var notes = List<Text>()
-  if not (visit.is_timed and trip.is_exact(departure.run.shift)) { notes.push("approximate") }
-  if not departure.is_named and trip.slot_headway(departure.run.shift) is some(headway) {
+  if not (visit.is_timed and is_firm) { notes.push("approximate") }
+  if not departure.is_named and trip.slot_headway(shift) is some(headway) {
     notes.push("every {headway.round_up(1m) / 1m} min")
   }
 

@@ -490,6 +490,34 @@ test "a slot says how often its buses come" with scenarios {
   })
 }
 
+// An entity with an update on Friday's bus of trip 404-A that sets out at that time.
+fn bus_update(id: Str, start: Str, rest: Str) -> Text {
+  run_update(id, "404-A", "\"start_time\": \"{start}\", {rest}")
+}
+
+test "a bus off its slot gets a live time, and takes that slot's place" with scenarios {
+  with_frequent_line(() => {
+    feeds = [send(:full, "23:58", [bus_update("a", "23:54:00", `"delay": 120`)])]
+    expect rows_of(frequent_square(tonight("23:58"), feeds))[..3] == [
+      "00:05 404 Universidade scheduled approximate; every 8 min; Fri service",
+      "00:16 404 Universidade predicted Fri service",
+      "00:20 404 Universidade scheduled approximate; every 8 min; Fri service",
+    ]
+  })
+}
+
+test "a predicted bus is only approximate where the timetable has no time" with scenarios {
+  with_frequent_line(() => {
+    times = fixtures.frequent_files()["stop_times.txt"]
+    write_file("frequent/stop_times.txt", times.replace("06:20:00", ""))
+    feeds = [send(:full, "23:58", [bus_update("a", "23:45:00", `"delay": 120`)])]
+    expect rows_of(frequent_square(tonight("23:58"), feeds))[..2] == [
+      "00:08 404 Universidade predicted approximate; Fri service",
+      "00:14 404 Universidade scheduled approximate; every 8 min; Fri service",
+    ]
+  })
+}
+
 test "without --at, a prediction ages by the clock" with scenarios {
   with_tool(() => {
     now = Clock.now()
@@ -545,8 +573,13 @@ fn check_printed_board(world: model.World) {
     words = printed[index].words().list()[if row.minute.abs() < 12 * 60 { 0 } else { 1 }..]
     expect words[0] == model.clock(world.night, row.minute)
     expect words[1] == row.route and words[3] == row.label
-    if row.label == "predicted" {
-      expect words[4..].join(" ").cut(';').0 == model.lateness(row)
+    notes = words[4..].join(" ").split_text("; ").list()
+    if row.route == "repeating" {
+      others = ["as of", "no update since", "service"]
+      expect notes.filter(note => note != "" and not others.any(it => note.contains(it))).join("; ")
+        == model.headway_notes(world, row).join("; ")
+    } else if row.label == "predicted" {
+      expect notes[0] == model.lateness(row)
     }
   }
 }

@@ -155,13 +155,13 @@ spec fn stops_in_force(update: TripUpdate) -> [StopUpdate] {
   if update.relationship is :scheduled { update.stops } else { [] }
 }
 
-// The timetable has the run, and it has the update's trip, its day and, if the trip repeats, its
+// The timetable allows the run, and it has the update's trip, its day and, if the trip repeats, its
 // start time. The service day that an update names is the one that it gets, whatever the clock
 // says.
 pub spec fn could_mean(city: Timetable, update: TripUpdate, as_of: Moment, run: Run) -> Bool {
   trip = city.trips.get(run.trip_id) else return false
   update.trip_id == run.trip_id
-    and city.has_run(run)
+    and city.allows_run(run)
     and sets_out_at(trip, run.shift, update.start_time)
     and match update.start_date {
       some(text) => calendar.parse_date(text) == run.day
@@ -252,7 +252,7 @@ fn find_run(city: Timetable, update: TripUpdate, as_of: Moment) -> Run {
 // The runs of a trip that repeats are told apart by when they set out.
 fn find_shift(trip_id: Str, trip: Trip, start_time: Str?) -> Duration {
   claim every shift: Duration {
-    (trip.has_shift(shift) and sets_out_at(trip, shift, start_time))
+    (trip.allows_shift(shift) and sets_out_at(trip, shift, start_time))
       == (succeeds and result == shift)
   }
 
@@ -261,6 +261,10 @@ fn find_shift(trip_id: Str, trip: Trip, start_time: Str?) -> Duration {
   text = start_time
     else fail Unmatched { reason: "trip {trip_id} repeats, so it needs a start_time" }
   start = calendar.parse_time(text) else fail Unmatched { reason: "{text} isn't a time" }
+  if trip.visits.first() is some(first) and trip.is_loose(start - first.departure) {
+    return start - first.departure
+  }
+
   trip.shifts().first_where(shift => trip.visits[0].departure + shift == start)
     else fail Unmatched { reason: "trip {trip_id} has no run that starts at {text}" }
 }
@@ -274,7 +278,7 @@ fn nearest_run(
   as_of: Moment,
   stops: [StopUpdate],
 ) -> Run {
-  proved require trip.has_shift(shift)
+  proved require trip.allows_shift(shift)
   claim if succeeds {
     result.trip_id == trip_id
       and result.shift == shift

@@ -212,3 +212,27 @@ test "an update that doesn't fit the timetable says why" {
     == "the trip has no stop PRA at stop_sequence 30"
   expect refusal(circular(`{"stop_sequence": 30}, {"stop_id": "HOS"}`)) == "it gives stop HOS twice"
 }
+
+// An update on trip 404-A, whose listed times begin at 06:00.
+fn on_frequent_line(take update: TripUpdate, sent: Str = "2027-01-08T07:00") -> Report {
+  update.trip_id = "404-A"
+  to_report(fixtures.frequent_timetable(), "e", update, moment("{sent}:00-03:00"))
+}
+
+test "a start time names a bus within a headway of a slot, but not among exact times" {
+  for (start_time, shift) in [("06:50:00", 50m), ("7:59:59", 2h - 1s), ("24:30:00", 18h + 30m)] {
+    expect on_frequent_line(TripUpdate { start_time, start_date: "20270108" }).run
+      == Run { trip_id: "404-A", day: friday, shift }
+  }
+
+  for start_time in ["06:49:59", "08:00:01", "09:00:00", "24:30:01", "00:03:00"] {
+    expect on_frequent_line(TripUpdate { start_time }) fails Unmatched { .. }
+  }
+}
+
+test "a bus with no date gets the nearest day, and its clock times count from its own start" {
+  departure = Event { time: feed.Instant.read("2027-01-09T00:25:00-03:00") }
+  update = TripUpdate { start_time: "24:03:00", stops: [StopUpdate { stop_id: "PRA", departure }] }
+  report = on_frequent_line(update, "2027-01-09T00:10")
+  expect report.run.day == friday and report.marks[2] == :delayed(2m)
+}

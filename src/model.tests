@@ -20,11 +20,13 @@ pub table Trip | stops: Str | times: [Int; 5] {
   line         | "ABSCD"    | [1430, 1438, 1448, 1458, 1470]
   circular     | "ASCSA"    | [1425, 1437, 1447, 1457, 1470]
   repeating    | "ABCSD"    | [360, 365, 370, 385, 390]
+  shuttle      | "ABSCD"    | [360, 365, 370, 385, 390]
   overland     | "ABSCD"    | [600, 2870, 2915, 2920, 2930]
   owl          | "DSCBA"    | [50, 65, 70, 80, 90]
 }
 
-// Every run that the timetable has. The shift is how much later than its trip's times it is.
+// Every run that the timetable has, and three buses between or beyond the slots of the repeating
+// trip, whose headway is inexact. The shift is how much later than its trip's times it is.
 pub table Bus   | trip: Trip | day: Day   | shift: Int {
   line          | :line      | :tonight   | 0
   circular      | :circular  | :tonight   | 0
@@ -32,9 +34,15 @@ pub table Bus   | trip: Trip | day: Day   | shift: Int {
   past_repeat   | :repeating | :tonight   | 1040
   first_repeat  | :repeating | :tonight   | 1060
   second_repeat | :repeating | :tonight   | 1080
+  stray_tied    | :repeating | :tonight   | 1070
+  stray_close   | :repeating | :tonight   | 1076
+  stray_last    | :repeating | :tonight   | 1100
+  shuttle       | :shuttle   | :tonight   | 1080
   overland      | :overland  | :yesterday | 0
   owl           | :owl       | :tomorrow  | 0
 }
+
+fn Bus.is_stray(self) -> Bool { self is :stray_tied | :stray_close | :stray_last }
 
 fn leaves(night: Night, bus: Bus, position: Int) -> Int {
   day_starts = match bus.day {
@@ -79,7 +87,8 @@ pub fn timetable_files(night: Night) -> Map<Text, Text> {
     ("stop_times.txt", times),
     (
       "frequencies.txt",
-      "trip_id,start_time,end_time,headway_secs\nrepeating,23:20:00,24:20:00,1200",
+      "trip_id,start_time,end_time,headway_secs,exact_times\n"
+        + "repeating,23:20:00,24:20:00,1200,\nshuttle,24:00:00,24:20:00,1200,1",
     ),
   ])
 }
@@ -371,10 +380,40 @@ fn as_if_running(updates: [(Update, Int)]) -> List<(Update, Int)> {
   kept
 }
 
+// An update that doesn't fit only stands if it has a clear skip.
+fn is_named(history: [Sent], bus: Bus) -> Bool {
+  surviving(history).any(((_, update, _)) => {
+    var cells = List.filled(5, Cell {})
+    write_skips(edit cells, update, 0)
+    update.bus == bus and (not is_misfit(update) or cells.any(cell => cell.skipped is not none))
+  })
+}
+
+// The slots that no bus takes. The closest pairs go first, then the earliest buses and slots.
+fn leftover_slots(history: [Sent]) -> List<Bus> {
+  line = Bus.all.filter(bus => bus.trip is :repeating).sorted_by(bus => bus.shift)
+  var slots = line.filter(bus => not bus.is_stray()), paired = List<Bus>()
+  named = line.filter(bus => is_named(history, bus))
+  for apart in 0..=20 {
+    for bus in named {
+      if paired.has(bus) { continue }
+      slots.remove(slots.find_where(slot => (slot.shift - bus.shift).abs() == apart) else continue)
+      paired.push(bus)
+    }
+  }
+
+  slots
+}
+
 // The whole board, in order.
 pub fn rows(world: World) -> List<Row> {
   var shown = List<Row>()
+  leftover = leftover_slots(world.history)
   for bus in Bus.all {
+    if bus.trip is :repeating and not leftover.has(bus) and not is_named(world.history, bus) {
+      continue
+    }
+
     updates = surviving(world.history).filter(it => it.1.bus == bus).map(it => (it.1, it.2))
     running = cells_after(as_if_running(updates))
     for position, cell in cells_after(updates) {
@@ -405,6 +444,13 @@ pub fn clock(night: Night, minute: Int) -> Text {
   change = if minute < 0 { 0 } else { night.tomorrow_starts }
   local = (minute - change).floor_mod(24 * 60)
   "{(local / 60).zero_pad(2)}:{(local % 60).zero_pad(2)}"
+}
+
+// The notes that a row of the repeating trip has on its headway.
+pub fn headway_notes(world: World, row: Row) -> List<Text> {
+  if row.label == "predicted" { return [] }
+  is_slot = leftover_slots(world.history).any(slot => leaves(world.night, slot, 3) == row.scheduled)
+  if is_slot { ["approximate", "every 20 min"] } else { ["approximate"] }
 }
 
 pub fn lateness(row: Row) -> Text {

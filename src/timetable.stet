@@ -91,6 +91,18 @@ pub spec fn Timetable.has_run(self, run: Run) -> Bool {
     and service.runs_on(run.day)
 }
 
+// The feed can name this run: it's one of the timetable's, or a bus of an inexact headway.
+pub spec fn Timetable.allows_run(self, run: Run) -> Bool {
+  @trips.get(run.trip_id) is some(trip)
+    and trip.allows_shift(run.shift)
+    and @services.get(trip.service_id) is some(service)
+    and service.runs_on(run.day)
+}
+
+pub spec fn Trip.allows_shift(self, shift: Duration) -> Bool {
+  @has_shift(shift) or @has_loose_shift(shift)
+}
+
 pub spec fn Trip.has_shift(self, shift: Duration) -> Bool {
   if @headways.is_empty() { return shift == 0s }
   first = @visits.first() else return false
@@ -177,6 +189,17 @@ pub fn Trip.slots_near(self, shift: Duration) -> List<Duration> {
   }
 
   slots
+}
+
+// A run with this shift would be a bus of an inexact headway, which picks its own start time.
+pub spec fn Trip.has_loose_shift(self, shift: Duration) -> Bool {
+  not @is_in_exact_period(shift) and any slot: Duration { @is_near_slot(slot, shift) }
+}
+
+pub fn Trip.is_loose(self, shift: Duration) -> Bool {
+  claim result == @has_loose_shift(shift)
+
+  not @is_in_exact_period(shift) and not @slots_near(shift).is_empty()
 }
 
 pub fn Trip.is_in_exact_period(self, shift: Duration) -> Bool {
