@@ -16,6 +16,58 @@ const max_delay = 12h
 
 pub data Unmatched { reason: Text }
 
+// On a bus of an inexact headway, a trip or a stop that's marked unscheduled counts as scheduled.
+pub fn normalize(city: Timetable, update: TripUpdate) -> TripUpdate {
+  claim if is_on_loose_bus(city, update) {
+    is_rescheduled(result, update)
+  } else {
+    result == update
+  }
+
+  if not names_loose_bus(city, update) { return update }
+  TripUpdate {
+    ..update,
+    relationship: if update.relationship is :unscheduled {
+      :scheduled
+    } else {
+      update.relationship
+    },
+    stops: update.stops.map(stop => {
+      if stop.relationship is :unscheduled {
+        StopUpdate { ..stop, relationship: :scheduled }
+      } else {
+        stop
+      }
+    }),
+  }
+}
+
+spec fn is_on_loose_bus(city: Timetable, update: TripUpdate) -> Bool {
+  update.trip_id is some(id) and city.trips.get(id) is some(trip) and any shift: Duration {
+    trip.has_loose_shift(shift) and sets_out_at(trip, shift, update.start_time)
+  }
+}
+
+// All that was unscheduled is scheduled, and nothing else has changed.
+spec fn is_rescheduled(after: TripUpdate, before: TripUpdate) -> Bool {
+  after == TripUpdate { ..before, relationship: after.relationship, stops: after.stops }
+    and after.relationship
+      == if before.relationship is :unscheduled { :scheduled } else { before.relationship }
+    and after.stops.size == before.stops.size
+    and every at, stop in before.stops {
+      relationship = if stop.relationship is :unscheduled { :scheduled } else { stop.relationship }
+      after.stops[at] == StopUpdate { ..stop, relationship }
+    }
+}
+
+fn names_loose_bus(city: Timetable, update: TripUpdate) -> Bool {
+  trip = city.trips.get(update.trip_id else return false) else return false
+  first = trip.visits.first() else return false
+  start = calendar.parse_time(update.start_time else return false) else return false
+  trip.is_loose(start - first.departure)
+}
+
+// The update should have been normalized, since this supports nothing that's unscheduled.
 pub fn to_report(city: Timetable, entity_id: Str, update: TripUpdate, sent: Moment) -> Report {
   claim if succeeds { update.trip_id == result.run.trip_id }
   claim if succeeds and update.start_date is some(text) {

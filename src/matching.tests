@@ -3,7 +3,8 @@ import ./fixtures { friday, moment, sample_timetable, saturday }
 
 fn matched(update: Str, sent: Str = "2027-01-09T00:05") -> Report {
   parsed = json.decode_strict<TripUpdate>(update) catch e { panic("{e}") }
-  to_report(sample_timetable(), "e", parsed, moment("{sent}:00-03:00"))
+  city = sample_timetable()
+  to_report(city, "e", normalize(city, parsed), moment("{sent}:00-03:00"))
 }
 
 fn refusal(update: Str) -> Text {
@@ -142,7 +143,13 @@ test "of an update that doesn't fit, only the skips that fit one visit are kept"
 }
 
 test "a skip is ignored if its run can't be found" {
-  run = each(`"start_date": "20270109"`, `"relationship": "duplicated"`)
+  run = each(
+    `"start_date": "20270109"`,
+    `"relationship": "duplicated"`,
+    `"relationship": "replacement"`,
+    `"relationship": "unrecognized"`,
+    `"relationship": "unscheduled"`,
+  )
   stops = `"stops": [{"stop_id": "PRA", "relationship": "skipped"}]`
   expect matched(`{"trip_id": "101-B", ` + "{run}, {stops}}") fails Unmatched { .. }
 }
@@ -216,7 +223,8 @@ test "an update that doesn't fit the timetable says why" {
 // An update on trip 404-A, whose listed times begin at 06:00.
 fn on_frequent_line(take update: TripUpdate, sent: Str = "2027-01-08T07:00") -> Report {
   update.trip_id = "404-A"
-  to_report(fixtures.frequent_timetable(), "e", update, moment("{sent}:00-03:00"))
+  city = fixtures.frequent_timetable()
+  to_report(city, "e", normalize(city, update), moment("{sent}:00-03:00"))
 }
 
 test "a start time names a bus within a headway of a slot, but not among exact times" {
@@ -235,4 +243,31 @@ test "a bus with no date gets the nearest day, and its clock times count from it
   update = TripUpdate { start_time: "24:03:00", stops: [StopUpdate { stop_id: "PRA", departure }] }
   report = on_frequent_line(update, "2027-01-09T00:10")
   expect report.run.day == friday and report.marks[2] == :delayed(2m)
+}
+
+test "unscheduled counts as scheduled on a bus of an inexact headway, and not at an exact time" {
+  stop = StopUpdate { stop_id: "MER", departure: Event { delay: 60 } }
+  (marked, what) = each(
+    (TripUpdate { relationship: :unscheduled, stops: [stop] }, "trips"),
+    (TripUpdate { stops: [StopUpdate { ..stop, relationship: :unscheduled }] }, "stops"),
+  )
+
+  for start_time in ["07:10:00", "07:13:00"] {
+    expect on_frequent_line(TripUpdate { ..marked, start_time })
+      == on_frequent_line(TripUpdate { start_time, stops: [stop] })
+  }
+
+  reason = on_frequent_line(TripUpdate { ..marked, start_time: "08:00:00" }).misfit catch e {
+    e.reason
+  }
+
+  expect reason == "unscheduled {what} aren't supported"
+}
+
+// At 19:10 on Thursday, that morning's bus is nearer than Friday's.
+test "an unscheduled stop's clock time rules out a day, as any other does" {
+  departure = Event { time: feed.Instant.read("2027-01-08T07:15:00-03:00") }
+  stop = StopUpdate { stop_id: "MER", relationship: :unscheduled, departure }
+  update = TripUpdate { start_time: "07:06:00", stops: [stop] }
+  expect on_frequent_line(update, "2027-01-07T19:10").run.day == friday
 }

@@ -117,6 +117,9 @@ pub table Skew | minutes: Int {
   early        | -720
 }
 
+// What an update calls unscheduled, if it's on the repeating trip.
+pub type Unscheduled = neither | trip | stops | both
+
 pub data Update {
   bus: Bus,
   is_dated: Bool,
@@ -127,6 +130,7 @@ pub data Update {
   stops: [Said; 5],
   flaw: Flaw?,
   skew: Skew,
+  unscheduled: Unscheduled,
 }
 
 pub type Name = a | b | c
@@ -202,10 +206,13 @@ fn seconds(late: Minutes, skew: Skew) -> i32 { i32((late + skew.minutes) * 60) }
 
 fn trip_update(night: Night, update: Update, minute: Int) -> TripUpdate {
   bus = update.bus
+  is_inexact = bus.trip is :repeating
+  is_marked = is_inexact and update.unscheduled is :stops | :both
   var stops = List<StopUpdate>()
   for position, said in update.stops {
     (relationship, times) = match said {
       :nothing => continue
+      :serve(given) if is_marked => (StopRelationship.unscheduled, given)
       :serve(given) => (StopRelationship.scheduled, given)
       :skip(given) => (StopRelationship.skipped, given)
       :no_data(given) => (StopRelationship.no_data, given)
@@ -232,8 +239,10 @@ fn trip_update(night: Night, update: Update, minute: Int) -> TripUpdate {
       stops.insert(0, StopUpdate { stop_sequence: sequence(position) })
       stops.push(StopUpdate { stop_sequence: sequence(position) })
     }
-    some(:unsupported(position)) =>
-      stops.push(StopUpdate { stop_sequence: sequence(position), relationship: :unscheduled })
+    some(:unsupported(position)) => stops.push(StopUpdate {
+      stop_sequence: sequence(position),
+      relationship: if is_inexact { :unrecognized } else { :unscheduled },
+    })
   }
 
   TripUpdate {
@@ -246,7 +255,13 @@ fn trip_update(night: Night, update: Update, minute: Int) -> TripUpdate {
       none
     },
     start_time: gtfs_time(bus.shift + bus.trip.times[0]),
-    relationship: if update.is_canceled { :canceled } else { :scheduled },
+    relationship: if update.is_canceled {
+      :canceled
+    } else if is_inexact and update.unscheduled is :trip | :both {
+      :unscheduled
+    } else {
+      :scheduled
+    },
     timestamp: update.age.map(age => instant(night, minute - age)),
     delay: update.delay.map(late => seconds(late, update.skew)),
     stops,
