@@ -158,13 +158,16 @@ test "an optional file that can't be read isn't taken for a missing one" with sc
 
 const sample_feeds = embed "../samples/feeds/"
 
-// Encodes the sample feeds, and prints the square's board from all three, given out of order.
-fn sample_board(options: Str) -> CommandResult {
-  for (name, source) in sample_feeds {
+fn encode_all(samples: [(Str, [u8])]) {
+  for (name, source) in samples {
     expect run_command("encode - -o {name.replace(".json", ".pb")}", input: source)
       == CommandResult {}
   }
+}
 
+// Encodes the sample feeds, and prints the square's board from all three, given out of order.
+fn sample_board(options: Str) -> CommandResult {
+  encode_all(sample_feeds)
   run_command("board city PRA 3-snapshot.pb 2-changes.pb 1-snapshot.pb {options}")
 }
 
@@ -454,9 +457,12 @@ test "on a night of stale news and bad updates, no bus or skip goes missing" wit
   })
 }
 
+const frequent_feeds = embed "../samples/frequent/feeds/"
+
 fn with_frequent_line(scene: fn()) {
   with_tool(() => {
     for name, text in fixtures.frequent_files() { write_file("frequent/{name}", text) }
+    encode_all(frequent_feeds)
     scene()
   })
 }
@@ -515,6 +521,82 @@ test "a predicted bus is only approximate where the timetable has no time" with 
       "00:08 404 Universidade predicted approximate; Fri service",
       "00:14 404 Universidade scheduled approximate; every 8 min; Fri service",
     ]
+  })
+}
+
+fn warnings_of(outcome: CommandResult) -> List<Str> {
+  outcome.stderr.lines().map(line => line.trim_prefix("busboard: warning: "))
+}
+
+// The bus of 06:57 has passed the square, and the one of 07:26 has no time until after it.
+test "five buses take the place of five slots, and other trips are unchanged" with scenarios {
+  with_frequent_line(() => {
+    outcome = frequent_square("2027-01-08T07:18", ["1-snapshot.pb"])
+    expect outcome.exit_code == 0 and outcome.stdout == """
+      Praça da Matriz (PRA), Fri 2027-01-08 07:18
+      Latest feed message: 07:18
+
+      Time   Route  To            Status     Notes
+      07:28  404    Universidade  predicted
+      07:33  404    Universidade  predicted
+      07:35  101    Universidade  scheduled
+      07:46  404    Universidade  scheduled  approximate
+      07:52  404    Universidade  predicted
+      08:00  404    Universidade  scheduled  approximate; every 10 min
+      08:10  404    Universidade  scheduled  approximate; every 10 min
+      08:22  404    Universidade  predicted  2 min late
+
+      """
+    expect warnings_of(outcome)
+      == ["1-snapshot.pb: entity ordinary is ignored: unscheduled trips aren't supported"]
+  })
+}
+
+test "a canceled, skipping or stale bus keeps its slot, and a deleted one frees it" with scenarios {
+  with_frequent_line(() => {
+    feeds: List<Text> = ["1-snapshot.pb", "2-changes.pb"]
+    outcome = frequent_square("2027-01-08T07:22", feeds)
+    expect outcome.exit_code == 0
+      and rows_of(outcome) == [
+        "07:26 404 Universidade CANCELED as of 07:21; approximate",
+        "07:32 404 Universidade SKIPPED as of 07:21; approximate",
+        "07:35 101 Universidade scheduled",
+        "07:40 404 Universidade scheduled approximate; every 10 min",
+        "07:52 404 Universidade predicted",
+        "08:06 404 Universidade predicted",
+        "08:10 404 Universidade scheduled approximate; every 10 min",
+        "08:22 404 Universidade predicted 2 min late",
+      ]
+    expect warnings_of(outcome)[1..] == [
+      "2-changes.pb: entity c counts only for the skips that fit: the trip has no stop XXX",
+      "2-changes.pb: entity off-exact is ignored: trip 404-A has no run that starts at 08:00:30",
+    ]
+    expect rows_of(frequent_square("2027-01-08T07:27", feeds)) == [
+      "07:26 404 Universidade CANCELED as of 07:21; approximate",
+      "07:32 404 Universidade SKIPPED as of 07:21; approximate",
+      "07:35 101 Universidade scheduled",
+      "07:40 404 Universidade scheduled approximate; every 10 min",
+      "07:51 404 Universidade scheduled no update since 07:18; approximate",
+      "08:05 404 Universidade scheduled no update since 07:21; approximate",
+      "08:10 404 Universidade scheduled approximate; every 10 min",
+      "08:20 404 Universidade scheduled no update since 07:18",
+    ]
+  })
+}
+
+test "after midnight, a bus may set out up to one headway after the last slot" with scenarios {
+  with_frequent_line(() => {
+    outcome = frequent_square("2027-01-09T00:10", ["1-snapshot.pb", "2-changes.pb", "3-night.pb"])
+    expect outcome.exit_code == 0
+      and rows_of(outcome) == [
+        "00:12 404 Universidade scheduled approximate; every 8 min; Fri service",
+        "00:25 404 Universidade predicted Fri service",
+        "00:27 404 Universidade scheduled approximate; every 8 min; Fri service",
+        "00:35 404 Universidade scheduled approximate; every 8 min; Fri service",
+        "00:50 404 Universidade predicted Fri service",
+      ]
+    expect warnings_of(outcome)
+      == ["3-night.pb: entity too-far is ignored: trip 404-A has no run that starts at 24:30:01"]
   })
 }
 
