@@ -30,7 +30,7 @@ pub fn Departure.time(self) -> Moment {
 // Lists the departures from now to the end of the window, both included, with the soonest first. A
 // late bus that's shown at its scheduled time stays through its last predicted time.
 pub fn departures(city: Timetable, reports: [Report], query: Query) -> List<Departure> {
-  spec hidden = taken_slots(city, reports)
+  spec hidden = pairing.taken_slots(city, reports.map(report => report.run))
 
   // Each row is a real visit to this stop, with the status that its own run's reports give it.
   claim every shown in result {
@@ -74,7 +74,7 @@ pub fn departures(city: Timetable, reports: [Report], query: Query) -> List<Depa
   by_run = reports.group_by(report => report.run)
 
   var runs = scheduled_runs(city, query)
-  taken = taken_slots(city, reports)
+  taken = pairing.taken_slots(city, reports.map(report => report.run))
   runs.retain(run => not taken.has(run))
 
   // A delay can bring in a run that the timetable has far outside the window, and a bus of an
@@ -118,8 +118,25 @@ pub fn departures(city: Timetable, reports: [Report], query: Query) -> List<Depa
   found
 }
 
-fn taken_slots(city: Timetable, reports: [Report]) -> Map<Run, Run> {
-  pairing.taken_slots(city, Set.of(reports.map(report => report.run)).keys())
+// What the feed says of other buses never adds, changes or removes a row of one that it names.
+pub proof fn named_bus_stands_alone(
+  city: Timetable,
+  one: [Report],
+  other: [Report],
+  query: Query,
+  row: Departure,
+) {
+  require calendar.is_realistic(city.zone)
+  require identical(reports_on(one, row.run), reports_on(other, row.run))
+  claim if departures(city, one, query) returns rows
+      and departures(city, other, query) returns other_rows
+      and row.is_named {
+    rows.has(row) == other_rows.has(row)
+  }
+
+  if reports_on(other, row.run).first() is some(report) {
+    prove one.has(report) and other.has(report) and report.run == row.run
+  }
 }
 
 // The feed names the run, or the timetable has it and no bus has taken its place.

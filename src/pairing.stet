@@ -4,7 +4,7 @@ import ./timetable { Run, Timetable }
 
 data Pair { bus: Run, slot: Run }
 
-// Maps each slot that's taken to its bus. The runs are those that the feed names.
+// Maps each slot that's taken to its bus. The feed may name a run any number of times.
 pub fn taken_slots(city: Timetable, named: [Run]) -> Map<Run, Run> {
   claim every slot, bus in result { named.has(bus) and may_take(city, bus, slot) }
 
@@ -15,6 +15,11 @@ pub fn taken_slots(city: Timetable, named: [Run]) -> Map<Run, Run> {
     }
   }
 
+  // One that sets out right on a slot already stands for that one, so it hides no other.
+  claim every slot, bus in result {
+    if may_take(city, bus, bus) { slot == bus }
+  }
+
   // A bus and a slot that could be paired only aren't if a pair that goes first has one of them.
   claim every bus in named {
     every slot: Run {
@@ -23,13 +28,44 @@ pub fn taken_slots(city: Timetable, named: [Run]) -> Map<Run, Run> {
   }
 
   var pairs = named.flat_map(run => possible_pairs(city, run))
+  prove every bus in named {
+    every slot: Run {
+      if may_take(city, bus, slot) { pairs.has(Pair { bus, slot }) }
+    }
+  }
+
   pairs.sort_by(pair => ((pair.bus.shift - pair.slot.shift).abs(), pair.bus.shift, pair.slot.shift))
 
   var taken = Map<Run, Run>(), paired = Set<Run>()
-  for pair in pairs {
+  for at, pair in pairs {
+    invariant every slot, bus in taken { paired.has(bus) and pairs[..at].has(Pair { bus, slot }) }
+    invariant every bus in paired {
+      any _, other in taken { other == bus }
+    }
+
+    invariant every slot, bus in taken {
+      every other_slot, other_bus in taken {
+        if bus == other_bus { slot == other_slot }
+      }
+    }
+
+    invariant every done in pairs[..at] { is_settled(taken, done.bus, done.slot) }
+
     if taken.has(pair.slot) or paired.has(pair.bus) { continue }
     taken[pair.slot] = pair.bus
     paired.add(pair.bus)
+  }
+
+  prove every bus in named {
+    every slot: Run {
+      if may_take(city, bus, slot) {
+        pairs.has(Pair { bus, slot }) and is_settled(taken, bus, slot)
+      }
+    }
+  }
+
+  prove every _, bus in taken {
+    if may_take(city, bus, bus) { is_settled(taken, bus, bus) }
   }
 
   taken

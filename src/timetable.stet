@@ -180,15 +180,30 @@ pub fn Trip.slots_near(self, shift: Duration) -> List<Duration> {
 
   first = @visits.first() else return []
   var slots = List<Duration>()
-  for headway in @headways {
+  for at, headway in @headways {
+    invariant every slot: Duration {
+      slots.has(slot) == any done in @headways[..at] {
+        not done.is_exact
+          and done.has_start(first.departure + slot)
+          and (slot - shift).abs() <= done.interval
+      }
+    }
+
     if headway.is_exact { continue }
-    for start in headway.starts_near(first.departure + shift) {
-      slot = start - first.departure
-      if @slot_headway(slot) is not none { slots.push(slot) }
+    slots.append(headway.starts_near(first.departure + shift).map(start => start - first.departure))
+  }
+
+  prove every slot: Duration {
+    if @is_near_slot(slot, shift) { slots.has(slot) and @slot_headway(slot) is not none }
+  }
+
+  prove every slot in slots {
+    if @slot_headway(slot) is some(interval) {
+      @has_slot(slot, interval) and (slot - shift).abs() <= interval
     }
   }
 
-  slots
+  slots.filter(slot => @slot_headway(slot) is not none)
 }
 
 // A run with this shift would be a bus of an inexact headway, which picks its own start time.
