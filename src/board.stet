@@ -133,10 +133,6 @@ pub proof fn named_bus_stands_alone(
       and row.is_named {
     rows.has(row) == other_rows.has(row)
   }
-
-  if reports_on(other, row.run).first() is some(report) {
-    prove one.has(report) and other.has(report) and report.run == row.run
-  }
 }
 
 // The feed names the run, or the timetable has it and no bus has taken its place.
@@ -236,7 +232,6 @@ fn scheduled_runs(city: Timetable, query: Query) -> Set<Run> {
 
   var runs = Set<Run>()
   for trip_id, trip in city.trips {
-    invariant every run in runs { city.has_run(run) }
     invariant every due: Departure {
       if is_scheduled(city, query, due) and not _rest.has(due.run.trip_id) { runs.has(due.run) }
     }

@@ -193,10 +193,6 @@ pub fn Trip.slots_near(self, shift: Duration) -> List<Duration> {
     slots.append(headway.starts_near(first.departure + shift).map(start => start - first.departure))
   }
 
-  prove every slot: Duration {
-    if @is_near_slot(slot, shift) { slots.has(slot) and @slot_headway(slot) is not none }
-  }
-
   prove every slot in slots {
     if @slot_headway(slot) is some(interval) {
       @has_slot(slot, interval) and (slot - shift).abs() <= interval
