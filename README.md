@@ -27,6 +27,33 @@ Time   Route    To                 Status     Notes
 Route 202 comes by twice, and is held up in between. With `--at 2027-01-09T00:00` that prediction is
 stale, and the row goes back to `00:17`, `scheduled`. It stays on the board through 00:21.
 
+## Lines that run every few minutes
+
+From 07:00 to 08:00, route 404 promises only a bus every 10 minutes or so. Each start time that this
+gives is a *slot*, which is 20 minutes before its time at this stop. The feed names each bus by when
+it really sets out, and that bus takes the place of a slot that's close to it.
+
+    tmp/busboard encode samples/frequent/feeds/1-snapshot.json -o tmp/frequent.pb
+    tmp/busboard board samples/frequent/timetable PRA tmp/frequent.pb --at 2027-01-08T07:18
+
+```
+Praça da Matriz (PRA), Fri 2027-01-08 07:18
+Latest feed message: 07:18
+
+Time   Route  To            Status     Notes
+07:28  404    Universidade  predicted
+07:33  404    Universidade  predicted
+07:35  101    Universidade  scheduled
+07:46  404    Universidade  scheduled  approximate
+07:52  404    Universidade  predicted
+08:00  404    Universidade  scheduled  approximate; every 10 min
+08:10  404    Universidade  scheduled  approximate; every 10 min
+```
+
+A predicted bus isn't called late or early, since no time was promised. The feed names the one at
+07:46, but has no time for it at this stop. The last two rows are slots that no bus has taken. There
+is also a warning, because the sample calls route 101 `unscheduled`, and that's an ordinary trip.
+
 ## Commands
 
 - `board TIMETABLE STOP [FEED...]` prints the board. TIMETABLE is an unzipped GTFS folder, STOP is a
@@ -49,8 +76,9 @@ for another edition, and 2 for a wrong command line or a file that can't be read
   at 09:00 goes to last night's 23:45 bus, and tonight's shows as scheduled, with no warning.
 - A scheduled wait absorbs no delay. A bus that's due to wait from 00:00 to 00:08, and arrives at
   00:04, is shown at 00:12, though it could leave on time.
-- Buses off an inexact headway get no live times. That's so if the feed gives a `start_time` that
-  isn't on the headway, or calls them `unscheduled`.
+- Which slot a bus takes is a guess, from start times alone. So it may hide the slot of a bus that
+  the feed doesn't follow, and leave its own on the board.
+- A feed that changes a bus's `start_time` without withdrawing the old one shows two buses.
 
 ## What's proved, and what's tested
 
@@ -62,10 +90,12 @@ These are proved, from the decoded messages and the timetable as it was read, to
 - **Updates.** Every update in those messages whose trip calls at the stop stands, in the order it
   came, unless its run can't be found or its entity is deleted later. No other does. Of one that
   doesn't fit its run, each skip that can mean only one visit stands, and nothing else.
-- **Runs.** An update goes to a run that the timetable has, on the service day that it names and, if
-  the trip repeats, with the start time that it names. With no date, it goes to the nearest such run
-  within 12 hours, and never to one that its clock times would make over 12 hours late or early. A
-  stop is matched only when exactly one visit fits it.
+- **Runs.** An update goes to a run that the timetable has, or to a bus that's within a headway of a
+  slot and in no period of exact times. That's on the service day that it names and, if the trip
+  repeats, with the start time that it names. With no date, it goes to the nearest such run within
+  12 hours, and never to one that its clock times would make over 12 hours late or early. A stop is
+  matched only when exactly one visit fits it. On such a bus, and nowhere else, `unscheduled` counts
+  as `scheduled`.
 - **Stops.** A skipped stop is a skip, whatever times come with it. A clock time becomes the delay
   that brings that very run there at that time. A departure outranks an arrival, and a time a delay.
   No update makes its run more than 12 hours late or early at any stop.
@@ -78,9 +108,15 @@ These are proved, from the decoded messages and the timetable as it was read, to
   scheduled, and an older measurement never lifts one. No other visit is skipped or canceled.
 - **The board.** It has every visit to the stop whose time is in the window, and every stale,
   skipped or canceled one whose scheduled time has passed but whose last predicted time hasn't. It
-  has each once, with the earliest first, and nothing else. A scheduled time counts from 12 hours
-  before noon on its own service day, however long ago that was and whether or not the clocks
-  change.
+  has each once, with the earliest first, and nothing else. The visits are those of the runs that
+  the feed names, and of the timetable's, apart from slots that are taken. A scheduled time counts
+  from 12 hours before noon on its own service day, however long ago that was and whether or not the
+  clocks change.
+- **Slots.** A slot is only taken by a bus that the feed names, of its own trip and service day and
+  within its headway. A bus hides one slot at most, and no slot is shown while a bus within its
+  headway has taken none. A bus and a slot that could be paired are, unless a closer pair has one of
+  them, or one that wins the tie. The updates that stand on other buses never add, change or remove
+  a row of a bus that the feed names.
 - **Dates.** No service runs on a day outside the timetable's dates. That these are its very first
   and last dates, and that an empty board outside them says so, is only tested.
 
@@ -88,22 +124,24 @@ Where the proofs stop:
 
 - They cover runs of the program that finish. A timetable with a broken reference would make it
   panic, and it's only tested that the reader refuses one.
-- That no departure, fitting update or clear skip is missed, and that the nearest run is chosen, is
-  proved for a time zone within a day of UTC. A test checks that of every zone that the program
-  knows.
-- For an update with no date, the run is proved to be the nearest, and not the one that's meant.
+- That no departure, fitting update or clear skip is missed, that the nearest run is chosen, and
+  that other buses leave a bus's rows alone, is proved for a time zone within a day of UTC. A test
+  checks that of every zone that the program knows.
+- For an update with no date, the run is proved to be the nearest, and not the one that's meant. The
+  same goes for the slot that a bus takes: it's proved to follow the rule.
 - Each stage is proved by itself. That the command passes one's answer to the next is only tested.
 
 Also only tested: decoding and encoding, reading the timetable, reading dates and times from text,
-estimating blank times, the order of rows that tie, the warnings, and the printed text apart from
-the choice of each row's time and label. That a timetable's times are in range is checked as it's
-read.
+estimating blank times, the order of rows that tie, the warnings, and the printed text, notes
+included, apart from the choice of each row's time and label. That a timetable's times are in range
+is checked as it's read.
 
 The command's output is compared with a plain model, on generated feeds. They have repeating trips,
-a trip of two days, both clock changes, stops named either way, skips that carry times, updates that
-don't fit, delays of about 12 hours, editions, and messages that are tied, out of order or from the
-future. The field numbers are checked against bytes assembled by hand, and no real agency's feed has
-been tried.
+buses off their slots, `unscheduled` trips and stops, a trip of two days, both clock changes, stops
+named either way, skips that carry times, updates that don't fit, delays of about 12 hours,
+editions, and messages that are tied, out of order or from the future. The pairing is also compared
+with a plain search for the closest pair. The field numbers are checked against bytes assembled by
+hand, and no real agency's feed has been tried.
 
 All input is held in memory. A board from 5 million stop times and 100,000 trip updates takes about
-1.5 seconds and 800 MB.
+1.5 seconds and 800 MB. One with 100,000 buses on a single line takes about 0.4 seconds and 150 MB.
