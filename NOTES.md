@@ -2,10 +2,10 @@
 
 ## Open questions about the spec
 
-- **What's a slot where a trip's periods overlap?** GTFS forbids that, but such a timetable is read.
-  Here a start that an exact headway also gives is no slot, so no bus hides it, and one that two
-  inexact headways give is one slot, with the longer headway. An update on a slot inside a period of
-  exact times means that very run, which no other bus then takes.
+- **Should "Next bus" pass over a bus that's canceled or skips the stop?** The ticket only leaves
+  out rows that say "ends here" or "drop-off only", so by its words such a bus would be named, as
+  "(scheduled)". That would break rule 5. Here it's passed over, and the line names the first bus
+  that will stop.
 
 ## Rules that must always hold
 
@@ -23,6 +23,9 @@
 9. One bus is never counted twice, and never hides two: it hides one slot at most, and no slot is
    shown while a bus within its headway has taken none.
 10. What the feed says of one bus never changes the time or status of another bus that it names.
+11. The bus that "Next bus" names is on the board when I ask for a long enough window, at the very
+    same time.
+12. That line is only ever added to a board, and changes nothing else on it.
 
 ## Other rules
 
@@ -83,6 +86,11 @@ Updates:
 Inexact headways:
 
 - Each start time that an inexact headway gives is a *slot*.
+- A trip's periods may overlap, though GTFS forbids it. A start that an exact headway also gives is
+  no slot, so no bus hides it. One that two inexact headways give is one slot, with the longer
+  headway.
+- An update on a slot inside a period of exact times means that very run, which no other bus then
+  takes.
 - Outside the periods of exact times, a `start_time` names a bus if it's at most one headway from a
   slot of its trip, by that slot's headway, even before the first slot or after the last.
 - Updates with the same trip, service day and start time are about one bus. Its scheduled times are
@@ -116,3 +124,15 @@ The board:
   or starts. The exit code is still 0.
 - A timetable with a broken reference, a repeated id, times that go backward or a calendar row that
   ends before it starts is refused whole.
+
+The next bus:
+
+- Only "No departures through …" is followed by a "Next bus" line. A board that has rows gets none,
+  even if nobody can board them, and nor does one that says when the timetable starts or ended.
+- It gives the first row that the same board would have with a window of 168 hours, end included.
+  Rows that are skipped or canceled, or say "ends here" or "drop-off only", don't count. If no row
+  is left, there's no line.
+- It has that row's time, route and destination. The weekday and date are always given, and are
+  those of that time in the timetable's zone, whatever its service day.
+- It says `predicted` for a predicted row, and otherwise `scheduled`, and then "approximate" if the
+  row does. It has no other notes.
