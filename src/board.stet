@@ -4,6 +4,9 @@ import ./forecast { Report, Status }
 import ./pairing
 import ./timetable { Run, Timetable, Trip, Visit }
 
+// How far ahead to look for the next bus.
+const week = 168h
+
 pub data Query { stop_id: Text, now: Moment, window: Duration, stale_after: Duration }
 
 pub fn Query.until(self) -> Moment { @now + @window }
@@ -133,6 +136,19 @@ pub proof fn named_bus_stands_alone(
       and row.is_named {
     rows.has(row) == other_rows.has(row)
   }
+}
+
+// The first row of a week's board that a rider can get on, whatever the query's own window is.
+pub fn next_bus(city: Timetable, reports: [Report], query: Query) -> Departure? {
+  rows = departures(city, reports, Query { ..query, window: week })
+  rows.first_where(row => can_board(city, row))
+}
+
+fn can_board(city: Timetable, departure: Departure) -> Bool {
+  visits = city.trip(departure.run).visits
+  departure.status is :scheduled | :stale(_) | :predicted(_)
+    and departure.position < visits.size - 1
+    and visits[departure.position].takes_riders
 }
 
 // The feed names the run, or the timetable has it and no bus has taken its place.

@@ -92,3 +92,39 @@ test "an early bus that has gone stale is only shown while its scheduled time is
   query = Query { stop_id: "PRA", now: moment("2027-01-08T{time}-03:00"), window, stale_after: 5m }
   expect departures(sample_timetable(), [report], query).any(it => it.run == report.run) == is_shown
 }
+
+// The next bus at a stop, as its time and its trip.
+fn next_at(stop_id: Str, now: Str, reports: [Report] = []) -> Text? {
+  city = sample_timetable()
+  query = Query { stop_id, now: moment("{now}-03:00"), window: 0s, stale_after: 5m }
+  bus = try next_bus(city, reports, query)
+  "{city.zone.format("%a %H:%M", bus.time())} {bus.run.trip_id}"
+}
+
+test "the next bus isn't one that ends here, or only lets riders off" {
+  expect next_at("TER", "2027-01-09T00:11:00") == "Sat 23:45 202-A"
+  expect next_at("HOS", "2027-01-09T00:19:00") == "Sun 00:07 202-A"
+  expect next_at("UNI", "2027-01-08T12:00:00") == "Sat 00:20 303-A"
+  expect next_at("UNI", "2027-12-27T12:00:00") is none
+}
+
+// Trips 101-A and 101-B are due at the market, their second stop, at 23:38 and 23:58.
+test "the next bus goes by live times, and is never one that won't stop" {
+  quiet = Report {
+    entity_id: "e",
+    run: Run { trip_id: "101-A", day: friday },
+    as_of: moment("2027-01-08T22:00:00-03:00"),
+    marks: [],
+  }
+
+  (report, next) = each(
+    (Report { ..quiet, trip_delay: -5m }, "Fri 23:33 101-A"),
+    (Report { ..quiet, trip_delay: 20m }, "Fri 23:58 101-A"),
+    (Report { ..quiet, trip_delay: 20m + 1s }, "Fri 23:58 101-B"),
+    (Report { ..quiet, trip_delay: 30m, as_of: quiet.as_of - 6m }, "Fri 23:38 101-A"),
+    (Report { ..quiet, is_canceled: true }, "Fri 23:58 101-B"),
+    (Report { ..quiet, marks: [:silent, :skipped] }, "Fri 23:58 101-B"),
+    (Report { ..quiet, marks: [:skipped, :silent] }, "Fri 23:38 101-A"),
+  )
+  expect next_at("MER", "2027-01-08T22:00:00", [report]) == next
+}
