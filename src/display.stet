@@ -3,21 +3,22 @@ import printf
 import unicode
 import zone { Zone }
 import ./board { Departure, Query }
-import ./forecast { Status }
+import ./forecast { Report, Status }
 import ./timetable { Timetable, Trip }
 
-pub fn render(city: Timetable, query: Query, last_heard: Moment?, departures: [Departure]) -> Text {
+pub fn render(city: Timetable, reports: [Report], query: Query, last_heard: Moment?) -> Text {
   require city.stop_names.has(query.stop_id)
 
-  date_and_time = city.zone.format("%a %F %H:%M", query.now)
+  date_and_time = day_and_time(city.zone, query.now)
   title = "{city.stop_names[query.stop_id]} ({query.stop_id}), {date_and_time}"
   feed_line = match last_heard {
     some(sent) => "Latest feed message: {clock_time(city.zone, sent, query.now)}"
     none => "No live data"
   }
 
+  departures = board.departures(city, reports, query)
   body = if departures.is_empty() {
-    "{why_empty(city, query)}\n"
+    empty_board(city, reports, query)
   } else {
     var rows: List<List<Text>> = [["Time", "Route", "To", "Status", "Notes"]]
     for departure in departures { rows.push(cells(city, query, departure)) }
@@ -27,13 +28,32 @@ pub fn render(city: Timetable, query: Query, last_heard: Moment?, departures: [D
   "{printf.replace_control_chars(title)}\n{feed_line}\n\n{body}"
 }
 
-fn why_empty(city: Timetable, query: Query) -> Text {
-  today = city.zone.to_local(query.now).date
+fn empty_board(city: Timetable, reports: [Report], query: Query) -> Text {
+  if outside_dates(city, query.now) is some(notice) { return "{notice}\n" }
+
+  notice = "No departures through {clock_time(city.zone, query.until(), query.now)}.\n"
+  bus = board.next_bus(city, reports, query) else return notice
+  notice + next_bus_line(city, bus)
+}
+
+fn outside_dates(city: Timetable, now: Moment) -> Text? {
+  today = city.zone.to_local(now).date
   match city.date_range() {
     some((first, _)) if today < first => "The timetable starts on {first}."
     some((_, last)) if today > last => "The timetable ended on {last}."
-    else => "No departures through {clock_time(city.zone, query.until(), query.now)}."
+    else => none
   }
+}
+
+fn next_bus_line(city: Timetable, bus: Departure) -> Text {
+  trip = city.trip(bus.run)
+  leaves = day_and_time(city.zone, bus.time())
+  to = city.destination(trip, bus.position)
+  caveat = if is_approximate(trip, bus) { ", approximate" } else { "" }
+  line = "Next bus: {leaves}, {trip.route} to {to} ({label(bus.status)}{caveat})"
+
+  // As a table of one cell, the line has its names made safe to print just as a row's are.
+  unicode.format_table([[line]], [])
 }
 
 fn cells(city: Timetable, query: Query, departure: Departure) -> List<Text> {
@@ -84,9 +104,7 @@ fn lateness(departure: Departure) -> Text {
   if minutes > 0 { "{minutes} min late" } else { "{-minutes} min early" }
 }
 
-fn timetable_notes(city: Timetable, departure: Departure) -> List<Text> {
-  trip = city.trip(departure.run)
-  visit = trip.visits[departure.position]
+fn is_approximate(trip: Trip, departure: Departure) -> Bool {
   shift = departure.run.shift
   is_firm = if trip.is_loose(shift) {
     departure.status is :predicted(_)
@@ -94,9 +112,16 @@ fn timetable_notes(city: Timetable, departure: Departure) -> List<Text> {
     trip.is_exact(shift)
   }
 
+  not (trip.visits[departure.position].is_timed and is_firm)
+}
+
+fn timetable_notes(city: Timetable, departure: Departure) -> List<Text> {
+  trip = city.trip(departure.run)
+  visit = trip.visits[departure.position]
+
   var notes = List<Text>()
-  if not (visit.is_timed and is_firm) { notes.push("approximate") }
-  if not departure.is_named and trip.slot_headway(shift) is some(headway) {
+  if is_approximate(trip, departure) { notes.push("approximate") }
+  if not departure.is_named and trip.slot_headway(departure.run.shift) is some(headway) {
     notes.push("every {headway.round_up(1m) / 1m} min")
   }
 
@@ -113,6 +138,8 @@ fn timetable_notes(city: Timetable, departure: Departure) -> List<Text> {
 
   notes
 }
+
+fn day_and_time(local: Zone, moment: Moment) -> Text { local.format("%a %F %H:%M", moment) }
 
 // Seconds are dropped and never rounded up, so that nobody is told a time after the bus has left.
 // The date is only given for a time that's so far off that it could be mistaken.

@@ -39,7 +39,7 @@ fn check_against_model(world: model.World) {
   })
 
   expect live.warnings.size == model.warning_count(world)
-  expect model.rows(world) == shown.map(it => model.Row {
+  expect model.rows(world, world.window.minutes) == shown.map(it => model.Row {
     minute: (it.time() - now) / 1m,
     route: it.run.trip_id,
     scheduled: (it.scheduled - now) / 1m,
@@ -77,7 +77,7 @@ test "a board only passes for a quiet one within the timetable's dates" (
     for (time, until) in [("00:00", "01:00"), ("23:59", "00:59")] {
       now = moment("2027-01-0{today}T{time}:00-03:00")
       query = Query { stop_id: "PRA", now, window: 1h, stale_after: 5m }
-      expect render(city, query, none, []).lines()[3] == match (dates.min(), dates.max()) {
+      expect render(city, [], query, none).lines()[3] == match (dates.min(), dates.max()) {
         (some(first), _) if today < first => "The timetable starts on 2027-01-0{first}."
         (_, some(last)) if today > last => "The timetable ended on 2027-01-0{last}."
         else => "No departures through {until}."
@@ -115,5 +115,17 @@ test "a name in the timetable can't send commands to the terminal" {
     stale_after: 5m,
   }
 
-  expect not render(city, query, none, board.departures(city, [], query)).contains("\u{1b}")
+  expect not render(city, [], query, none).contains("\u{1b}")
+}
+
+test "the next bus's names are made safe to print, just as its row's are" {
+  var city = sample_timetable()
+  city.trips["101-A"].route = "\u{1b}[2J"
+  city.trips["101-A"].headsign = "Uni\u{200e}\nSul"
+  now = moment("2027-01-08T23:00:00-03:00")
+  query = Query { stop_id: "PRA", now, window: 0s, stale_after: 5m }
+  expect render(city, [], query, none).lines()[4..]
+    == ["Next bus: Fri 2027-01-08 23:48, \u{fffd}[2J to Uni\u{fffd}Sul (scheduled)"]
+  expect render(city, [], Query { ..query, window: 48m }, none).lines()[4..]
+    == ["23:48  \u{fffd}[2J   Uni\u{fffd}Sul  scheduled"]
 }

@@ -113,8 +113,7 @@ fn print_board(options: BoardOptions) {
     stale_after: options.stale_after,
   }
 
-  departures = board.departures(city, live.reports, query)
-  io.with_stdout(add => add(display.render(city, query, live.last_heard, departures)))
+  io.with_stdout(add => add(display.render(city, live.reports, query, live.last_heard)))
 }
 
 // Refuses a sample that's the same file as `out`, whether it's named or on standard input.

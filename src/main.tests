@@ -93,8 +93,10 @@ test "the board says when a bus can't be boarded, is a day away, or there's none
       .ends_with("00:38  101    Universidade  scheduled  drop-off only; Fri service\n")
     expect run_command("board city MER --at 2027-01-10T23:00 --window 25h").stdout
       .contains("\n2027-01-11 23:38  101")
-    expect run_command("board city PRA --at 2027-01-08T12:00").stdout
-      .ends_with("No departures through 13:00.\n")
+    expect run_command("board city PRA --at 2027-01-08T12:00").stdout.ends_with(
+      "No departures through 13:00.\n"
+        + "Next bus: Fri 2027-01-08 23:48, 101 to Universidade (scheduled)\n"
+    )
   })
 }
 
@@ -600,6 +602,102 @@ test "after midnight, a bus may set out up to one headway after the last slot" w
   })
 }
 
+const quiet_files = embed "../samples/quiet/timetable/"
+const quiet_feeds = embed "../samples/quiet/feeds/"
+
+fn with_quiet_town(scene: fn()) {
+  with_tool(() => {
+    for (name, bytes) in quiet_files { write_file("quiet/{name}", bytes) }
+    encode_all(quiet_feeds)
+    scene()
+  })
+}
+
+// Route 202 ends at the square at 07:10, and only lets riders off at 07:20.
+test "an empty board names the next bus that a rider can get on" with scenarios {
+  with_quiet_town(() => {
+    expect run_command("board quiet PRA --at 2027-01-08T06:00") == CommandResult {
+      stdout: """
+        Praça da Matriz (PRA), Fri 2027-01-08 06:00
+        No live data
+
+        No departures through 07:00.
+        Next bus: Fri 2027-01-08 07:35, 101 to Universidade (scheduled)
+
+        """,
+    }
+  })
+}
+
+test "the next bus may be live, stale, after midnight or approximate" with scenarios {
+  (options, until, bus) = each(
+    (
+      "1-snapshot.pb --at 2027-01-08T07:30 --window 10m",
+      "07:40",
+      "Fri 2027-01-08 07:43, 101 to Universidade (predicted)",
+    ),
+    (
+      "1-snapshot.pb --at 2027-01-08T07:30 --window 2m --stale-after 30s",
+      "07:32",
+      "Fri 2027-01-08 07:35, 101 to Universidade (scheduled)",
+    ),
+    ("--at 2027-01-08T22:00", "23:00", "Sat 2027-01-09 00:08, 101 to Universidade (scheduled)"),
+    (
+      "--at 2027-01-09T01:00",
+      "02:00",
+      "Sun 2027-01-10 08:20, 404 to Universidade (scheduled, approximate)",
+    ),
+  )
+
+  with_quiet_town(() => {
+    outcome = run_command("board quiet PRA {options}")
+    expect outcome.exit_code == 0 and outcome.stderr == ""
+    expect outcome.stdout.lines()[3..] == ["No departures through {until}.", "Next bus: {bus}"]
+  })
+}
+
+// The fair has one bus a week, at 09:00 on Saturday, and none on January 9.
+test "the next bus is named if it's 168 hours away, and no further" with scenarios {
+  with_quiet_town(() => {
+    expect run_command("board quiet FEI --at 2027-01-09T09:00").stdout.lines()[3..] == [
+      "No departures through 10:00.",
+      "Next bus: Sat 2027-01-16 09:00, 505 to Terminal Central (scheduled)",
+    ]
+    expect run_command("board quiet FEI --at 2027-01-09T08:59:59").stdout.lines()[3..]
+      == ["No departures through 09:59."]
+  })
+}
+
+test "a canceled or skipping bus isn't named as the next" with scenarios {
+  with_tool(() => {
+    news = send(:full, "22:00", [
+      run_update("a", "101-A", cancellation),
+      run_update("b", "101-B", `"stops": [{"stop_id": "MER", "relationship": "skipped"}]`),
+    ])
+    expect run_command("board city MER {news} --at 2027-01-08T22:00").stdout.lines()[4..]
+      == ["Next bus: Sat 2027-01-09 00:18, 101 to Universidade (scheduled)"]
+  })
+}
+
+test "a predicted next bus is approximate where the timetable has no time" with scenarios {
+  with_quiet_town(() => {
+    times = read_file("quiet/stop_times.txt") else panic("it was just written")
+    write_file("quiet/stop_times.txt", times.replace("07:35:00", ""))
+    outcome = run_command("board quiet PRA 1-snapshot.pb --at 2027-01-08T07:30 --window 1m")
+    expect outcome.stdout.lines()[4..]
+      == ["Next bus: Fri 2027-01-08 07:41, 101 to Universidade (predicted, approximate)"]
+  })
+}
+
+test "a board with rows names no next bus, even if nobody can get on them" with scenarios {
+  with_quiet_town(() => {
+    expect rows_of(run_command("board quiet PRA --at 2027-01-08T06:30")) == [
+      "07:10 202 Praça da Matriz scheduled ends here",
+      "07:20 202 Terminal Central scheduled drop-off only",
+    ]
+  })
+}
+
 test "without --at, a prediction ages by the clock" with scenarios {
   with_tool(() => {
     now = Clock.now()
@@ -622,15 +720,19 @@ test "without --at, a prediction ages by the clock" with scenarios {
 test "the printed board agrees with the model" (drawn: model.World) with scenarios {
   with_tool(() => {
     for name, text in model.timetable_files(drawn.night) { write_file("model/{name}", text) }
-    check_printed_board(drawn)
-    check_printed_board(drawn.with_one_edition())
-    check_printed_board(drawn.with_one_edition().without_flaws())
+
+    // With a window of no length, most boards are empty, and name the next bus.
+    for window in [drawn.window.minutes, 0] {
+      check_printed_board(drawn, window)
+      check_printed_board(drawn.with_one_edition(), window)
+      check_printed_board(drawn.with_one_edition().without_flaws(), window)
+    }
   })
 }
 
-fn check_printed_board(world: model.World) {
+fn check_printed_board(world: model.World, window: Int) {
   now = feed.Instant { seconds: world.night.midnight }
-  var command = "board model S --at {now} --window {world.window.minutes}m"
+  var command = "board model S --at {now} --window {window}m"
   command.add(" --stale-after {world.stale_after}m")
   for index, message in model.messages(world) {
     write_file("{index}.pb", feed_codec.encode(message))
@@ -648,8 +750,13 @@ fn check_printed_board(world: model.World) {
   expect outcome.stderr.lines().size == model.warning_count(world)
 
   // Four lines come before the rows. A row that's far off starts with a date, which is left out.
-  rows = model.rows(world)
+  rows = model.rows(world, window)
   printed = outcome.stdout.lines()[4..]
+  if rows.is_empty() and model.next_bus_line(world) is some(line) {
+    expect printed == [line]
+    return
+  }
+
   expect printed.size == rows.size
   for index, row in rows {
     words = printed[index].words().list()[if row.minute.abs() < 12 * 60 { 0 } else { 1 }..]

@@ -420,8 +420,8 @@ fn leftover_slots(history: [Sent]) -> List<Bus> {
   slots
 }
 
-// The whole board, in order.
-pub fn rows(world: World) -> List<Row> {
+// The whole board, in order, for a window of that many minutes.
+pub fn rows(world: World, window: Int) -> List<Row> {
   var shown = List<Row>()
   leftover = leftover_slots(world.history)
   for bus in Bus.all {
@@ -435,7 +435,7 @@ pub fn rows(world: World) -> List<Row> {
       scheduled = leaves(world.night, bus, position)
       (minute, label) = reading(cell, scheduled, world.stale_after)
       has_passed = minute < 0 and scheduled + (running[position].late else 0) < 0
-      if bus.trip.stops[position] == 'S' and not has_passed and minute <= world.window.minutes {
+      if bus.trip.stops[position] == 'S' and not has_passed and minute <= window {
         shown.push(Row { minute, route: bus.trip.name, scheduled, label })
       }
     }
@@ -459,6 +459,25 @@ pub fn clock(night: Night, minute: Int) -> Text {
   change = if minute < 0 { 0 } else { night.tomorrow_starts }
   local = (minute - change).floor_mod(24 * 60)
   "{(local / 60).zero_pad(2)}:{(local % 60).zero_pad(2)}"
+}
+
+// Tonight's date, and the two after it.
+table date_names(night: Night) -> [Str; 3] {
+  :ordinary          => ["Fri 2027-01-08", "Sat 2027-01-09", "Sun 2027-01-10"]
+  :clocks_go_forward => ["Sat 2018-11-03", "Sun 2018-11-04", "Mon 2018-11-05"]
+  :clocks_go_back    => ["Sat 2019-02-16", "Sun 2019-02-17", "Mon 2019-02-18"]
+}
+
+// What an empty board adds. No trip ends at S, and they all take riders there.
+pub fn next_bus_line(world: World) -> Text? {
+  week = rows(world, 168 * 60)
+  row = try week.first_where(it => it.label != "CANCELED" and it.label != "SKIPPED")
+  trip = Trip.from_name(row.route) else panic("a route has its trip's name")
+  day = (row.minute - world.night.tomorrow_starts).floor_div(24 * 60) + 1
+  time = "{date_names(world.night)[day]} {clock(world.night, row.minute)}"
+  is_approximate = trip is :repeating and headway_notes(world, row).has("approximate")
+  words = if is_approximate { "{row.label}, approximate" } else { row.label }
+  "Next bus: {time}, {row.route} to {Char(trip.stops[4])} ({words})"
 }
 
 // The notes that a row of the repeating trip has on its headway.

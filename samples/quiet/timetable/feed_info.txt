@@ -1,0 +1,2 @@
+feed_lang,feed_version
+pt-BR,2027-01
