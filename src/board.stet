@@ -140,8 +140,51 @@ pub proof fn named_bus_stands_alone(
 
 // The first row of a week's board that a rider can get on, whatever the query's own window is.
 pub fn next_bus(city: Timetable, reports: [Report], query: Query) -> Departure? {
+  spec hidden = pairing.taken_slots(city, reports.map(report => report.run))
+  spec week_ahead = Query { ..query, window: 168h }
+
+  claim if result is some(bus) {
+    is_listed(city, reports, hidden, bus.run)
+      and belongs(city, reports_on(reports, bus.run), week_ahead, bus)
+      and picks_up(city, bus)
+  }
+
+  // A rider who comes back at that time has missed no bus, and one is named if there is one.
+  claim every due: Departure {
+    if calendar.is_realistic(city.zone)
+        and is_listed(city, reports, hidden, due.run)
+        and belongs(city, reports_on(reports, due.run), week_ahead, due)
+        and picks_up(city, due) {
+      result is some(bus) and bus.time() <= due.time()
+    }
+  }
+
   rows = departures(city, reports, Query { ..query, window: week })
   rows.first_where(row => can_board(city, row))
+}
+
+// Any window that reaches the next bus has that very row, and so the same time and status.
+pub proof fn next_bus_is_on_the_board(
+  city: Timetable,
+  reports: [Report],
+  query: Query,
+  window: Duration,
+) {
+  require calendar.is_realistic(city.zone)
+  claim if next_bus(city, reports, query) returns some(bus)
+      and departures(city, reports, Query { ..query, window }) returns rows
+      and bus.time() <= query.now + window {
+    rows.has(bus)
+  }
+}
+
+// The bus stops, takes riders and goes on to another stop.
+spec fn picks_up(city: Timetable, departure: Departure) -> Bool {
+  departure.status is not :skipped(_) | :canceled(_)
+    and city.trips.get(departure.run.trip_id) is some(trip)
+    and trip.visits.get(departure.position) is some(visit)
+    and visit.takes_riders
+    and trip.visits.get(departure.position + 1) is not none
 }
 
 fn can_board(city: Timetable, departure: Departure) -> Bool {

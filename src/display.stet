@@ -9,6 +9,13 @@ import ./timetable { Timetable, Trip }
 pub fn render(city: Timetable, reports: [Report], query: Query, last_heard: Moment?) -> Text {
   require city.stop_names.has(query.stop_id)
 
+  // Only a board with no rows names a bus, and not if it says when the timetable starts or ended.
+  claim before next_bus_line(_, bus) {
+    board.departures(city, reports, query).is_empty()
+      and outside_dates(city, query.now) is none
+      and board.next_bus(city, reports, query) == bus
+  }
+
   date_and_time = day_and_time(city.zone, query.now)
   title = "{city.stop_names[query.stop_id]} ({query.stop_id}), {date_and_time}"
   feed_line = match last_heard {
