@@ -40,3 +40,8 @@ awk -v trips="$trips" 'BEGIN {
 
 test "$(grep -c 'predicted  3 min late' board)" = $((trips / 20))
 test "$(grep -c scheduled board)" = $((trips / 20))
+
+# With the city's buses running daily, an empty board looks through a week of them.
+printf 'D,202701%02d,1\n' 9 10 11 12 13 14 15 >> city/calendar_dates.txt
+"$PROGRAM" board city HUB feed.pb --at 2027-01-08T04:00 > board
+test "$(tail -n 1 board)" = 'Next bus: Fri 2027-01-08 05:28, R to S50 (predicted)'
