@@ -54,6 +54,22 @@ A predicted bus isn't called late or early, since no time was promised. The feed
 07:46, but has no time for it at this stop. The last two rows are slots that no bus has taken. There
 is also a warning, because the sample calls route 101 `unscheduled`, and that's an ordinary trip.
 
+## An empty board
+
+A board with no departures says when the next bus comes, if there's one within 168 hours.
+
+    tmp/busboard board samples/quiet/timetable PRA --at 2027-01-09T01:00
+
+```
+Praça da Matriz (PRA), Sat 2027-01-09 01:00
+No live data
+
+No departures through 02:00.
+Next bus: Sun 2027-01-10 08:20, 404 to Universidade (scheduled, approximate)
+```
+
+It passes over a bus that ends here, only lets riders off, is canceled or skips the stop.
+
 ## Commands
 
 - `board TIMETABLE STOP [FEED...]` prints the board. TIMETABLE is an unzipped GTFS folder, STOP is a
@@ -117,6 +133,11 @@ These are proved, from the decoded messages and the timetable as it was read, to
   headway has taken none. A bus and a slot that could be paired are, unless a closer pair has one of
   them, or one that wins the tie. The updates that stand on other buses never add, change or remove
   a row of a bus that the feed names.
+- **The next bus.** It's the earliest row within 168 hours whose bus stops, takes riders and goes
+  on, and one is found whenever there's such a row. Every board whose window reaches it has that
+  very row, with the same time and status. A board that has rows, or says when the timetable starts
+  or ended, names none. That the line is printed, how it's worded, and that the rest of the board
+  reads the same with it, is only tested.
 - **Dates.** No service runs on a day outside the timetable's dates. That these are its very first
   and last dates, and that an empty board outside them says so, is only tested.
 
@@ -124,9 +145,10 @@ Where the proofs stop:
 
 - They cover runs of the program that finish. A timetable with a broken reference would make it
   panic, and it's only tested that the reader refuses one.
-- That no departure, fitting update or clear skip is missed, that the nearest run is chosen, and
-  that other buses leave a bus's rows alone, is proved for a time zone within a day of UTC. A test
-  checks that of every zone that the program knows.
+- That no departure, fitting update or clear skip is missed, that the nearest run is chosen, that
+  other buses leave a bus's rows alone, and that the next bus is the earliest and is on a longer
+  board, is proved for a time zone within a day of UTC. A test checks that of every zone that the
+  program knows.
 - For an update with no date, the run is proved to be the nearest, and not the one that's meant. The
   same goes for the slot that a bus takes: it's proved to follow the rule.
 - Each stage is proved by itself. That the command passes one's answer to the next is only tested.
@@ -145,3 +167,5 @@ hand, and no real agency's feed has been tried.
 
 All input is held in memory. A board from 5 million stop times and 100,000 trip updates takes about
 1.5 seconds and 800 MB. One with 100,000 buses on a single line takes about 0.4 seconds and 150 MB.
+An empty board works out a week's rows to find the next bus. With 100,000 runs a day at the stop,
+that takes about 0.2 seconds and 130 MB.
