@@ -98,65 +98,70 @@ for another edition, and 2 for a wrong command line or a file that can't be read
 
 ## What's proved, and what's tested
 
-These are proved, from the decoded messages and the timetable as it was read, to the board's rows:
+A *run* is one bus's journey along a trip, and a *visit* is one of its calls at a stop. These rules
+are proved, from the decoded messages and the timetable as it was read, to the board's rows:
 
-- **Messages.** The latest snapshot counts, and then every change from its second onward, oldest
-  first. Nothing older counts, and nothing from after the board's time. The feed is refused exactly
-  when a message that counts names another edition.
-- **Updates.** Every update in those messages whose trip calls at the stop stands, in the order it
-  came, unless its run can't be found or its entity is deleted later. No other does. Of one that
-  doesn't fit its run, each skip that can mean only one visit stands, and nothing else.
-- **Runs.** An update goes to a run that the timetable has, or to a bus that's within a headway of a
-  slot and in no period of exact times. That's on the service day that it names and, if the trip
-  repeats, with the start time that it names. With no date, it goes to the nearest such run within
-  12 hours, and never to one that its clock times would make over 12 hours late or early. A stop is
-  matched only when exactly one visit fits it. On such a bus, and nowhere else, `unscheduled` counts
-  as `scheduled`.
-- **Stops.** A skipped stop is a skip, whatever times come with it. A clock time becomes the delay
-  that brings that very run there at that time. A departure outranks an arrival, and a time a delay.
-  No update makes its run more than 12 hours late or early at any stop.
-- **Delays.** Of the updates on a run since any cancellation, a visit's time is decided by the most
-  recently measured one that gives or ends a delay there or earlier on the trip. A later stop,
-  another trip or another day never moves it. A delay that's too old gives the scheduled time,
-  labeled as scheduled. Neither age, a skip nor a cancellation that stands changes the last
-  predicted time.
-- **Skips and cancellations.** While one stands, the visit is never labeled as predicted or
-  scheduled, and an older measurement never lifts one. No other visit is skipped or canceled.
-- **The board.** It has every visit to the stop whose time is in the window, and every stale,
-  skipped or canceled one whose scheduled time has passed but whose last predicted time hasn't. It
-  has each once, with the earliest first, and nothing else. The visits are those of the runs that
-  the feed names, and of the timetable's, apart from slots that are taken. A scheduled time counts
-  from 12 hours before noon on its own service day, however long ago that was and whether or not the
-  clocks change.
+- **Messages.** The latest snapshot counts, and then every change sent in that second or later,
+  oldest first. Nothing older counts, and nothing from after the board's time. The feed is refused
+  for its edition exactly when a message that counts names another one.
+- **Updates.** Every update in those messages counts, in the order it came, if its trip calls at the
+  stop, its run is found and its entity isn't deleted later. There are two exceptions. If it doesn't
+  fit its run, all that counts is each skip that can mean only one visit. If it's of an unsupported
+  kind, such as `added` or `replacement`, nothing counts, not even its skips.
+- **Runs.** An update goes only to a run of its own trip, on the service day that it names and, if
+  the trip repeats, with the start time that it names. That's a run in the timetable, or a bus
+  within a headway of a slot. With no date, it's the nearest run within 12 hours that the update's
+  clock times don't make over 12 hours late or early. `unscheduled` counts as `scheduled` on a bus
+  of an inexact headway, and nowhere else.
+- **Stops.** A stop is matched only when exactly one visit fits it. A skipped stop is a skip,
+  whatever times come with it. A clock time becomes the delay that brings that very run there at
+  that time. A departure outranks an arrival, and within either, a clock time outranks a delay. No
+  update makes its run more than 12 hours late or early at any stop.
+- **Delays.** A visit's time comes from the most recently measured update that gives or ends a delay
+  there or earlier on its run. A later stop or another run never moves it. A delay that's too old
+  gives the scheduled time, labeled as scheduled. Lifting a cancellation doesn't bring back the
+  delays that came before it.
+- **Skips and cancellations.** A visit is skipped or canceled exactly when an update says so, and no
+  later one has lifted that. It's then never labeled as predicted or scheduled. An update that was
+  measured earlier can't lift it, but a deletion clears it, and so does any new snapshot that leaves
+  it out.
+- **The board.** It has every visit to the stop whose time is in the window, by a run in the
+  timetable or one that the feed names, apart from slots that are taken. A stale, skipped or
+  canceled visit stays until its scheduled time and its last predicted time have both passed. Each
+  is listed once, earliest first, and nothing else is. A scheduled time counts from 12 hours before
+  noon on its own service day, even past midnight or when the clocks change.
 - **Slots.** A slot is only taken by a bus that the feed names, of its own trip and service day and
-  within its headway. A bus hides one slot at most, and no slot is shown while a bus within its
-  headway has taken none. A bus and a slot that could be paired are, unless a closer pair has one of
-  them, or one that wins the tie. The updates that stand on other buses never add, change or remove
-  a row of a bus that the feed names.
+  within its headway. The closest are paired first. A bus hides one slot at most, and no slot is
+  shown while a bus within its headway has taken none. Updates on other buses never add, change or
+  remove a row of a bus that the feed names. A deletion can, if the two have shared an entity id.
 - **The next bus.** It's the earliest row within 168 hours whose bus stops, takes riders and goes
-  on, and one is found whenever there's such a row. Every board whose window reaches it has that
-  very row, with the same time and status. A board that has rows, or says when the timetable starts
-  or ended, names none. That the line is printed, how it's worded, and that the rest of the board
-  reads the same with it, is only tested.
-- **Dates.** No service runs on a day outside the timetable's dates. That these are its very first
-  and last dates, and that an empty board outside them says so, is only tested.
+  on, and one is found whenever there's such a row. The same board, with a window that reaches it,
+  has that row with the same time and status. A board that has rows, or says when the timetable
+  starts or ended, names no next bus.
+- **Dates.** No service day is outside the timetable's dates. The last day's buses may still run
+  after midnight, when an empty board already says that the timetable ended.
 
 Where the proofs stop:
 
-- They cover runs of the program that finish. A timetable with a broken reference would make it
-  panic, and it's only tested that the reader refuses one.
-- That no departure, fitting update or clear skip is missed, that the nearest run is chosen, that
-  other buses leave a bus's rows alone, and that the next bus is the earliest and is on a longer
-  board, is proved for a time zone within a day of UTC. A test checks that of every zone that the
+- Decoding comes before all of them. One clock time before 1970 or after 9999, even on a skipped
+  stop, has its whole message refused, and no board is printed. See [REVIEWS.md](REVIEWS.md).
+- The run for an update with no date, and the slot that a bus takes, are guesses. They're proved to
+  follow the rules above, and may not be what the feed meant.
+- The proofs don't rule out a crash. A timetable with a broken reference would cause one, and it's
+  only tested that the reader refuses such a timetable.
+- Several proofs assume a time zone within a day of UTC. A test checks that of every zone that the
   program knows.
-- For an update with no date, the run is proved to be the nearest, and not the one that's meant. The
-  same goes for the slot that a bus takes: it's proved to follow the rule.
 - Each stage is proved by itself. That the command passes one's answer to the next is only tested.
 
-Also only tested: decoding and encoding, reading the timetable, reading dates and times from text,
-estimating blank times, the order of rows that tie, the warnings, and the printed text, notes
-included, apart from the choice of each row's time and label. That a timetable's times are in range
-is checked as it's read.
+These are only tested, too:
+
+- Decoding and encoding, reading the timetable, reading dates and times, and estimating blank times.
+  That a timetable's times are in range is checked as it's read.
+- Telling whether a start time is in a period of exact times, where a bus can't pick its own.
+- That the timetable's dates are its very first and last, and the order of rows that tie.
+- The warnings and the printed text, including the notes, what an empty board says, and that the
+  "Next bus" line is printed and changes nothing else. Of a row's text, all that's proved is which
+  time it shows, and whether it says `predicted`, `scheduled` or neither.
 
 The command's output is compared with a plain model, on generated feeds. They have repeating trips,
 buses off their slots, `unscheduled` trips and stops, a trip of two days, both clock changes, stops
