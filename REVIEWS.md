@@ -89,3 +89,87 @@ There's no board at all:
   meant for a programmer. A link to the folder itself works.
 - A name has a quote in an unquoted cell, or a file ends with a line that's just a space.
 - A message spells out an empty `feed_version`. It's refused as being "for edition ,".
+
+## 2027-01-08, at 7aa16f1
+
+The code is the same as in the review above, so its two bugs stand. This one looked elsewhere.
+
+Tried: parts of GTFS and GTFS Realtime that the program doesn't read, a line that runs all night,
+what lifts a skip or a cancellation, waits at a trip's ends, forms of `--at`, the real clock, odd
+samples, and `encode -o` through links and devices. Boards for all of 2018 and 2027 agreed with
+Python's in 597 time zones, except for Cuba and Morocco in 2027. Their offsets differ there, and the
+program has the newer zone data.
+
+60,000 small partial files took 1 s, and a 10 MB snapshot 1 s. Two hours of partial updates, with 50
+trips of 150 stops every 5 seconds (250 MB), took 20 s and 1.9 GB. No real agency's feed was at
+hand.
+
+Unless it says otherwise, each case is `board samples/timetable PRA FEED --at 2027-01-08T23:55`.
+
+### Bugs
+
+**1. An id that ends in a space matches nothing, though the timetable and the feed spell it alike.**
+An agency that exports both from a padded column would lose its skips, cancellations and delays.
+
+- Input: the trip is `"101-B "` in both, and the feed cancels it.
+
+      cp -r samples/timetable tmp/padded
+      sed -i 's/101-B/"101-B "/' tmp/padded/trips.txt tmp/padded/stop_times.txt
+      echo '{"kind": "full", "timestamp": "2027-01-08T23:54:00-03:00", "entities": [
+        {"id": "b", "trip_update":
+          {"trip_id": "101-B ", "start_date": "20270108", "relationship": "canceled"}}]}' |
+        tmp/main encode - | tmp/main board tmp/padded PRA - --at 2027-01-08T23:55
+
+- Right answer: 00:08 `CANCELED`, with no warning, by rule 5 in NOTES.md. GTFS discourages such
+  spaces, but the program accepts this timetable, and the feed names the run byte for byte as the
+  timetable does. No written rule says that such an id doesn't count.
+- What it did: 00:08 `scheduled`, and the untrue warning `trip 101-B  isn't in the timetable`. With
+  a `stop_id` of `"PRA "` in both, a skip and a delay at that stop are lost too, even with the right
+  `stop_sequence`. With a `feed_version` of `"2027-01 "` in both, the feed is refused as being for
+  another edition, and there's no board.
+
+### For the owner to decide
+
+Each of these follows a written rule, or breaks none, but could hurt a rider. In the first two
+groups there's no warning.
+
+A rider may miss a bus, or give up on it:
+
+- 101-B is due to set out from TER at 23:50. At 23:40 the feed says only that it arrived there at
+  23:30. It's gone from TER's board at 23:40, while it waits at the stop, and PRA says 23:48,
+  `predicted`, `20 min early`. README.md's limit on waits speaks only of a late bus.
+- At 00:09, 101-B is 20 minutes late at MER, with `no_data` at PRA. It can't have reached PRA yet,
+  but has no row there, since 00:08 has passed.
+- 101-A's last stop has an arrival of 24:10 and a departure of 24:25. The feed says that it arrives
+  at 00:12. UNI's board says 00:27, `predicted`, `ends here`.
+
+A bus that won't come is shown as coming:
+
+- A newer file of vehicle positions is given beside the trip updates, as `*.pb` could do. It counts
+  as a snapshot with no updates, so it clears every cancellation and delay, and the board gives its
+  time as the latest feed message.
+- 101-A runs about every 10 minutes from 00:00:00 to 24:00:00. The feed names buses at 23:50 and
+  23:59 on 20270107. At 23:59 that night, the second is shown at 00:17, and the next day's first
+  slot at 00:18, so one bus looks like two. If the feed cancels the one at 24:00:00, then 00:18 is
+  both `CANCELED` and `scheduled`. A bus only takes a slot of its own service day, as was asked, but
+  rule 9 in NOTES.md makes no such exception.
+- 101-B is canceled, and a later partial update only skips HOS, or only says `no_data` at TER.
+  Either lifts the cancellation, and PRA says 00:08 `scheduled`. `no_data` at PRA lifts a skip
+  there.
+- One snapshot cancels 101-B, and its next entity gives that run a delay. It's `predicted`.
+- The feed moves 101-B's visit to another stop, by `assigned_stop_id`. PRA still says `predicted`.
+- 101-B skips every stop after PRA, so in effect it ends there. "Next bus" names it, as going to
+  Universidade.
+- A `pickup_type` of 2, where a rider has to phone ahead, is an ordinary row.
+
+A cancellation is lost, with a warning:
+
+- It names its run by route, direction, start time and date, as GTFS Realtime allows, with no
+  `trip_id`.
+- It has no date, and spells out a `timestamp` of 0.
+
+There's no board at all:
+
+- An alert's entity id is in Latin-1, or an unknown field is a protobuf group, though the board uses
+  neither. Or one negative delay is sent as 32 bits, where the format has 64.
+- The rows of stop_times.txt leave off their last, empty cells.
