@@ -459,6 +459,20 @@ test "on a night of stale news and bad updates, no bus or skip goes missing" wit
   })
 }
 
+// Trip 101-B is due to set out from the terminal at 23:50.
+test "a bus that's early at its first stop waits there, and leaves on time" with scenarios {
+  arrival = each(`{"time": "2027-01-08T23:30:00-03:00"}`, `{"delay": -1200}`)
+  stops = `"stops": [{"stop_id": "TER", "arrival": ` + arrival + "}]"
+
+  with_tool(() => {
+    news = send(:full, "23:40", [run_update("b", "101-B", stops)])
+    expect rows_of(run_command("board city TER {news} --at 2027-01-08T23:40"))
+      .has("23:50 101 Universidade predicted on time")
+    expect rows_of(square("23:40", [news]))
+      .has("00:08 101 Universidade predicted on time; Fri service")
+  })
+}
+
 const frequent_feeds = embed "../samples/frequent/feeds/"
 
 fn with_frequent_line(scene: fn()) {
