@@ -13,6 +13,18 @@ test "from a feed's bytes to times and labels, the board agrees with the model" 
   check_against_model(world.with_one_edition().without_flaws())
 }
 
+// A drawn world seldom has an arrival that's the last word on a bus.
+test "a lone arrival, at any stop of any bus, agrees with the model" (
+  drawn: model.Update,
+  arrival: model.Estimate,
+) {
+  for position in 0..5 {
+    var update = model.Update { ..drawn, is_canceled: false, stops: [:nothing; 5], flaw: none }
+    update.stops[position] = :serve(model.Times { arrival, departure: :unsaid })
+    check_against_model(model.world_of([[update]]))
+  }
+}
+
 fn check_against_model(world: model.World) {
   city = gtfs.parse(model.timetable_files(world.night))
   now = Moment.from_seconds(world.night.midnight)

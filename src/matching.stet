@@ -94,6 +94,12 @@ pub fn to_report(city: Timetable, entity_id: Str, update: TripUpdate, sent: Mome
     }
   }
 
+  // A bus only sets out early from its first stop if the feed says so of its departure.
+  claim if succeeds and result.marks.first() is some(:delayed(delay)) and delay < 0s {
+    city.trip(result.run).visits.first() is some(first)
+      and any stop in update.stops { names(stop, first) and is_timed(stop.departure) }
+  }
+
   // Sending an old measurement again doesn't make it fresh, and nor does dating it in the future.
   claim if succeeds { result.as_of <= sent }
   claim if succeeds and update.timestamp is some(measured) { result.as_of <= measured.moment() }

@@ -177,6 +177,18 @@ pub fn World.without_flaws(take self) -> World {
   self
 }
 
+// A partial message for each list of updates. They're all sent at the board's very time.
+pub fn world_of(messages: [List<Update>]) -> World {
+  history = messages.map(updates => Sent {
+    minute: 0,
+    is_full: false,
+    edition: :ours,
+    entities: updates.map(update => (Name.a, some(update))),
+  })
+
+  World { night: :ordinary, window: :long, stale_after: 7, history }
+}
+
 pub fn messages(world: World) -> List<Message> {
   world.history.map(sent => Message {
     kind: if sent.is_full { :full } else { :partial },
@@ -336,7 +348,8 @@ fn write_skips(edit cells: [Cell], update: Update, measured: Int) {
 }
 
 fn write_forward(edit cells: [Cell], update: Update, measured: Int) {
-  var late: Int? = update.delay, is_carrying = update.delay is not none
+  skew = update.skew.minutes
+  var late = update.delay.map(minutes => minutes + skew), is_carrying = update.delay is not none
   for position, edit cell in cells {
     if not is_newer(cell.canceled, measured) {
       cell.canceled = if update.is_canceled { measured } else { none }
@@ -351,16 +364,16 @@ fn write_forward(edit cells: [Cell], update: Update, measured: Int) {
       is_carrying = true
       late = none
     } else if said is :serve(times) {
-      for estimate in [times.arrival, times.departure] {
+      for (estimate, must_wait) in [(times.arrival, position == 0), (times.departure, false)] {
         if estimate is :delay(minutes) | :time(minutes) | :both(minutes, _) {
           is_carrying = true
-          late = minutes
+          late = if must_wait and -720 <= minutes + skew < 0 { 0 } else { minutes + skew }
         }
       }
     }
 
     if update.is_canceled or (is_carrying and not is_newer(cell.measured, measured)) {
-      cell.late = late.map(minutes => minutes + update.skew.minutes)
+      cell.late = late
       cell.measured = measured
     }
   }
