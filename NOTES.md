@@ -26,6 +26,7 @@
 11. The bus that "Next bus" names is on the board when I ask for a long enough window, at the very
     same time.
 12. That line is only ever added to a board, and changes nothing else on it.
+13. An early arrival at the first stop never makes my bus early.
 
 ## Other rules
 
@@ -59,6 +60,8 @@ Updates:
   next night's run. A `start_time` is overlooked unless the trip repeats.
 - A departure outranks an arrival, and a time outranks a delay. A trip's own delay holds from its
   first stop.
+- At a trip's first stop, an early arrival with no departure counts as on time, and so overrides the
+  trip's own delay. The 12-hour limits and the choice of run go by the arrival as it's given.
 - A delay passes over a skipped stop, and ends at a stop with `no_data`.
 - The delay that was measured last counts, or in a tie the one that came last. So a newer delay at
   an earlier stop outranks an older one at a later stop, for the whole rest of the trip.

@@ -115,8 +115,9 @@ are proved, from the decoded messages and the timetable as it was read, to the b
   of an inexact headway, and nowhere else.
 - **Stops.** A stop is matched only when exactly one visit fits it. A skipped stop is a skip,
   whatever times come with it. A clock time becomes the delay that brings that very run there at
-  that time. A departure outranks an arrival, and within either, a clock time outranks a delay. No
-  update makes its run more than 12 hours late or early at any stop.
+  that time. A departure outranks an arrival, and within either, a clock time outranks a delay. At a
+  trip's first stop, an early arrival with no departure counts as on time. No update makes its run
+  more than 12 hours late or early at any stop.
 - **Delays.** A visit's time comes from the most recently measured update that gives or ends a delay
   there or earlier on its run. A later stop or another run never moves it. A delay that's too old
   gives the scheduled time, labeled as scheduled. Lifting a cancellation doesn't bring back the

@@ -468,7 +468,7 @@ fn to_marks(visits: [Visit], origin: Moment, stops: [StopUpdate]) -> List<Mark> 
       fail Unmatched { reason: "it gives {describe(stop)} twice" }
     }
 
-    marks[position] = to_mark(visits[position], origin, stop)
+    marks[position] = to_mark(visits[position], position, origin, stop)
   }
 
   marks
@@ -509,9 +509,24 @@ spec fn are_marks_of(marks: [Mark], stops: [StopUpdate], visits: [Visit], origin
   marks.size == visits.size and every position, visit in visits {
     (marks[position] is :silent or any stop in stops { names(stop, visit) })
       and every stop in stops {
-        if names(stop, visit) { is_mark_of(marks[position], stop, visit, origin) }
+        if names(stop, visit) { is_mark_at(position, marks[position], stop, visit, origin) }
       }
   }
+}
+
+// At the first stop, an early arrival with no departure counts as on time.
+spec fn is_mark_at(
+  position: Int,
+  mark: Mark,
+  stop: StopUpdate,
+  visit: Visit,
+  origin: Moment,
+) -> Bool {
+  is_waiting = position == 0 and not is_timed(stop.departure) and any delay: Duration {
+    delay < 0s and is_mark_of(:delayed(delay), stop, visit, origin)
+  }
+
+  if is_waiting { mark == :delayed(0s) } else { is_mark_of(mark, stop, visit, origin) }
 }
 
 spec fn is_mark_of(mark: Mark, stop: StopUpdate, visit: Visit, origin: Moment) -> Bool {
@@ -586,11 +601,11 @@ fn describe(stop: StopUpdate) -> Text {
   parts.join(" at ")
 }
 
-fn to_mark(visit: Visit, origin: Moment, stop: StopUpdate) -> Mark {
+fn to_mark(visit: Visit, position: Size, origin: Moment, stop: StopUpdate) -> Mark {
   claim succeeds
     == (stop.relationship is :scheduled | :skipped | :no_data
       and is_believable(stop, visit, origin))
-  claim if succeeds { is_mark_of(result, stop, visit, origin) }
+  claim if succeeds { is_mark_at(position, result, stop, visit, origin) }
 
   match stop.relationship {
     :skipped => :skipped
@@ -599,7 +614,10 @@ fn to_mark(visit: Visit, origin: Moment, stop: StopUpdate) -> Mark {
       (event, scheduled) = deciding_event(stop, visit, origin)
       delay = delay_of(event, scheduled) else return :served
       check_delay(delay, visit)
-      :delayed(delay)
+
+      // A bus that's early at its first stop waits there until it's due to set out.
+      is_waiting = position == 0 and delay < 0s and not gives_departure(stop)
+      :delayed(if is_waiting { 0s } else { delay })
     }
     :unscheduled | :unrecognized => fail Unmatched {
       reason: "{stop.relationship.name} stops aren't supported",
@@ -609,11 +627,15 @@ fn to_mark(visit: Visit, origin: Moment, stop: StopUpdate) -> Mark {
 
 // The departure, or if that says nothing the arrival, with the time that the timetable gives it.
 fn deciding_event(stop: StopUpdate, visit: Visit, origin: Moment) -> (Event?, Moment) {
-  if stop.departure?.time is none and stop.departure?.delay is none {
-    (stop.arrival, origin + visit.arrival)
-  } else {
+  if gives_departure(stop) {
     (stop.departure, origin + visit.departure)
+  } else {
+    (stop.arrival, origin + visit.arrival)
   }
+}
+
+fn gives_departure(stop: StopUpdate) -> Bool {
+  stop.departure?.time is not none or stop.departure?.delay is not none
 }
 
 // GTFS Realtime has a time outrank a delay.

@@ -179,6 +179,25 @@ test "exactly 12 hours fits, and a second more doesn't" {
   }
 }
 
+test "only an early arrival with no departure is held at the first stop" {
+  (events, delay) = each(
+    (`"arrival": {"delay": -1}`, 0s),
+    (`"arrival": {"delay": -43200}, "departure": {}`, 0s),
+    (`"arrival": {"delay": 1}`, 1s),
+    (`"arrival": {"time": "2027-01-08T23:52:00-03:00", "delay": -60}`, 2m),
+    (`"arrival": {"delay": -600}, "departure": {"delay": -60}`, -1m),
+  )
+  update = dated(`"delay": -300, "stops": [{"stop_id": "TER", ` + events + "}]")
+  expect matched(update).marks[0] == :delayed(delay)
+}
+
+test "an early arrival isn't held on coming back to the first stop, or from over 12 hours" {
+  expect matched(circular(`{"stop_sequence": 50, "arrival": {"delay": -60}}`)).marks[4]
+    == :delayed(-1m)
+  expect refusal(circular(`{"stop_sequence": 10, "arrival": {"delay": -43201}}`))
+    == "it makes the bus more than 12 hours early at stop TER"
+}
+
 test "an absurd time that decides nothing isn't looked at" {
   update = each(
     at_square(`"arrival": {"time": "1970-01-01T00:00:00Z"}, "departure": {"delay": 60}`),
