@@ -304,10 +304,10 @@ fn run_update(id: Str, trip_id: Str, rest: Str, day: Str = "20270108") -> Text {
 }
 
 // Encodes a message that's sent tonight, and returns the name of its file.
-fn send(kind: feed.Kind, time: Str, entities: [Text]) -> Text {
+fn send(kind: feed.Kind, time: Str, entities: [Text], prefix: Str = "") -> Text {
   header = "\"kind\": \"{kind.name}\", \"timestamp\": \"{tonight(time)}:00-03:00\""
   source = "\{{header}, \"edition\": \"2027-01\", \"entities\": [{entities.join(", ")}]}"
-  name = "{time.replace(":", "")}.pb"
+  name = "{prefix}{time.replace(":", "")}.pb"
   expect run_command("encode - -o {name}", input: source) == CommandResult {}
   name
 }
@@ -470,6 +470,22 @@ test "a bus that's early at its first stop waits there, and leaves on time" with
       .has("23:50 101 Universidade predicted on time")
     expect rows_of(square("23:40", [news]))
       .has("00:08 101 Universidade predicted on time; Fri service")
+  })
+}
+
+test "only a later message lifts a cancellation or a skip, even within one second" with scenarios {
+  (news, status) = each((cancellation, "CANCELED"), ("\"stops\": [{skip_square}]", "SKIPPED"))
+  late = `"stops": [{"stop_id": "PRA", "departure": {"delay": 60}}]`
+
+  with_tool(() => {
+    entities = [run_update("b1", "101-B", news), run_update("b2", "101-B", late)]
+    snapshot = send(:full, "23:54", entities)
+    expect rows_of(square("23:55", [snapshot]))[1]
+      == "00:08 101 Universidade {status} as of 23:54; Fri service"
+
+    change = send(:partial, "23:54", entities[1..], prefix: "later-")
+    expect rows_of(square("23:55", [change, snapshot]))[1]
+      == "00:09 101 Universidade predicted 1 min late; Fri service"
   })
 }
 
