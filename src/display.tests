@@ -25,6 +25,19 @@ test "a lone arrival, at any stop of any bus, agrees with the model" (
   }
 }
 
+// Nor does it often have several updates on one bus, within a message or within a second.
+test "updates on one bus agree with the model, however they're split into messages" (
+  bus: model.Bus,
+  drawn: List<model.Update>,
+) {
+  updates = drawn.map(update => model.Update { ..update, bus })
+  for per_message in [1, 2, 3, max(updates.size, 1)] {
+    world = model.world_of(updates.chunks(per_message).map(chunk => copy chunk))
+    check_against_model(world)
+    check_against_model(world.without_flaws())
+  }
+}
+
 fn check_against_model(world: model.World) {
   city = gtfs.parse(model.timetable_files(world.night))
   now = Moment.from_seconds(world.night.midnight)

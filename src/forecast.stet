@@ -12,6 +12,7 @@ pub type Mark =
 
 // A trip update that has been matched to the timetable. It has a mark for each visit of its trip.
 pub data Report {
+  message: Size,  // The place of its message among those that count. Several may share a second.
   entity_id: Text,
   run: Run,
   as_of: Moment,
@@ -74,19 +75,25 @@ spec fn gives(report: Report, delay: Duration, position: Int) -> Bool {
 
 spec fn is_running(report: Report) -> Bool { not report.is_canceled and report.misfit is none }
 
-// The report at `at` cancels the run, and all later word that it's running was measured before it.
+// A report only takes back what an earlier one says if it's from another message, and wasn't
+// measured before it.
+spec fn can_lift(later: Report, earlier: Report) -> Bool {
+  later.message != earlier.message and later.as_of >= earlier.as_of
+}
+
+// The report at `at` cancels the run, and no later word that it's running can lift that.
 spec fn cancellation_stands(reports: [Report], at: Int, run: Run) -> Bool {
   report = reports.get(at) else return false
   report.run == run and report.is_canceled and every later, other in reports {
-    if later > at and other.run == run and other.as_of >= report.as_of { not is_running(other) }
+    if later > at and other.run == run and can_lift(other, report) { not is_running(other) }
   }
 }
 
-// The report at `at` skips the visit, and all later word that it's served was measured before it.
+// The report at `at` skips the visit, and no later word that it's served can lift that.
 spec fn skip_stands(reports: [Report], at: Int, run: Run, position: Int) -> Bool {
   report = reports.get(at) else return false
   report.run == run and report.marks.get(position) == :skipped and every later, other in reports {
-    if later > at and other.run == run and other.as_of >= report.as_of {
+    if later > at and other.run == run and can_lift(other, report) {
       other.marks.get(position) is none | some(:silent | :skipped)
     }
   }
@@ -143,6 +150,15 @@ pub fn status(reports: [Report], run: Run, position: Size, fresh_since: Moment) 
 
   claim every at in 0..reports.size {
     if skip_stands(reports, at, run, position) { result is :skipped(_) | :canceled(_) }
+  }
+
+  // Nothing else in the message that says so can bring it back.
+  claim every at, report in reports {
+    if report.run == run
+        and (report.is_canceled or report.marks.get(position) == :skipped)
+        and reports[at..].all(other => other.run != run or other.message == report.message) {
+      result is :skipped(_) | :canceled(_)
+    }
   }
 
   // Nobody is told to give up on one that's coming.
@@ -238,7 +254,7 @@ fn standing_since(reports: [Report], run: Run, says: fn(Report) -> Bool?) -> Mom
 spec fn stands(reports: [Report], at: Int, run: Run, says: fn(Report) -> Bool?) -> Bool {
   report = reports.get(at) else return false
   report.run == run and says(report) == true and every later, other in reports {
-    if later > at and other.run == run and other.as_of >= report.as_of { says(other) != false }
+    if later > at and other.run == run and can_lift(other, report) { says(other) != false }
   }
 }
 

@@ -6,12 +6,17 @@ fn my_run() -> Run { Run { trip_id: "mine", day: friday } }
 
 fn report(take marks: List<Mark>, age: Duration = 0s) -> Report {
   marks.grow_to(4, :silent)
-  Report { entity_id: "e", run: my_run(), as_of: now - age, marks }
+  Report { message: 0, entity_id: "e", run: my_run(), as_of: now - age, marks }
+}
+
+// Gives each report a message of its own.
+fn in_turn(reports: [Report]) -> List<Report> {
+  List.filled_by(reports.size, message => Report { ..reports[message], message })
 }
 
 // The status of each of the run's four visits.
 fn along(reports: [Report]) -> List<Status> {
-  List.filled_by(4, position => status(reports, my_run(), position, now - 5m))
+  List.filled_by(4, position => status(in_turn(reports), my_run(), position, now - 5m))
 }
 
 test "a delay holds from its visit until the next one overrides it" {
@@ -70,10 +75,10 @@ test "the last delay outlasts a cancellation, but not one that has been lifted" 
   late = report([:delayed(20m)], age: 10m)
   cancellation = Report { ..report([], age: 1m), is_canceled: true, trip_delay: 1m }
   older = report([:delayed(30m)], age: 2m)
-  expect last_delay([late, cancellation, cancellation], my_run(), 1) == 20m
-  expect last_delay([late, cancellation, older], my_run(), 1) == 30m
-  expect last_delay([late, cancellation, report([])], my_run(), 1) is none
-  expect last_delay([late, cancellation, report([]), cancellation], my_run(), 1) is none
+  expect last_delay(in_turn([late, cancellation, cancellation]), my_run(), 1) == 20m
+  expect last_delay(in_turn([late, cancellation, older]), my_run(), 1) == 30m
+  expect last_delay(in_turn([late, cancellation, report([])]), my_run(), 1) is none
+  expect last_delay(in_turn([late, cancellation, report([]), cancellation]), my_run(), 1) is none
 }
 
 test "an old measurement that arrives late doesn't undo newer news" {

@@ -68,14 +68,22 @@ fn names_loose_bus(city: Timetable, update: TripUpdate) -> Bool {
 }
 
 // The update should have been normalized, since this supports nothing that's unscheduled.
-pub fn to_report(city: Timetable, entity_id: Str, update: TripUpdate, sent: Moment) -> Report {
+pub fn to_report(
+  city: Timetable,
+  message: Size,
+  entity_id: Str,
+  update: TripUpdate,
+  sent: Moment,
+) -> Report {
   claim if succeeds { update.trip_id == result.run.trip_id }
   claim if succeeds and update.start_date is some(text) {
     calendar.parse_date(text) == result.run.day
   }
 
   claim if succeeds {
-    result.entity_id == entity_id and is_report_of(result, city, update, sent)
+    result.message == message
+      and result.entity_id == entity_id
+      and is_report_of(result, city, update, sent)
   }
 
   // Every update on a known run is taken if it fits or has a clear skip, and no other.
@@ -144,10 +152,10 @@ pub fn to_report(city: Timetable, entity_id: Str, update: TripUpdate, sent: Mome
   marks = fitting_marks(visits, city.origin(run), update) catch e {
     skips = clear_skips(visits, stops_to_read(update))
     if not skips.has(:skipped) { fail e }
-    return Report { entity_id, run, as_of, marks: skips, misfit: e.reason }
+    return Report { message, entity_id, run, as_of, marks: skips, misfit: e.reason }
   }
 
-  Report { entity_id, run, as_of, is_canceled, trip_delay, marks }
+  Report { message, entity_id, run, as_of, is_canceled, trip_delay, marks }
 }
 
 // A cancellation counts whatever its stops say.

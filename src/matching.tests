@@ -4,7 +4,7 @@ import ./fixtures { friday, moment, sample_timetable, saturday }
 fn matched(update: Str, sent: Str = "2027-01-09T00:05") -> Report {
   parsed = json.decode_strict<TripUpdate>(update) catch e { panic("{e}") }
   city = sample_timetable()
-  to_report(city, "e", normalize(city, parsed), moment("{sent}:00-03:00"))
+  to_report(city, 0, "e", normalize(city, parsed), moment("{sent}:00-03:00"))
 }
 
 fn refusal(update: Str) -> Text {
@@ -49,7 +49,7 @@ test "a clock time tells apart two runs that are both under way" {
   city.trips["202-A"].visits[4].departure += 24h
   departure = Event { time: feed.Instant.read("2027-01-08T23:59:00-03:00") }
   update = TripUpdate { trip_id: "202-A", stops: [StopUpdate { stop_sequence: 20, departure }] }
-  expect to_report(city, "e", update, moment("2027-01-08T23:55:00-03:00")).run.day == friday
+  expect to_report(city, 0, "e", update, moment("2027-01-08T23:55:00-03:00")).run.day == friday
 }
 
 type HalfDay = Int where -720 <= it <= 720
@@ -65,7 +65,7 @@ test "a clock time with no date goes to the run that's due nearest to it, or to 
   could_be_thursday = sent <= 30 and leaves <= -3
   could_be_friday = sent >= -15 and leaves >= -3
 
-  report = to_report(sample_timetable(), "e", update, noon + sent * 1m) catch _ {
+  report = to_report(sample_timetable(), 0, "e", update, noon + sent * 1m) catch _ {
     expect not could_be_thursday and not could_be_friday
     return
   }
@@ -114,7 +114,7 @@ test "a clock time is measured against its own run of a trip that repeats" {
     StopUpdate { stop_id: "PRA", departure: event },
   )
   update = TripUpdate { trip_id: "303-A", start_time: "01:00:00", stops: [stop] }
-  report = to_report(city, "e", update, moment("2027-01-09T01:05:00-03:00"))
+  report = to_report(city, 0, "e", update, moment("2027-01-09T01:05:00-03:00"))
   expect report.run == Run { trip_id: "303-A", day: saturday, shift: 40m }
   expect report.marks == [:silent, :delayed(3m), :silent]
 }
@@ -243,7 +243,7 @@ test "an update that doesn't fit the timetable says why" {
 fn on_frequent_line(take update: TripUpdate, sent: Str = "2027-01-08T07:00") -> Report {
   update.trip_id = "404-A"
   city = fixtures.frequent_timetable()
-  to_report(city, "e", normalize(city, update), moment("{sent}:00-03:00"))
+  to_report(city, 0, "e", normalize(city, update), moment("{sent}:00-03:00"))
 }
 
 test "a start time names a bus within a headway of a slot, but not among exact times" {

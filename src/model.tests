@@ -311,7 +311,7 @@ fn is_misfit(update: Update) -> Bool {
   }
 
   var cells = List.filled(5, Cell {})
-  write_forward(edit cells, update, 0)
+  write_forward(edit cells, update, Stamp {})
   update.flaw is not none or cells.any(cell => cell.late is some(late) and late.abs() > 720)
 }
 
@@ -320,13 +320,22 @@ pub fn warning_count(world: World) -> Int {
     .sum(sent => sent.entities.count(((_, update)) => update is some(given) and is_misfit(given)))
 }
 
-// The updates that haven't been cleared or deleted, each with the minute it was measured.
-fn surviving(history: [Sent]) -> List<(Name, Update, Int)> {
-  var kept = List<(Name, Update, Int)>()
-  for sent in counted(history) {
+// Which message some news came in, and the minute at which it was measured.
+data Stamp { message: Int = 0, minute: Int = 0 }
+
+fn Stamp.lifts(self, earlier: Stamp) -> Bool {
+  @message > earlier.message and @minute >= earlier.minute
+}
+
+// The updates that haven't been cleared or deleted.
+fn surviving(history: [Sent]) -> List<(Name, Update, Stamp)> {
+  var kept = List<(Name, Update, Stamp)>()
+  for message, sent in counted(history) {
     for (name, update) in sent.entities {
       match update {
-        some(given) => kept.push((name, given, sent.minute - max(given.age else 0, 0)))
+        some(given) => kept.push(
+          (name, given, Stamp { message, minute: sent.minute - max(given.age else 0, 0) })
+        )
         none => kept.retain(it => it.0 != name)
       }
     }
@@ -335,29 +344,38 @@ fn surviving(history: [Sent]) -> List<(Name, Update, Int)> {
   kept
 }
 
-// All but `late` are the minute at which that news was measured, or none if there's no such news.
-data Cell { late: Int? = none, measured: Int? = none, skipped: Int? = none, canceled: Int? = none }
+// A visit's delay and the minute it was measured, and the skips and cancellations that stand.
+data Cell {
+  late: Int? = none,
+  measured: Int? = none,
+  skips: List<Stamp> = [],
+  cancellations: List<Stamp> = [],
+}
 
 fn is_newer(known: Int?, measured: Int) -> Bool { known is some(minute) and minute > measured }
 
-fn write_skips(edit cells: [Cell], update: Update, measured: Int) {
+fn write_skips(edit cells: [Cell], update: Update, stamp: Stamp) {
   for position, edit cell in cells {
     if update.stops[position] is not :skip(_) or is_ambiguous(update, position) { continue }
-    if not is_newer(cell.skipped, measured) { cell.skipped = measured }
+    cell.skips.push(stamp)
   }
 }
 
-fn write_forward(edit cells: [Cell], update: Update, measured: Int) {
+fn write_forward(edit cells: [Cell], update: Update, stamp: Stamp) {
   skew = update.skew.minutes
   var late = update.delay.map(minutes => minutes + skew), is_carrying = update.delay is not none
   for position, edit cell in cells {
-    if not is_newer(cell.canceled, measured) {
-      cell.canceled = if update.is_canceled { measured } else { none }
+    if update.is_canceled {
+      cell.cancellations.push(stamp)
+    } else {
+      cell.cancellations.retain(it => not stamp.lifts(it))
     }
 
     said = if update.is_canceled { Said.nothing } else { update.stops[position] }
-    if said is not :nothing and not is_newer(cell.skipped, measured) {
-      cell.skipped = if said is :skip(_) { measured } else { none }
+    match said {
+      :nothing => {}
+      :skip(_) => cell.skips.push(stamp)
+      :serve(_) | :no_data(_) => cell.skips.retain(it => not stamp.lifts(it))
     }
 
     if update.is_canceled or said is :no_data(_) {
@@ -372,23 +390,23 @@ fn write_forward(edit cells: [Cell], update: Update, measured: Int) {
       }
     }
 
-    if update.is_canceled or (is_carrying and not is_newer(cell.measured, measured)) {
+    if update.is_canceled or (is_carrying and not is_newer(cell.measured, stamp.minute)) {
       cell.late = late
-      cell.measured = measured
+      cell.measured = stamp.minute
     }
   }
 }
 
 pub data Row { minute: Int, route: Text, scheduled: Int, label: Text }
 
-// The updates are one bus's, each with the minute it was measured.
-fn cells_after(updates: [(Update, Int)]) -> List<Cell> {
+// The updates are one bus's.
+fn cells_after(updates: [(Update, Stamp)]) -> List<Cell> {
   var cells = List.filled(5, Cell {})
-  for (update, measured) in updates {
+  for (update, stamp) in updates {
     if is_misfit(update) {
-      write_skips(edit cells, update, measured)
+      write_skips(edit cells, update, stamp)
     } else {
-      write_forward(edit cells, update, measured)
+      write_forward(edit cells, update, stamp)
     }
   }
 
@@ -396,13 +414,13 @@ fn cells_after(updates: [(Update, Int)]) -> List<Cell> {
 }
 
 // Leaves out each cancellation that hasn't been lifted.
-fn as_if_running(updates: [(Update, Int)]) -> List<(Update, Int)> {
-  var kept = List<(Update, Int)>()
-  for at, (update, measured) in updates {
+fn as_if_running(updates: [(Update, Stamp)]) -> List<(Update, Stamp)> {
+  var kept = List<(Update, Stamp)>()
+  for at, (update, stamp) in updates {
     is_lifted = updates[at..].any(
-      ((later, minute)) => not later.is_canceled and not is_misfit(later) and minute >= measured
+      ((later, its)) => not later.is_canceled and not is_misfit(later) and its.lifts(stamp)
     )
-    if not update.is_canceled or is_lifted { kept.push((update, measured)) }
+    if not update.is_canceled or is_lifted { kept.push((update, stamp)) }
   }
 
   kept
@@ -412,8 +430,8 @@ fn as_if_running(updates: [(Update, Int)]) -> List<(Update, Int)> {
 fn is_named(history: [Sent], bus: Bus) -> Bool {
   surviving(history).any(((_, update, _)) => {
     var cells = List.filled(5, Cell {})
-    write_skips(edit cells, update, 0)
-    update.bus == bus and (not is_misfit(update) or cells.any(cell => cell.skipped is not none))
+    write_skips(edit cells, update, Stamp {})
+    update.bus == bus and (not is_misfit(update) or cells.any(cell => not cell.skips.is_empty()))
   })
 }
 
@@ -458,8 +476,8 @@ pub fn rows(world: World, window: Int) -> List<Row> {
 }
 
 fn reading(cell: Cell, minute: Int, stale_after: Age) -> (Int, Text) {
-  if cell.canceled is not none { return (minute, "CANCELED") }
-  if cell.skipped is not none { return (minute, "SKIPPED") }
+  if not cell.cancellations.is_empty() { return (minute, "CANCELED") }
+  if not cell.skips.is_empty() { return (minute, "SKIPPED") }
   if cell.late is some(late) and cell.measured is some(measured) and measured >= -stale_after {
     return (minute + late, "predicted")
   }

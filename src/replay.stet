@@ -168,9 +168,9 @@ spec fn loses_nothing(
   sources: [Received],
   reports: [Report],
 ) -> Bool {
-  every source in sources {
+  every message, source in sources {
     every entity in source.message.entities {
-      is_heard(city, stop_id, entity, source.sent(), reports)
+      is_heard(city, stop_id, message, entity, source.sent(), reports)
         or any other in sources { deletes(other.message.entities, entity.id) }
     }
   }
@@ -180,11 +180,12 @@ spec fn loses_nothing(
 spec fn is_heard(
   city: Timetable,
   stop_id: Str,
+  message: Size,
   entity: Entity,
   sent: Moment,
   reports: [Report],
 ) -> Bool {
-  report = report_of(city, stop_id, entity, sent) else return true
+  report = report_of(city, stop_id, message, entity, sent) else return true
   reports.has(report)
 }
 
@@ -198,7 +199,7 @@ spec fn after_messages(city: Timetable, stop_id: Str, sources: [Received]) -> [R
 
   last = sources.last() else return []
   before = after_messages(city, stop_id, sources[..sources.size - 1])
-  after_entities(city, stop_id, before, last.message.entities, last.sent())
+  after_entities(city, stop_id, before, sources.size - 1, last.message.entities, last.sent())
 }
 
 // A deletion withdraws all that its id has said.
@@ -206,28 +207,39 @@ spec fn after_entities(
   city: Timetable,
   stop_id: Str,
   reports: [Report],
+  message: Size,
   entities: [Entity],
   sent: Moment,
 ) -> [Report] {
   claim every report in reports { result.has(report) or deletes(entities, report.entity_id) }
   claim every entity in entities {
-    is_heard(city, stop_id, entity, sent, result) or deletes(entities, entity.id)
+    is_heard(city, stop_id, message, entity, sent, result) or deletes(entities, entity.id)
   }
 
   last = entities.last() else return reports
-  before = after_entities(city, stop_id, reports, entities[..entities.size - 1], sent)
+  before = after_entities(city, stop_id, reports, message, entities[..entities.size - 1], sent)
   if last.is_deleted { return before.filter(report => report.entity_id != last.id) }
-  if report_of(city, stop_id, last, sent) is some(report) { before + [report] } else { before }
+  if report_of(city, stop_id, message, last, sent) is some(report) {
+    before + [report]
+  } else {
+    before
+  }
 }
 
 // An update makes a report if its trip calls at the stop and it can be matched. Only claims call
 // this. It isn't a spec function, since a proof could then not suppose that `to_report` returns.
-fn report_of(city: Timetable, stop_id: Str, entity: Entity, sent: Moment) -> Report? {
+fn report_of(
+  city: Timetable,
+  stop_id: Str,
+  message: Size,
+  entity: Entity,
+  sent: Moment,
+) -> Report? {
   if entity.is_deleted { return none }
   update = try entity.trip_update
   trip = try city.trips.get(try update.trip_id)
   if not trip.visits.any(visit => visit.stop_id == stop_id) { return none }
-  matching.to_report(city, entity.id, matching.normalize(city, update), sent) catch _ {
+  matching.to_report(city, message, entity.id, matching.normalize(city, update), sent) catch _ {
     return none
   }
 }
@@ -261,15 +273,18 @@ fn standing_reports(
     for at, entity in reverse entities {
       invariant identical(
         all,
-        without(after_entities(city, stop_id, earlier, entities[..at], source.sent()), deleted)
-          + reports.reversed(),
+        without(
+          after_entities(city, stop_id, earlier, source_at, entities[..at], source.sent()),
+          deleted,
+        ) + reports.reversed(),
       )
       invariant every report in reports {
         any it in sources { is_source(city, it, report) }
       }
 
-      spec before = after_entities(city, stop_id, earlier, entities[..at], source.sent())
-      spec after = after_entities(city, stop_id, earlier, entities[..at + 1], source.sent())
+      spec before = after_entities(city, stop_id, earlier, source_at, entities[..at], source.sent())
+      spec after =
+        after_entities(city, stop_id, earlier, source_at, entities[..at + 1], source.sent())
       if entity.is_deleted {
         spec old_deleted = deleted
         deleted.add(entity.id)
@@ -278,7 +293,7 @@ fn standing_reports(
         }
       } else if entity.trip_update is some(update) and may_concern(city, stop_id, update) {
         meant = matching.normalize(city, update)
-        report = matching.to_report(city, entity.id, meant, source.sent()) catch e {
+        report = matching.to_report(city, source_at, entity.id, meant, source.sent()) catch e {
           problems.push("{source.name}: entity {entity.id} is ignored: {e.reason}")
           continue
         }
