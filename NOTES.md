@@ -27,6 +27,7 @@
     same time.
 12. That line is only ever added to a board, and changes nothing else on it.
 13. An early arrival at the first stop never makes my bus early.
+14. No update has me expect a bus that its own message cancels, or has skipping my visit.
 
 ## Other rules
 
@@ -65,9 +66,10 @@ Updates:
 - A delay passes over a skipped stop, and ends at a stop with `no_data`.
 - The delay that was measured last counts, or in a tie the one that came last. So a newer delay at
   an earlier stop outranks an older one at a later stop, for the whole rest of the trip.
-- A skip or a cancellation counts when it comes, however old it is. Only an update that comes later,
-  and wasn't measured earlier, lifts it. For a skip, that update has to mention the visit. For a
-  cancellation, any that fits the run will do, and the delays that came before it don't come back.
+- A skip or a cancellation counts when it comes, however old it is. Only an update in a later
+  message, even of the same second, that wasn't measured earlier, lifts it. For a skip, that update
+  has to mention the visit. For a cancellation, any that fits the run will do, and the delays that
+  came before the cancellation don't come back. One that came after it, even in its message, counts.
 - A `deleted` trip shows as canceled.
 - An update doesn't fit if one of its stops is unknown, is of an unsupported kind, is given twice,
   or is visited twice and has no `stop_sequence`. A cancellation's stops aren't looked at.

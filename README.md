@@ -123,9 +123,9 @@ are proved, from the decoded messages and the timetable as it was read, to the b
   gives the scheduled time, labeled as scheduled. Lifting a cancellation doesn't bring back the
   delays that came before it.
 - **Skips and cancellations.** A visit is skipped or canceled exactly when an update says so, and no
-  later one has lifted that. It's then never labeled as predicted or scheduled. An update that was
-  measured earlier can't lift it, but a deletion clears it, and so does any new snapshot that leaves
-  it out.
+  later one has lifted that. It's then never labeled as predicted or scheduled. An update that's in
+  the same message, or was measured earlier, can't lift it. A deletion clears it, and so does any
+  new snapshot that leaves it out.
 - **The board.** It has every visit to the stop whose time is in the window, by a run in the
   timetable or one that the feed names, apart from slots that are taken. A stale, skipped or
   canceled visit stays until its scheduled time and its last predicted time have both passed. Each

@@ -220,8 +220,36 @@ pub proof fn outlasts_bad_news(reports: [Report], run: Run, position: Size, fres
   }
 }
 
+// Reports that say that the bus is running, or will stop, and so may lift earlier news. Two times
+// stand for them all: the newest, and for news from that one's own message, the newest of any
+// other.
+type Denials { newest: Moment? = none, message: Size = 0, runner_up: Moment? = none }
+  claim if @runner_up is some(other) { @newest is some(moment) and other <= moment }
+
+fn Denials.add(edit self, report: Report) {
+  claim every news: Report {
+    @lifts(news) == ((old self).lifts(news) or can_lift(report, news))
+  }
+
+  if not is_since(@newest, report.as_of) {
+    if report.message != @message { @runner_up = @newest }
+    @newest = report.as_of
+    @message = report.message
+  } else if report.message != @message and not is_since(@runner_up, report.as_of) {
+    @runner_up = report.as_of
+  }
+}
+
+fn Denials.lifts(self, news: Report) -> Bool {
+  is_since(if news.message == @message { @runner_up } else { @newest }, news.as_of)
+}
+
+fn is_since(measured: Moment?, since: Moment) -> Bool {
+  measured is some(moment) and moment >= since
+}
+
 // The time of the last report that says that something is so, and hasn't been taken back. That
-// takes a report that came later, and wasn't measured earlier.
+// takes a report that came in a later message, and wasn't measured earlier.
 fn standing_since(reports: [Report], run: Run, says: fn(Report) -> Bool?) -> Moment? {
   claim match result {
     some(as_of) => any at, report in reports {
@@ -230,22 +258,17 @@ fn standing_since(reports: [Report], run: Run, says: fn(Report) -> Bool?) -> Mom
     none => every at in 0..reports.size { not stands(reports, at, run, says) }
   }
 
-  var denied: Moment? = none
+  var denials = Denials {}
   for at, report in reverse reports {
-    invariant every other in reports[at..] {
-      if other.run == run and says(other) == false {
-        denied is some(moment) and other.as_of <= moment
+    invariant every news in reports {
+      denials.lifts(news) == any other in reports[at..] {
+        other.run == run and says(other) == false and can_lift(other, news)
       }
     }
 
-    invariant denied is none or any other in reports[at..] {
-      other.run == run and says(other) == false and other.as_of == denied
-    }
-
-    if report.run != run or (denied is some(moment) and report.as_of <= moment) { continue }
+    if report.run != run { continue }
     is_so = says(report) else continue
-    if is_so { return report.as_of }
-    denied = report.as_of
+    if not is_so { denials.add(report) } else if not denials.lifts(report) { return report.as_of }
   }
 
   none
@@ -264,16 +287,12 @@ fn find_newest_timing(reports: [Report], run: Run, position: Size) -> Size? {
     none => every at in 0..reports.size { not timing_stands(reports, at, run, position) }
   }
 
-  var newest: Size? = none, last_running: Moment? = none
+  var newest: Size? = none, denials = Denials {}
   for at, report in reverse reports {
-    invariant every other in reports[at..] {
-      if other.run == run and is_running(other) {
-        last_running is some(moment) and other.as_of <= moment
+    invariant every news in reports {
+      denials.lifts(news) == any other in reports[at..] {
+        other.run == run and is_running(other) and can_lift(other, news)
       }
-    }
-
-    invariant last_running is none or any other in reports[at..] {
-      other.run == run and is_running(other) and other.as_of == last_running
     }
 
     invariant every later, other in reports {
@@ -290,9 +309,8 @@ fn find_newest_timing(reports: [Report], run: Run, position: Size) -> Size? {
     }
 
     if report.run != run { continue }
-    is_overtaken = last_running is some(moment) and report.as_of <= moment
-    if report.cancels() == false and not is_overtaken { last_running = report.as_of }
-    if report.is_canceled and not is_overtaken { continue }
+    if report.cancels() == false { denials.add(report) }
+    if report.is_canceled and not denials.lifts(report) { continue }
 
     is_outdated = newest is some(best) and reports[best].as_of >= report.as_of
     if not is_outdated and report.timing(position) is not :unsaid { newest = at }

@@ -101,3 +101,17 @@ test "a cancellation or a skip that's sent last counts, however old it is" {
     == :canceled(now - 1h)
   expect along([running, report([:skipped], age: 1h)])[0] == :skipped(now - 1h)
 }
+
+test "a later message lifts old news, though the message that gave it has newer word" {
+  bad_news = each(Report { ..report([], age: 2m), is_canceled: true }, report([:skipped], age: 2m))
+  own = [bad_news, report([:delayed(1m)])]
+  for (age, is_lifted) in [(2m, true), (2m + 1s, false)] {
+    later = Report { ..report([:served], age), message: 1 }
+    expect (status(own + [later], my_run(), 0, now - 5m) == :predicted(1m)) == is_lifted
+  }
+}
+
+test "a cancellation that its own message can't lift keeps the delay that came before it" {
+  reports = [report([:delayed(20m)]), Report { ..report([]), is_canceled: true }, report([])]
+  expect last_delay(reports, my_run(), 1) == 20m
+}
