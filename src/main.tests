@@ -1,4 +1,5 @@
 // These tests run the real main on a simulated machine.
+import codec
 import tasks
 import server/scenarios {
   CommandResult, check_all_or_nothing, read_file, read_file_bytes, run_command, write_file,
@@ -486,6 +487,22 @@ test "only a later message lifts a cancellation or a skip, even within one secon
     change = send(:partial, "23:54", entities[1..], prefix: "later-")
     expect rows_of(square("23:55", [change, snapshot]))[1]
       == "00:09 101 Universidade predicted 1 min late; Fri service"
+  })
+}
+
+// A snapshot from 23:54, in which trip 101-B skips the square, and leaves TER at 1799463120000.
+const in_milliseconds =
+  "CgsKAzIuMBjIwobaBhIxCgFiGiwKEQoFMTAxLUIaCDIwMjcwMTA4Eg4aBxCA2fDCrzQiA1RFUhIHIgNQUkEoAQ=="
+
+test "a clock time in milliseconds gets a warning, and the skip beside it counts" with scenarios {
+  with_tool(() => {
+    write_file("f.pb", codec.from_base64(in_milliseconds) else panic("that's base64"))
+    outcome = square("23:55", ["f.pb"])
+    expect warnings_of(outcome) == [
+      "f.pb: entity b counts only for the skips that fit: it makes the bus more than 12 hours late at stop TER",
+    ]
+    expect outcome.exit_code == 0
+    expect rows_of(outcome)[1] == "00:08 101 Universidade SKIPPED as of 23:54; Fri service"
   })
 }
 
