@@ -506,6 +506,71 @@ test "a clock time in milliseconds gets a warning, and the skip beside it counts
   })
 }
 
+type TimeField = arrival | departure | timestamp
+
+// Route 202 calls at the hospital, and not at the market.
+data Mistimed { field: TimeField, is_dated: Bool, is_circular: Bool, is_skipped: Bool }
+
+// A snapshot from 23:54, with one update whose only time is at the hospital or is its own. It's
+// written field by field, so that the time can be anything that a feed could send.
+fn mistimed_feed(case: Mistimed, time: Int) -> List<u8> {
+  var trip = wire.Writer(), event = wire.Writer(), stop = wire.Writer(), update = wire.Writer()
+  trip.text(1, if case.is_circular { "202-A" } else { "101-B" })
+  if case.is_dated { trip.text(3, "20270108") }
+  update.message(1, trip.bytes)
+  update.int(5, 120)
+
+  event.int(2, time)
+  match case.field {
+    :arrival => stop.message(2, event.bytes)
+    :departure => stop.message(3, event.bytes)
+    :timestamp => update.int(4, time)
+  }
+
+  stop.text(4, "HOS")
+  if case.is_skipped { stop.int(5, 1) }
+  update.message(2, stop.bytes)
+
+  var entity = wire.Writer(), message = wire.Writer()
+  entity.text(1, "e")
+  entity.message(3, update.bytes)
+  message.message(2, entity.bytes)
+  timestamp = feed.Instant.read("2027-01-08T23:54:00-03:00") else panic("that's a time")
+  feed_codec.encode(feed.Message { kind: :full, timestamp }) + message.bytes
+}
+
+const end_of_9999 = 253_402_300_799
+
+// An update's own timestamp has no sign, so its bits are never a time before 1970.
+test "any time gives the board that the nearest from 1970 to 9999 would" (
+  case: Mistimed,
+  drawn: Int,
+) with scenarios {
+  with_tool(() => {
+    for time in [drawn, -1, end_of_9999 + 1, Int.min_value(), Int.max_value()] {
+      is_unsigned = case.field is :timestamp
+      nearest = if is_unsigned and time < 0 { end_of_9999 } else { time.clamp(0, end_of_9999) }
+      for stop in ["HOS", "MER"] {
+        command = "board city {stop} - --at 2027-01-08T23:55"
+        outcome = run_command(command, input: mistimed_feed(case, time))
+        expect outcome.exit_code == 0
+        expect outcome == run_command(command, input: mistimed_feed(case, nearest))
+      }
+    }
+  })
+}
+
+test "any time that's decoded is encoded again as it was" (case: Mistimed, time: Int)
+    with scenarios {
+  with_tool(() => {
+    printed = run_command("decode -", input: mistimed_feed(case, time))
+    expect printed.exit_code == 0
+    expect run_command("encode - -o f.pb", input: printed.stdout) == CommandResult {}
+    expect feed_codec.decode(read_file_bytes("f.pb") else panic("it was just encoded"))
+      == feed_codec.decode(mistimed_feed(case, time))
+  })
+}
+
 const frequent_feeds = embed "../samples/frequent/feeds/"
 
 fn with_frequent_line(scene: fn()) {
