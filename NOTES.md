@@ -28,6 +28,7 @@
 12. That line is only ever added to a board, and changes nothing else on it.
 13. An early arrival at the first stop never makes my bus early.
 14. No update has me expect a bus that its own message cancels, or has skipping my visit.
+15. One bus's bad arrival or departure time never costs me the board.
 
 ## Other rules
 
@@ -45,13 +46,16 @@ Messages:
   is refused, unless a later snapshot has replaced it.
 - A message that can't be decoded is always refused, and so are several that are joined in one file.
   One that's cut off between two entities looks whole, since the format has no end mark.
+- A message whose own timestamp is before 1970 or after 9999 is refused.
 - Deleting an entity withdraws all that was said under its id, on any trip. What that had overridden
   counts again.
 
 Updates:
 
 - An update is measured at its own timestamp, or at its message's if that's earlier or the only one.
-  So one with no timestamp outranks a later change that's dated just before it.
+  So one with no timestamp outranks a later change that's dated just before it. An update's
+  timestamp may be after 9999. It's sent with no sign, so it's never before 1970, and `encode`
+  refuses a negative one.
 - A prediction is stale once it's more than five minutes old, or as `--stale-after` says. Sending a
   skip doesn't refresh it. Skips and cancellations never go stale.
 - With no `start_date`, an update means the run that's nearest to when it was measured, even one
@@ -76,6 +80,8 @@ Updates:
 - Nor does it fit if it would make its run more than 12 hours late or early at any stop, by a clock
   time or a delay, the trip's own included. A time that's outranked, or comes with a skip, `no_data`
   or a cancellation, isn't looked at. Nor is a trip's own delay that its first stop overrides.
+- An arrival or departure time before 1970 or after 9999 counts as over 12 hours early or late,
+  whenever its run is due.
 - If an update doesn't fit but its run is known, each skip in it that fits exactly one visit still
   counts, even if that visit is given twice. It gives no delay, and lifts no skip or cancellation.
   It gets one warning.

@@ -79,7 +79,9 @@ It passes over a bus that ends here, only lets riders off, is canceled or skips 
   - `--stale-after 5m` is how long to trust a prediction.
 - `encode SAMPLE [-o FILE]` turns JSON into a feed message. See [samples/feeds](samples/feeds), and
   [src/feed.stet](src/feed.stet) for every field.
-- `decode FEED` prints a message as that same JSON, without the fields that the board doesn't use.
+- `decode FEED` prints a message as that same JSON, without the fields that the board doesn't use. A
+  time in an update that's before 1970 or after 9999 is printed as its seconds, like `"-1"`.
+  `encode` reads that form for those times alone.
 
 A FEED or SAMPLE of `-` is standard input. An update that doesn't fit the timetable gets a warning
 on standard error, and only its clear skips count. The exit code is 1 for invalid input or a feed
@@ -117,7 +119,8 @@ are proved, from the decoded messages and the timetable as it was read, to the b
   whatever times come with it. A clock time becomes the delay that brings that very run there at
   that time. A departure outranks an arrival, and within either, a clock time outranks a delay. At a
   trip's first stop, an early arrival with no departure counts as on time. No update makes its run
-  more than 12 hours late or early at any stop.
+  more than 12 hours late or early at any stop, and a clock time before 1970 or after 9999 counts as
+  that far off.
 - **Delays.** A visit's time comes from the most recently measured update that gives or ends a delay
   there or earlier on its run. A later stop or another run never moves it. A delay that's too old
   gives the scheduled time, labeled as scheduled. Lifting a cancellation doesn't bring back the
@@ -144,8 +147,8 @@ are proved, from the decoded messages and the timetable as it was read, to the b
 
 Where the proofs stop:
 
-- Decoding comes before all of them. One clock time before 1970 or after 9999, even on a skipped
-  stop, has its whole message refused, and no board is printed. See [REVIEWS.md](REVIEWS.md).
+- Decoding comes before all of them. A message that can't be decoded is refused, and no board is
+  printed. It's only tested that no clock time in an update causes that.
 - The run for an update with no date, and the slot that a bus takes, are guesses. They're proved to
   follow the rules above, and may not be what the feed meant.
 - The proofs don't rule out a crash. A timetable with a broken reference would cause one, and it's

@@ -1,5 +1,5 @@
 // Decodes and encodes feed messages. The field numbers are those of gtfs-realtime.proto.
-import ./feed { Entity, Event, Instant, Message, StopUpdate, TripUpdate }
+import ./feed { Entity, Event, EventTime, Instant, Message, StopUpdate, TripUpdate, UpdateTime }
 import ./wire { Fields, Malformed, Writer }
 
 pub fn decode(bytes: [u8]) -> Message {
@@ -41,7 +41,7 @@ fn decode_trip_update(fields: Fields) -> TripUpdate {
     start_date: trip.text(3),
     relationship: feed.TripRelationship.all.first_where(it => it.code == code) else :unrecognized,
     stops: fields.repeated(2).map(part => decode_stop_update(wire.parse(part))),
-    timestamp: read_instant(fields, 4),
+    timestamp: fields.unsigned(4).map(seconds => UpdateTime { seconds }),
     delay: read_delay(fields, 5),
   }
 }
@@ -58,7 +58,7 @@ fn decode_stop_update(fields: Fields) -> StopUpdate {
 }
 
 fn decode_event(fields: Fields) -> Event {
-  Event { delay: read_delay(fields, 1), time: read_instant(fields, 2) }
+  Event { delay: read_delay(fields, 1), time: fields.int(2).map(seconds => EventTime { seconds }) }
 }
 
 fn read_instant(fields: Fields, number: wire.FieldNumber) -> Instant? {
@@ -111,7 +111,7 @@ fn encode_trip_update(update: TripUpdate) -> List<u8> {
 
   out.message(1, trip.bytes)
   for stop in update.stops { out.message(2, encode_stop_update(stop)) }
-  out.int(4, update.timestamp?.seconds)
+  out.unsigned(4, update.timestamp?.seconds)
   out.int(5, update.delay)
   out.bytes
 }

@@ -26,13 +26,13 @@ test "every field has the number that GTFS Realtime gives it" {
     start_time: "25:00:00",
     start_date: "20270108",
     relationship: :canceled,
-    timestamp: Instant { seconds: 99 },
+    timestamp: UpdateTime { seconds: 99 },
     delay: 0,
     stops: [
       StopUpdate {
         stop_sequence: 2,
         stop_id: "ABCD",
-        arrival: Event { time: Instant { seconds: 90 } },
+        arrival: Event { time: EventTime { seconds: 90 } },
         departure: Event { delay: -60 },
       },
       StopUpdate { stop_sequence: 3, stop_id: "B", relationship: :skipped },

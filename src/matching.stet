@@ -110,7 +110,9 @@ pub fn to_report(
 
   // Sending an old measurement again doesn't make it fresh, and nor does dating it in the future.
   claim if succeeds { result.as_of <= sent }
-  claim if succeeds and update.timestamp is some(measured) { result.as_of <= measured.moment() }
+  claim if succeeds and update.timestamp?.instant() is some(measured) {
+    result.as_of <= measured.moment()
+  }
 
   // Nobody is told to expect a bus at a visit that the update skips, whatever times come with it.
   claim if succeeds and not result.is_canceled {
@@ -145,7 +147,8 @@ pub fn to_report(
     }
   }
 
-  as_of = min(update.timestamp?.moment() else sent, sent)
+  // A timestamp that's no Instant is after 9999, and so later than its message's.
+  as_of = min(update.timestamp?.instant()?.moment() else sent, sent)
   run = find_run(city, update, as_of)
   visits = city.trip(run).visits
   trip_delay = update.delay.map(seconds => Duration.from_seconds(seconds))
@@ -214,7 +217,7 @@ pub spec fn is_report_of(
 }
 
 spec fn measured_at(update: TripUpdate, sent: Moment) -> Moment {
-  if update.timestamp is some(own) and own.moment() < sent { own.moment() } else { sent }
+  if update.timestamp?.instant() is some(own) and own.moment() < sent { own.moment() } else { sent }
 }
 
 spec fn stops_in_force(update: TripUpdate) -> [StopUpdate] {
@@ -266,8 +269,8 @@ spec fn are_times_in_reach(stops: [StopUpdate], visits: [Visit], origin: Moment)
         (stop.arrival, visit.arrival)
       }
 
-      if names(stop, visit) and stop.relationship is :scheduled and event?.time is some(instant) {
-        (instant.moment() - (origin + due)).abs() <= 12h
+      if names(stop, visit) and stop.relationship is :scheduled and event?.time is some(given) {
+        given.instant() is some(instant) and (instant.moment() - (origin + due)).abs() <= 12h
       }
     }
   }
@@ -404,7 +407,9 @@ fn nearest_run(
 fn rules_out(stop: StopUpdate, visit: Visit, origin: Moment) -> Bool {
   if stop.relationship is not :scheduled or not fits(stop, visit) { return false }
   (event, scheduled) = deciding_event(stop, visit, origin)
-  event?.time is some(instant) and (instant.moment() - scheduled).abs() > undated_reach
+  given = event?.time else return false
+  instant = given.instant() else return true
+  (instant.moment() - scheduled).abs() > undated_reach
 }
 
 // Fails if the update doesn't fit the run.
@@ -423,9 +428,12 @@ fn fitting_marks(visits: [Visit], origin: Moment, update: TripUpdate) -> List<Ma
 }
 
 fn check_delay(delay: Duration, visit: Visit) {
-  if delay.abs() <= max_delay { return }
-  way = if delay > 0s { "late" } else { "early" }
-  fail Unmatched { reason: "it makes the bus more than 12 hours {way} at stop {visit.stop_id}" }
+  if delay.abs() > max_delay { fail too_far_off(visit, is_late: delay > 0s) }
+}
+
+fn too_far_off(visit: Visit, is_late: Bool) -> Unmatched {
+  way = if is_late { "late" } else { "early" }
+  Unmatched { reason: "it makes the bus more than 12 hours {way} at stop {visit.stop_id}" }
 }
 
 // The stops are clear, and no delay that counts is over 12 hours.
@@ -457,7 +465,13 @@ spec fn are_believable(stops: [StopUpdate], visits: [Visit], origin: Moment) -> 
   }
 }
 
+// A clock time before 1970 or after 9999 counts as over 12 hours off, whenever the visit is due.
 spec fn is_believable(stop: StopUpdate, visit: Visit, origin: Moment) -> Bool {
+  event = if is_timed(stop.departure) { stop.departure } else { stop.arrival }
+  if stop.relationship is :scheduled and event?.time is some(given) and given.instant() is none {
+    return false
+  }
+
   every delay: Duration {
     if is_mark_of(:delayed(delay), stop, visit, origin) { delay.abs() <= 12h }
   }
@@ -561,8 +575,8 @@ spec fn is_timed(event: Event?) -> Bool {
 // The delay brings the bus to the event's clock time, or if there's none, it's the event's delay.
 spec fn is_delay_of(delay: Duration, event: Event?, scheduled: Moment) -> Bool {
   match event {
-    some(Event { time: some(instant), .. }) =>
-      scheduled.micros() + delay.micros() == instant.seconds * 1_000_000
+    some(Event { time: some(given), .. }) =>
+      scheduled.micros() + delay.micros() == given.seconds * 1_000_000
     some(Event { delay: some(seconds), .. }) => delay.micros() == seconds * 1_000_000
     else => false
   }
@@ -620,7 +634,7 @@ fn to_mark(visit: Visit, position: Size, origin: Moment, stop: StopUpdate) -> Ma
     :no_data => :no_data
     :scheduled => {
       (event, scheduled) = deciding_event(stop, visit, origin)
-      delay = delay_of(event, scheduled) else return :served
+      delay = delay_of(event, scheduled, visit) else return :served
       check_delay(delay, visit)
 
       // A bus that's early at its first stop waits there until it's due to set out.
@@ -647,8 +661,8 @@ fn gives_departure(stop: StopUpdate) -> Bool {
 }
 
 // GTFS Realtime has a time outrank a delay.
-fn delay_of(event: Event?, scheduled: Moment) -> Duration? {
-  given = try event
-  if given.time is some(instant) { return instant.moment() - scheduled }
-  Duration.from_seconds(try given.delay)
+fn delay_of(event: Event?, scheduled: Moment, visit: Visit) -> Duration? {
+  given = event?.time else return Duration.from_seconds(try event?.delay)
+  instant = given.instant() else fail too_far_off(visit, is_late: given.seconds > 0)
+  instant.moment() - scheduled
 }

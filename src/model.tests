@@ -1,7 +1,9 @@
 // Generated feeds, and a plain model of the board that they should give. The program looks backward
 // from one visit for its delay. The model instead writes each update forward into a table of
 // visits, and it calls none of the program's logic.
-import ./feed { Entity, Event, Instant, Message, StopRelationship, StopUpdate, TripUpdate }
+import ./feed {
+  Entity, Event, EventTime, Instant, Message, StopRelationship, StopUpdate, TripUpdate, UpdateTime,
+}
 
 // The board is for 24:00 on tonight's service day, and the model counts minutes from that moment.
 // On two of the nights São Paulo's clocks change just then, so tomorrow's service day starts an
@@ -154,6 +156,10 @@ fn instant(night: Night, minute: Int) -> Instant {
   Instant { seconds: night.midnight + minute * 60 }
 }
 
+fn event_time(night: Night, minute: Int) -> EventTime {
+  EventTime { seconds: instant(night, minute).seconds }
+}
+
 // One message for another edition spoils a board, so most drawn worlds would show nothing else.
 pub fn World.with_one_edition(take self) -> World {
   for edit sent in @history {
@@ -206,9 +212,9 @@ fn event(night: Night, estimate: Estimate, scheduled: Int, skew: Skew) -> Event?
   match estimate {
     :unsaid => none
     :delay(late) => Event { delay: seconds(late, skew) }
-    :time(late) => Event { time: instant(night, scheduled + late + skew.minutes) }
+    :time(late) => Event { time: event_time(night, scheduled + late + skew.minutes) }
     :both(late, other) => Event {
-      time: instant(night, scheduled + late + skew.minutes),
+      time: event_time(night, scheduled + late + skew.minutes),
       delay: seconds(other, skew),
     }
   }
@@ -274,7 +280,9 @@ fn trip_update(night: Night, update: Update, minute: Int) -> TripUpdate {
     } else {
       :scheduled
     },
-    timestamp: update.age.map(age => instant(night, minute - age)),
+    timestamp: update.age.map(age => UpdateTime {
+      seconds: u64(instant(night, minute - age).seconds),
+    }),
     delay: update.delay.map(late => seconds(late, update.skew)),
     stops,
   }

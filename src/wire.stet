@@ -69,12 +69,14 @@ fn wrong_type(number: FieldNumber) -> Malformed {
 
 pub fn Fields.count(self, number: FieldNumber) -> Int { @all.count(each => each.number == number) }
 
-// Reads a varint as 64 bits of two's complement, which is how int32 and int64 are sent.
-pub fn Fields.int(self, number: FieldNumber) -> Int? {
+pub fn Fields.unsigned(self, number: FieldNumber) -> u64? {
   field = try @all.last_where(each => each.number == number)
   :varint(bits) = field.value else fail wrong_type(number)
-  Int.wrap(bits)
+  bits
 }
+
+// Reads a varint as 64 bits of two's complement, which is how int32 and int64 are sent.
+pub fn Fields.int(self, number: FieldNumber) -> Int? { Int.wrap(try @unsigned(number)) }
 
 pub fn Fields.text(self, number: FieldNumber) -> Text? {
   field = try @all.last_where(each => each.number == number)
@@ -110,10 +112,14 @@ pub type Writer { pub readonly bytes: List<u8> = [] }
 
 pub fn Writer.new() -> Writer { Writer {} }
 
-pub fn Writer.int(edit self, number: FieldNumber, value: Int?) {
+pub fn Writer.unsigned(edit self, number: FieldNumber, value: u64?) {
   present = value else return
   @tag(number, varint_type)
-  leb128.put(edit @bytes, u64.wrap(present))
+  leb128.put(edit @bytes, present)
+}
+
+pub fn Writer.int(edit self, number: FieldNumber, value: Int?) {
+  @unsigned(number, value.map(present => u64.wrap(present)))
 }
 
 pub fn Writer.text(edit self, number: FieldNumber, value: Str?) {
