@@ -571,6 +571,24 @@ test "any time that's decoded is encoded again as it was" (case: Mistimed, time:
   })
 }
 
+test "an id that ends in a space, in the timetable and the feed, is matched" with scenarios {
+  with_tool(() => {
+    for name, text in fixtures.sample_files() {
+      write_file("city/{name}", text.replace("101-B", `"101-B "`).replace("PRA", "PRA "))
+    }
+
+    outcome = square("23:55", [
+      send(:full, "23:54", [
+        run_update("b", "101-B ", cancellation),
+        run_update("c", "101-C", `"stops": [{"stop_id": "PRA ", "relationship": "skipped"}]`),
+      ]),
+    ])
+    expect rows_of(outcome)[1] == "00:08 101 Universidade CANCELED as of 23:54; Fri service"
+    expect rows_of(outcome)[3] == "00:28 101 Universidade SKIPPED as of 23:54; Fri service"
+    expect outcome.stderr == ""
+  })
+}
+
 const frequent_feeds = embed "../samples/frequent/feeds/"
 
 fn with_frequent_line(scene: fn()) {
