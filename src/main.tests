@@ -860,16 +860,25 @@ test "the printed board agrees with the model" (drawn: model.World) with scenari
   })
 }
 
-fn check_printed_board(world: model.World, window: Int) {
+fn model_board(
+  world: model.World,
+  window: Int,
+  stop: Str,
+  messages: [feed.Message],
+) -> CommandResult {
   now = feed.Instant { seconds: world.night.midnight }
-  var command = "board model S --at {now} --window {window}m"
+  var command = "board model '{stop}' --at {now} --window {window}m"
   command.add(" --stale-after {world.stale_after}m")
-  for index, message in model.messages(world) {
+  for index, message in messages {
     write_file("{index}.pb", feed_codec.encode(message))
     command.add(" {index}.pb")
   }
 
-  outcome = run_command(command)
+  run_command(command)
+}
+
+fn check_printed_board(world: model.World, window: Int) {
+  outcome = model_board(world, window, "S", model.messages(world))
   if model.is_refused(world) {
     expect outcome.exit_code == 1 and outcome.stdout == ""
     expect outcome.stderr.ends_with("is for edition other, but the timetable is edition ours\n")
@@ -901,4 +910,44 @@ fn check_printed_board(world: model.World, window: Int) {
       expect notes[0] == model.lateness(row)
     }
   }
+}
+
+table Padding | before: Str | after: Str {
+  trailing    | ""          | " "
+  leading     | "  "        | ""
+  mixed       | " \t"       | "\t "
+}
+
+// What isn't given is spelled out, as spaces alone.
+fn Padding.around(self, text: Str?) -> Text { "{@before}{text else ""}{@after}" }
+
+fn padded(take message: feed.Message, padding: Padding) -> feed.Message {
+  message.edition = padding.around(message.edition)
+  for edit entity in message.entities {
+    edit update = entity.trip_update else continue
+    update.trip_id = padding.around(update.trip_id)
+    update.start_date = padding.around(update.start_date)
+    update.start_time = padding.around(update.start_time)
+    for edit stop in update.stops { stop.stop_id = padding.around(stop.stop_id) }
+  }
+
+  message
+}
+
+test "spaces around what a feed or the command names change nothing that's printed" (
+  drawn: model.World,
+  update: model.Update,
+  padding: Padding,
+) with scenarios {
+  window = model.Window.long.minutes
+  with_tool(() => {
+    for world in [drawn, drawn.with_one_edition().without_flaws(), model.world_of([[update]])] {
+      for name, text in model.timetable_files(world.night) { write_file("model/{name}", text) }
+      messages = model.messages(world)
+      plain = model_board(world, window, "S", messages)
+      expect model_board(world, window, "S", messages.map(message => padded(message, padding)))
+        == plain
+      expect model_board(world, window, padding.around("S"), messages) == plain
+    }
+  })
 }
