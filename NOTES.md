@@ -36,6 +36,10 @@ Messages:
 
 - A message is GTFS Realtime trip updates, and the timetable is GTFS. The edition is `feed_version`
   in both.
+- Spaces around a timetable's cell don't count, and one that's then empty isn't given. A feed's
+  `trip_id`, `stop_id`, `start_date`, `start_time` and edition are read in the same way, and spaces
+  around the command's STOP don't count either. Tabs and line ends are spaces too, but a no-break
+  space isn't. Entity ids, `encode` and `decode` keep their text as it is.
 - Messages count in the order of their timestamps. Within one second, snapshots come before partial
   updates, and otherwise the command line's order decides.
 - What a partial update leaves unsaid of a trip stands. With no snapshot before it, it applies to

@@ -161,6 +161,7 @@ These are only tested, too:
 
 - Decoding and encoding, reading the timetable, reading dates and times, and estimating blank times.
   That a timetable's times are in range is checked as it's read.
+- Taking the spaces from around a feed's ids, which is done before the proofs begin.
 - Telling whether a start time is in a period of exact times, where a bus can't pick its own.
 - That the timetable's dates are its very first and last, and the order of rows that tie.
 - The warnings and the printed text, including the notes, what an empty board says, and that the

@@ -41,10 +41,8 @@ test "updates on one bus agree with the model, however they're split into messag
 fn check_against_model(world: model.World) {
   city = gtfs.parse(model.timetable_files(world.night))
   now = Moment.from_seconds(world.night.midnight)
-  received = model.messages(world).map(message => replay.Received {
-    name: "f",
-    message: feed_codec.decode(feed_codec.encode(message)),
-  })
+  received = model.messages(world)
+    .map(message => replay.Received("f", feed_codec.decode(feed_codec.encode(message))))
 
   if model.is_refused(world) {
     expect replay.combine(city, "S", received, now) fails replay.WrongEdition {

@@ -215,8 +215,12 @@ fn each_row(files: Files, file: File, handle: fn(csv.Reader) fails BadRow) {
 }
 
 // Returns none for a cell that's blank, or whose column the file lacks.
-fn optional(row: csv.Reader, column: Str) -> Str? {
-  cell = (try row.get(column)).trim()
+fn optional(row: csv.Reader, column: Str) -> Str? { cell_value(row.get(column)) }
+
+// Spaces around a cell don't count, and one that's then empty isn't given. A feed's ids are read by
+// this too, so that they match.
+pub fn cell_value(text: Str?) -> Str? {
+  cell = (try text).trim()
   if cell.is_empty() { none } else { cell }
 }
 

@@ -86,18 +86,18 @@ fn parse_moment(text: Str, local: zone.Zone) -> Moment {
 
 fn print_board(options: BoardOptions) {
   city = read_timetable(options.timetable)
-  if not city.trips.any((_, trip) => trip.calls_at(options.stop)) {
-    fail Failure.bad_usage("no trip in the timetable calls at stop {options.stop}")
+  stop_id = options.stop.trim()
+  if not city.trips.any((_, trip) => trip.calls_at(stop_id)) {
+    fail Failure.bad_usage("no trip in the timetable calls at stop {stop_id}")
   }
 
-  received =
-    options.feeds.map(file => replay.Received { name: file.text(), message: read_message(file) })
+  received = options.feeds.map(file => replay.Received(file.text(), read_message(file)))
   now = match options.at {
     some(text) => parse_moment(text, city.zone)
     none => replay.present(Clock.now(), received)
   }
 
-  live = replay.combine(city, options.stop, received, now) catch e {
+  live = replay.combine(city, stop_id, received, now) catch e {
     ours = if city.edition is some(edition) { "is edition {edition}" } else { "names no edition" }
     fail Failure.bad_input("{e.name} is for edition {e.edition}, but the timetable {ours}")
   }
@@ -106,12 +106,7 @@ fn print_board(options: BoardOptions) {
     Log.line("busboard: warning: {system.unquoted_line(warning)}")
   }
 
-  query = board.Query {
-    stop_id: options.stop,
-    now,
-    window: options.window,
-    stale_after: options.stale_after,
-  }
+  query = board.Query { stop_id, now, window: options.window, stale_after: options.stale_after }
 
   io.with_stdout(add => add(display.render(city, live.reports, query, live.last_heard)))
 }

@@ -586,6 +586,7 @@ test "an id that ends in a space, in the timetable and the feed, is matched" wit
     expect rows_of(outcome)[1] == "00:08 101 Universidade CANCELED as of 23:54; Fri service"
     expect rows_of(outcome)[3] == "00:28 101 Universidade SKIPPED as of 23:54; Fri service"
     expect outcome.stderr == ""
+    expect run_command("decode 2354.pb").stdout.contains(`"trip_id": "101-B "`)
   })
 }
 

@@ -16,7 +16,7 @@ fn message(
   edition: Str? = none,
 ) -> Received {
   timestamp = Instant { seconds: midnight + Int(second) }
-  Received { name: "{second}.pb", message: Message { kind, timestamp, edition, entities } }
+  Received("{second}.pb", Message { kind, timestamp, edition, entities })
 }
 
 // The entities that stand at the market, 100 seconds after midnight.
@@ -58,6 +58,13 @@ test "an id can be deleted, used again and deleted again" {
   snapshot = message(:full, 1, [late("a"), late("b"), deletion, deletion, late("a")])
   expect standing([snapshot]) == ["b", "a"]
   expect standing([snapshot, message(:partial, 2, [deletion])]) == ["b"]
+}
+
+test "an entity's id keeps its spaces, and a trip's id that's only spaces isn't given" {
+  entities = [late("a"), late("a "), Entity { id: "a", is_deleted: true }, late("b", " ")]
+  live = combine(sample_timetable(), "MER", [message(:full, 1, entities)], at(100))
+  expect live.reports.map(report => report.entity_id) == ["a "]
+  expect live.warnings == ["1.pb: entity b is ignored: it has no trip_id"]
 }
 
 test "another edition is refused, unless a snapshot has replaced its messages" {
