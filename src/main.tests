@@ -590,6 +590,42 @@ test "an id that ends in a space, in the timetable and the feed, is matched" wit
   })
 }
 
+// Trip 101-A takes 18 minutes to the square. Its slot of 07:15 is within the period of exact times.
+test "where periods overlap, neither an exact run nor a predicted one is approximate"
+    with scenarios {
+  frequencies = """
+    trip_id,start_time,end_time,headway_secs,exact_times
+    101-A,07:00:00,08:00:00,1200,1
+    101-A,07:15:00,09:00:00,1800,0
+    """
+  late = ["07:20:00", "07:45:00"].map(
+    start => run_update(start, "101-A", "\"start_time\": \"{start}\", \"delay\": 180", "20270111")
+  )
+  source = `{"kind": "full", "timestamp": "2027-01-11T07:18:00-03:00", "entities": [`
+    + late.join(", ")
+    + "]}"
+
+  with_tool(() => {
+    write_file("city/frequencies.txt", frequencies)
+    expect run_command("encode - -o f.pb", input: source) == CommandResult {}
+    expect rows_of(run_command("board city PRA f.pb --at 2027-01-11T07:18")) == [
+      "07:18 101 Universidade scheduled",
+      "07:33 101 Universidade scheduled approximate; every 30 min",
+      "07:41 101 Universidade predicted 3 min late",
+      "07:58 101 Universidade scheduled",
+      "08:06 101 Universidade predicted 3 min late",
+    ]
+
+    for (time, bus) in [
+      ("07:34", "07:41, 101 to Universidade (predicted)"),
+      ("07:42", "07:58, 101 to Universidade (scheduled)"),
+    ] {
+      command = "board city PRA f.pb --at 2027-01-11T{time} --window 1m --stale-after 1h"
+      expect run_command(command).stdout.lines()[4..] == ["Next bus: Mon 2027-01-11 {bus}"]
+    }
+  })
+}
+
 const frequent_feeds = embed "../samples/frequent/feeds/"
 
 fn with_frequent_line(scene: fn()) {
