@@ -112,6 +112,15 @@ fn lateness(departure: Departure) -> Text {
 }
 
 fn is_approximate(trip: Trip, departure: Departure) -> Bool {
+  // Besides a blank time, it's only so for a slot or a bus of an inexact headway, if unpredicted.
+  claim if trip.allows_shift(departure.run.shift) {
+    is_inexact = trip.slot_headway(departure.run.shift) is not none
+      or trip.has_loose_shift(departure.run.shift)
+    result
+      == (not trip.visits[departure.position].is_timed
+        or (is_inexact and departure.status is not :predicted(_)))
+  }
+
   shift = departure.run.shift
   is_firm = if trip.is_loose(shift) {
     departure.status is :predicted(_)
