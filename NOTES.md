@@ -118,8 +118,8 @@ Inexact headways:
   Once no update on it stands, the pairing is as if it had never been named.
 - A bus that's left over is still shown. A slot that's left over is `scheduled`, and says
   "approximate; every 10 min", with its headway rounded up to whole minutes.
-- A `predicted` bus doesn't say late, early or on time. Its other rows say "approximate", with no
-  headway.
+- A `predicted` bus doesn't say late, early or on time, unless it's on a slot inside a period of
+  exact times. Its other rows say "approximate", with no headway.
 
 The board:
 
@@ -132,8 +132,9 @@ The board:
 - Rows with the very same time are in the order of their trips' ids.
 - Seconds are dropped. A time that's 12 hours or more away also has its date.
 - A trip's last stop is listed as "ends here", and a stop with no pickup as "drop-off only".
-- A time is "approximate" if the timetable leaves it blank, or if its headway isn't exact and it
-  isn't predicted. Blank times are spaced evenly between their neighbors.
+- A time is "approximate" if the timetable leaves it blank, or if it isn't predicted, and its trip
+  repeats but no exact headway gives its start. That's so whatever periods overlap. Blank times are
+  spaced evenly between their neighbors.
 - The timetable's dates run from the earliest `start_date` or added date to the latest `end_date` or
   added date. A board with no rows, whose local date is outside these, says when the timetable ended
   or starts. The exit code is still 0.

@@ -166,7 +166,8 @@ These are only tested, too:
 - That the timetable's dates are its very first and last, and the order of rows that tie.
 - The warnings and the printed text, including the notes, what an empty board says, and that the
   "Next bus" line is printed and changes nothing else. Of a row's text, all that's proved is which
-  time it shows, and whether it says `predicted`, `scheduled` or neither.
+  time it shows, and whether it says `predicted`, `scheduled` or neither. Which times count as
+  approximate is proved, but printing that note is only tested.
 
 The command's output is compared with a plain model, on generated feeds. They have repeating trips,
 buses off their slots, `unscheduled` trips and stops, a trip of two days, both clock changes, stops

@@ -121,13 +121,7 @@ fn is_approximate(trip: Trip, departure: Departure) -> Bool {
         or (is_inexact and departure.status is not :predicted(_)))
   }
 
-  shift = departure.run.shift
-  is_firm = if trip.is_loose(shift) {
-    departure.status is :predicted(_)
-  } else {
-    trip.is_exact(shift)
-  }
-
+  is_firm = departure.status is :predicted(_) or trip.is_exact(departure.run.shift)
   not (trip.visits[departure.position].is_timed and is_firm)
 }
 

@@ -140,12 +140,12 @@ pub fn Trip.shifts(self) -> List<Duration> {
   shifts
 }
 
-// False if the timetable only promises how often buses come at this run's time of day.
+// The timetable promises this very start: the trip doesn't repeat, or an exact headway gives it.
 pub fn Trip.is_exact(self, shift: Duration) -> Bool {
   require not @visits.is_empty()
 
   start = @visits[0].departure + shift
-  @headways.all(headway => headway.is_exact or not headway.covers(start))
+  @headways.is_empty() or @headways.any(headway => headway.is_exact and headway.gives(start))
 }
 
 // A slot is a start that an inexact headway gives. It stands for a bus that sets out about then.
