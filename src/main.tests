@@ -571,12 +571,16 @@ test "any time that's decoded is encoded again as it was" (case: Mistimed, time:
   })
 }
 
+fn write_padded_city() {
+  for name, text in fixtures.sample_files() {
+    spaced = text.replace("PRA", "PRA ").replace("2027-01", "2027-01 ")
+    write_file("city/{name}", spaced.replace("101-B", `"101-B "`))
+  }
+}
+
 test "an id that ends in a space, in the timetable and the feed, is matched" with scenarios {
   with_tool(() => {
-    for name, text in fixtures.sample_files() {
-      write_file("city/{name}", text.replace("101-B", `"101-B "`).replace("PRA", "PRA "))
-    }
-
+    write_padded_city()
     outcome = square("23:55", [
       send(:full, "23:54", [
         run_update("b", "101-B ", cancellation),
@@ -590,14 +594,15 @@ test "an id that ends in a space, in the timetable and the feed, is matched" wit
   })
 }
 
+const overlapping_periods = """
+  trip_id,start_time,end_time,headway_secs,exact_times
+  101-A,07:00:00,08:00:00,1200,1
+  101-A,07:15:00,09:00:00,1800,0
+  """
+
 // Trip 101-A takes 18 minutes to the square. Its slot of 07:15 is within the period of exact times.
 test "where periods overlap, neither an exact run nor a predicted one is approximate"
     with scenarios {
-  frequencies = """
-    trip_id,start_time,end_time,headway_secs,exact_times
-    101-A,07:00:00,08:00:00,1200,1
-    101-A,07:15:00,09:00:00,1800,0
-    """
   late = ["07:20:00", "07:45:00"].map(
     start => run_update(start, "101-A", "\"start_time\": \"{start}\", \"delay\": 180", "20270111")
   )
@@ -606,7 +611,7 @@ test "where periods overlap, neither an exact run nor a predicted one is approxi
     + "]}"
 
   with_tool(() => {
-    write_file("city/frequencies.txt", frequencies)
+    write_file("city/frequencies.txt", overlapping_periods)
     expect run_command("encode - -o f.pb", input: source) == CommandResult {}
     expect rows_of(run_command("board city PRA f.pb --at 2027-01-11T07:18")) == [
       "07:18 101 Universidade scheduled",
@@ -623,6 +628,108 @@ test "where periods overlap, neither an exact run nor a predicted one is approxi
       command = "board city PRA f.pb --at 2027-01-11T{time} --window 1m --stale-after 1h"
       expect run_command(command).stdout.lines()[4..] == ["Next bus: Mon 2027-01-11 {bus}"]
     }
+  })
+}
+
+fn stop_list(stops: [Str]) -> Text { `"stops": [` + stops.join(", ") + "]" }
+
+test "a waiting bus, early buses and a message that contradicts itself make one board"
+    with scenarios {
+  waiting = `{"stop_id": "TER", "arrival": {"time": "2027-01-08T23:30:00-03:00"}}`
+  with_tool(() => {
+    news = send(:full, "23:40", [
+      run_update("a1", "101-A", stop_list([skip_square])),
+      run_update("a2", "101-A", stop_list([`{"stop_id": "PRA", "departure": {"delay": 60}}`])),
+      run_update("b", "101-B", stop_list([waiting])),
+      run_update("c1", "101-C", cancellation + `, "timestamp": "2027-01-08T23:39:00-03:00"`),
+      run_update("c2", "101-C", `"delay": 60`),
+      run_update("circular", "202-A", stop_list([
+        `{"stop_sequence": 10, "arrival": {"delay": -600}, "departure": {"delay": -60}}`,
+        `{"stop_sequence": 30, "arrival": {"delay": -180}}`,
+      ])),
+    ])
+    expect rows_of(run_command("board city TER {news} --at 2027-01-08T23:40")) == [
+      "23:44 202 Hospital São José predicted 1 min early",
+      "23:50 101 Universidade predicted on time",
+      "00:10 101 Universidade CANCELED as of 23:39; Fri service",
+      "00:27 202 Terminal Central predicted 3 min early; ends here; Fri service",
+    ]
+    expect rows_of(square("23:40", [news])) == [
+      "23:48 101 Universidade SKIPPED as of 23:40",
+      "23:56 202 Hospital São José predicted 1 min early",
+      "00:08 101 Universidade predicted on time; Fri service",
+      "00:14 202 Terminal Central predicted 3 min early; Fri service",
+      "00:28 101 Universidade CANCELED as of 23:39; Fri service",
+      "00:35 Corujão Terminal Central scheduled",
+    ]
+  })
+}
+
+test "of times that are out of range, only those that would count get a warning" with scenarios {
+  late = stop_list([`{"stop_id": "MER", "departure": {"delay": 600}}`])
+  with_tool(() => {
+    outcome = square("23:55", [
+      send(:full, "23:54", [
+        run_update("a", "101-A", `"timestamp": "1799463120000", ` + late),
+        run_update("b", "101-B", stop_list([
+          `{"stop_id": "TER", "departure": {"time": "1799463120000"}}`,
+          skip_square,
+        ])),
+        run_update("c", "101-C", stop_list([`{"stop_id": "TER", "arrival": {"time": "-1"}}`])),
+        run_update("circular", "202-A", stop_list([
+          `{"stop_sequence": 20, "relationship": "skipped", "arrival": {"time": "-1"}}`,
+          `{"stop_sequence": 30, "arrival": {"time": "-1"}, "departure": {"delay": 240}}`,
+        ])),
+      ]),
+    ])
+    expect outcome.exit_code == 0
+      and rows_of(outcome) == [
+        "23:57 202 Hospital São José SKIPPED as of 23:54",
+        "23:58 101 Universidade predicted 10 min late",
+        "00:08 101 Universidade SKIPPED as of 23:54; Fri service",
+        "00:21 202 Terminal Central predicted 4 min late; Fri service",
+        "00:28 101 Universidade scheduled Fri service",
+        "00:35 Corujão Terminal Central scheduled",
+      ]
+    expect warnings_of(outcome) == [
+      "2354.pb: entity b counts only for the skips that fit: it makes the bus more than 12 hours late at stop TER",
+      "2354.pb: entity c is ignored: it makes the bus more than 12 hours early at stop TER",
+    ]
+  })
+}
+
+test "a padded timetable, feed and stop make one board, where periods overlap" with scenarios {
+  entities = [
+    run_update("a", "101-A", `"start_time": "07:20:00", "delay": 180`),
+    run_update("b", "101-B ", cancellation),
+    run_update("c", "101-C", stop_list([`{"stop_id": "PRA ", "relationship": "skipped"}`])),
+    run_update("circular", "202-A", stop_list([
+      `{"stop_sequence": 40, "stop_id": "", "relationship": "skipped"}`,
+    ])),
+  ]
+  header = `{"kind": "full", "timestamp": "2027-01-08T07:18:00-03:00", "edition": "2027-01 ", `
+  source = header + `"entities": [` + entities.join(", ") + "]}"
+
+  with_tool(() => {
+    write_padded_city()
+    write_file("city/frequencies.txt", overlapping_periods)
+    expect run_command("encode - -o f.pb", input: source) == CommandResult {}
+    night = run_command("board city 'PRA ' f.pb --at 2027-01-08T23:55")
+    expect night.stdout.starts_with("Praça da Matriz (PRA), ") and night.stderr == ""
+    expect rows_of(night) == [
+      "23:57 202 Hospital São José scheduled",
+      "00:08 101 Universidade CANCELED as of 2027-01-08 07:18; Fri service",
+      "00:17 202 Terminal Central SKIPPED as of 2027-01-08 07:18; Fri service",
+      "00:28 101 Universidade SKIPPED as of 2027-01-08 07:18; Fri service",
+      "00:35 Corujão Terminal Central scheduled",
+    ]
+    expect rows_of(run_command("board city PRA f.pb --at 2027-01-08T07:18")) == [
+      "07:18 101 Universidade scheduled",
+      "07:33 101 Universidade scheduled approximate; every 30 min",
+      "07:41 101 Universidade predicted 3 min late",
+      "07:58 101 Universidade scheduled",
+      "08:03 101 Universidade scheduled approximate; every 30 min",
+    ]
   })
 }
 
