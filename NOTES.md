@@ -2,10 +2,9 @@
 
 ## Open questions about the spec
 
-- **Should "Next bus" pass over a bus that's canceled or skips the stop?** The ticket only leaves
-  out rows that say "ends here" or "drop-off only", so by its words such a bus would be named, as
-  "(scheduled)". That would break rule 5. Here it's passed over, and the line names the first bus
-  that will stop.
+- **Is a delay that's too large for its field a "bad arrival or departure time", under rule 15?**
+  Here that rule is taken to mean clock times. A `delay` that doesn't fit the format's 32 bits, as
+  when a negative one is sent without its sign extended, has its whole message refused as malformed.
 
 ## Rules that must always hold
 
@@ -20,8 +19,8 @@
    the other visit of a route that comes by twice.
 8. My late bus stays on the board through its last predicted time, unless the feed withdraws that
    prediction.
-9. One bus is never counted twice, and never hides two: it hides one slot at most, and no slot is
-   shown while a bus within its headway has taken none.
+9. Within one trip and service day, one bus is never counted twice, and never hides two: it hides
+   one slot at most, and no slot is shown while a bus within its headway has taken none.
 10. What the feed says of one bus never changes the time or status of another bus that it names.
 11. The bus that "Next bus" names is on the board when I ask for a long enough window, at the very
     same time.
@@ -146,8 +145,8 @@ The next bus:
 - Only "No departures through …" is followed by a "Next bus" line. A board that has rows gets none,
   even if nobody can board them, and nor does one that says when the timetable starts or ended.
 - It gives the first row that the same board would have with a window of 168 hours, end included.
-  Rows that are skipped or canceled, or say "ends here" or "drop-off only", don't count. If no row
-  is left, there's no line.
+  Rows that say "ends here" or "drop-off only" don't count. If no row is left, there's no line.
+- It passes over a bus that's canceled or skips the stop, and names the first that will stop.
 - It has that row's time, route and destination. The weekday and date are always given, and are
   those of that time in the timetable's zone, whatever its service day.
 - It says `predicted` for a predicted row, and otherwise `scheduled`, and then "approximate" if the

@@ -94,6 +94,10 @@ for another edition, and 2 for a wrong command line or a file that can't be read
   at 09:00 goes to last night's 23:45 bus, and tonight's shows as scheduled, with no warning.
 - A scheduled wait absorbs no delay. A bus that's due to wait from 00:00 to 00:08, and arrives at
   00:04, is shown at 00:12, though it could leave on time.
+- Only the first stop holds back an early bus, and a wait at a later stop doesn't. A bus that's due
+  to wait from 00:00 to 00:08, and arrives at 23:56, is shown at 00:04, though it may leave on time.
+- A snapshot of only vehicle positions or alerts clears every update, as any snapshot clears what it
+  leaves out. So don't give such a file beside the trip updates.
 - Which slot a bus takes is a guess, from start times alone. So it may hide the slot of a bus that
   the feed doesn't follow, and leave its own on the board.
 - A feed that changes a bus's `start_time` without withdrawing the old one shows two buses.
@@ -172,9 +176,10 @@ These are only tested, too:
 The command's output is compared with a plain model, on generated feeds. They have repeating trips,
 buses off their slots, `unscheduled` trips and stops, a trip of two days, both clock changes, stops
 named either way, skips that carry times, updates that don't fit, delays of about 12 hours,
-editions, and messages that are tied, out of order or from the future. The pairing is also compared
-with a plain search for the closest pair. The field numbers are checked against bytes assembled by
-hand, and no real agency's feed has been tried.
+editions, messages that are tied, out of order or from the future, lone arrivals, and several
+updates on one bus in a message. Other generated feeds have spaces around every id, or any 64 bits
+for a time. The pairing is also compared with a plain search for the closest pair. The field numbers
+are checked against bytes assembled by hand, and no real agency's feed has been tried.
 
 All input is held in memory. A board from 5 million stop times and 100,000 trip updates takes about
 1.5 seconds and 800 MB. One with 100,000 buses on a single line takes about 0.4 seconds and 150 MB.
