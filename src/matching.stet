@@ -391,7 +391,7 @@ fn nearest_run(
     }
 
     origin = city.origin(Run { trip_id, day, shift })
-    if stops.any(stop => trip.visits.any(visit => rules_out(stop, visit, origin))) { continue }
+    if rules_out_run(stops, trip.visits, origin) { continue }
 
     elapsed = as_of - origin
     distance = max(max(first.departure - elapsed, elapsed - last.arrival), 0s)
@@ -401,6 +401,12 @@ fn nearest_run(
   (_, day) = candidates.min()
     else fail Unmatched { reason: "it has no start_date, and trip {trip_id} isn't near its time" }
   Run { trip_id, day, shift }
+}
+
+fn rules_out_run(stops: [StopUpdate], visits: [Visit], origin: Moment) -> Bool {
+  claim result == not are_times_in_reach(stops, visits, origin)
+
+  stops.any(stop => visits.any(visit => rules_out(stop, visit, origin)))
 }
 
 // The stop has a clock time that's too far off to be for this run's visit.
