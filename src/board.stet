@@ -225,7 +225,7 @@ spec fn is_timetabled(city: Timetable, stop_id: Str, departure: Departure) -> Bo
   city.trips.get(run.trip_id) is some(trip)
     and trip.visits.get(departure.position) is some(visit)
     and visit.stop_id == stop_id
-    and departure.scheduled == calendar.day_start(city.zone, run.day) + run.shift + visit.departure
+    and departure.scheduled == city.origin_of(run) + visit.departure
 }
 
 spec fn has_no_repeats(rows: [Departure]) -> Bool {
@@ -368,6 +368,6 @@ fn runs_around(city: Timetable, trip_id: Str, trip: Trip, visit: Visit, query: Q
 }
 
 spec fn leaves_in_window(city: Timetable, run: Run, visit: Visit, query: Query) -> Bool {
-  leaves = calendar.day_start(city.zone, run.day) + run.shift + visit.departure
+  leaves = city.origin_of(run) + visit.departure
   calendar.is_realistic(city.zone) and query.now <= leaves <= query.now + query.window
 }

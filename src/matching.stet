@@ -168,10 +168,9 @@ fn stops_to_read(update: TripUpdate) -> [StopUpdate] {
 
 pub spec fn is_usable(city: Timetable, update: TripUpdate, sent: Moment) -> Bool {
   update.relationship is :scheduled | :canceled | :deleted and any run: Run {
-    origin = calendar.day_start(city.zone, run.day) + run.shift
     is_meant(city, update, sent, run)
       and city.trips.get(run.trip_id) is some(trip)
-      and (fits_run(update, trip.visits, origin)
+      and (fits_run(update, trip.visits, city.origin_of(run))
         or any visit in trip.visits { clearly_skips(stops_in_force(update), trip.visits, visit) })
   }
 }
@@ -201,7 +200,7 @@ pub spec fn is_report_of(
   sent: Moment,
 ) -> Bool {
   trip = city.trips.get(report.run.trip_id) else return false
-  origin = calendar.day_start(city.zone, report.run.day) + report.run.shift
+  origin = city.origin_of(report.run)
   stops = stops_in_force(update)
   report.as_of == measured_at(update, sent)
     and report.is_canceled == (update.relationship is :canceled | :deleted)
@@ -256,7 +255,7 @@ spec fn is_in_reach(
     and city.services.get(trip.service_id) is some(service)
     and service.runs_on(run.day)
     and time_away(city, trip, run, as_of) <= 12h
-    and are_times_in_reach(stops, trip.visits, calendar.day_start(city.zone, run.day) + run.shift)
+    and are_times_in_reach(stops, trip.visits, city.origin_of(run))
 }
 
 // No clock time that counts would make the run more than 12 hours late or early.
@@ -279,7 +278,7 @@ spec fn are_times_in_reach(stops: [StopUpdate], visits: [Visit], origin: Moment)
 // How long it is until the run sets out, or since it ended. It's zero while the run is under way.
 spec fn time_away(city: Timetable, trip: Trip, run: Run, as_of: Moment) -> Duration {
   (some(first), some(last)) = (trip.visits.first(), trip.visits.last()) else return 0s
-  origin = calendar.day_start(city.zone, run.day) + run.shift
+  origin = city.origin_of(run)
   max(max(origin + first.departure - as_of, as_of - (origin + last.arrival)), 0s)
 }
 

@@ -243,6 +243,15 @@ pub fn Timetable.trip(self, run: Run) -> read Trip {
 }
 
 // The moment from which the times of a run's visits count.
-pub fn Timetable.origin(self, run: Run) -> Moment { calendar.day_start(@zone, run.day) + run.shift }
+pub fn Timetable.origin(self, run: Run) -> Moment {
+  claim result == @origin_of(run)
+
+  calendar.day_start(@zone, run.day) + run.shift
+}
+
+// Claims use this in place of `origin`, so that a slip there doesn't change them too.
+pub spec fn Timetable.origin_of(self, run: Run) -> Moment {
+  calendar.day_start(@zone, run.day) + run.shift
+}
 
 pub fn Trip.calls_at(self, stop_id: Str) -> Bool { @visits.any(visit => visit.stop_id == stop_id) }
