@@ -7,12 +7,14 @@ import ./feed { Event, StopUpdate, TripUpdate }
 import ./forecast { Mark, Report }
 import ./timetable { Run, Timetable, Trip, Visit }
 
-// An update with no date is only taken to mean a run that's this close to it, and to each of its
-// clock times.
+// An update with no date is only taken to mean a run that's this close to it.
 const undated_reach = 12h
 
 // An update that makes its run any later or earlier than this isn't believed.
 const max_delay = 12h
+
+// How late a stop's times, or a trip's own delay, make the bus.
+type Lateness = untimed | believed(Duration) | too_late | too_early
 
 pub data Unmatched { reason: Text }
 
@@ -258,19 +260,11 @@ spec fn is_in_reach(
     and are_times_in_reach(stops, trip.visits, city.origin_of(run))
 }
 
-// No clock time that counts would make the run more than 12 hours late or early.
+// No clock time that counts is too far off for the run.
 spec fn are_times_in_reach(stops: [StopUpdate], visits: [Visit], origin: Moment) -> Bool {
   every stop in stops {
     every visit in visits {
-      (event, due) = if is_timed(stop.departure) {
-        (stop.departure, visit.departure)
-      } else {
-        (stop.arrival, visit.arrival)
-      }
-
-      if names(stop, visit) and stop.relationship is :scheduled and event?.time is some(given) {
-        given.instant() is some(instant) and (instant.moment() - (origin + due)).abs() <= 12h
-      }
+      if names(stop, visit) and is_clock_timed(stop) { is_believable(stop, visit, origin) }
     }
   }
 }
@@ -410,11 +404,10 @@ fn rules_out_run(stops: [StopUpdate], visits: [Visit], origin: Moment) -> Bool {
 
 // The stop has a clock time that's too far off to be for this run's visit.
 fn rules_out(stop: StopUpdate, visit: Visit, origin: Moment) -> Bool {
-  if stop.relationship is not :scheduled or not fits(stop, visit) { return false }
-  (event, scheduled) = deciding_event(stop, visit, origin)
-  given = event?.time else return false
-  instant = given.instant() else return true
-  (instant.moment() - scheduled).abs() > undated_reach
+  stop.relationship is :scheduled
+    and names_visit(stop, visit)
+    and gives_clock_time(stop)
+    and lateness_at(stop, visit, origin) is :too_late | :too_early
 }
 
 // Fails if the update doesn't fit the run.
@@ -426,18 +419,23 @@ fn fitting_marks(visits: [Visit], origin: Moment, update: TripUpdate) -> List<Ma
   if update.relationship is :scheduled
       and update.delay is some(seconds)
       and marks.first() is some(:silent | :served | :skipped) {
-    check_delay(Duration.from_seconds(seconds), visits[0])
+    _ = believed_delay(judge_delay(Duration.from_seconds(seconds)), visits[0])
   }
 
   marks
 }
 
-fn check_delay(delay: Duration, visit: Visit) {
-  if delay.abs() > max_delay { fail too_far_off(visit, is_late: delay > 0s) }
+// Returns none if no time is given, and fails if it's too far off.
+fn believed_delay(lateness: Lateness, visit: Visit) -> Duration? {
+  match lateness {
+    :untimed => none
+    :believed(delay) => delay
+    :too_late => fail too_far_off("late", visit)
+    :too_early => fail too_far_off("early", visit)
+  }
 }
 
-fn too_far_off(visit: Visit, is_late: Bool) -> Unmatched {
-  way = if is_late { "late" } else { "early" }
+fn too_far_off(way: Str, visit: Visit) -> Unmatched {
   Unmatched { reason: "it makes the bus more than 12 hours {way} at stop {visit.stop_id}" }
 }
 
@@ -472,14 +470,17 @@ spec fn are_believable(stops: [StopUpdate], visits: [Visit], origin: Moment) -> 
 
 // A clock time before 1970 or after 9999 counts as over 12 hours off, whenever the visit is due.
 spec fn is_believable(stop: StopUpdate, visit: Visit, origin: Moment) -> Bool {
-  event = if is_timed(stop.departure) { stop.departure } else { stop.arrival }
-  if stop.relationship is :scheduled and event?.time is some(given) and given.instant() is none {
-    return false
-  }
-
+  if stop.relationship is not :scheduled { return true }
+  if event_in_force(stop)?.time is some(given) and given.instant() is none { return false }
   every delay: Duration {
     if is_mark_of(:delayed(delay), stop, visit, origin) { delay.abs() <= 12h }
   }
+}
+
+spec fn is_clock_timed(stop: StopUpdate) -> Bool { event_in_force(stop)?.time is not none }
+
+spec fn event_in_force(stop: StopUpdate) -> Event? {
+  if is_timed(stop.departure) { stop.departure } else { stop.arrival }
 }
 
 fn to_marks(visits: [Visit], origin: Moment, stops: [StopUpdate]) -> List<Mark> {
@@ -605,17 +606,17 @@ fn find_visit(visits: [Visit], stop: StopUpdate) -> Size {
     fail Unmatched { reason: "a stop has neither stop_sequence nor stop_id" }
   }
 
-  if visits.count(visit => fits(stop, visit)) > 1 {
+  if visits.count(visit => names_visit(stop, visit)) > 1 {
     fail Unmatched {
       reason: "the trip visits {describe(stop)} more than once, so it needs a stop_sequence",
     }
   }
 
-  visits.find_where(visit => fits(stop, visit))
+  visits.find_where(visit => names_visit(stop, visit))
     else fail Unmatched { reason: "the trip has no {describe(stop)}" }
 }
 
-fn fits(stop: StopUpdate, visit: Visit) -> Bool {
+fn names_visit(stop: StopUpdate, visit: Visit) -> Bool {
   (stop.stop_sequence is not none or stop.stop_id is not none)
     and (stop.stop_sequence is none or stop.stop_sequence == visit.sequence)
     and (stop.stop_id is none or stop.stop_id == visit.stop_id)
@@ -638,9 +639,7 @@ fn to_mark(visit: Visit, position: Size, origin: Moment, stop: StopUpdate) -> Ma
     :skipped => :skipped
     :no_data => :no_data
     :scheduled => {
-      (event, scheduled) = deciding_event(stop, visit, origin)
-      delay = delay_of(event, scheduled, visit) else return :served
-      check_delay(delay, visit)
+      delay = believed_delay(lateness_at(stop, visit, origin), visit) else return :served
 
       // A bus that's early at its first stop waits there until it's due to set out.
       is_waiting = position == 0 and delay < 0s and not gives_departure(stop)
@@ -652,22 +651,30 @@ fn to_mark(visit: Visit, position: Size, origin: Moment, stop: StopUpdate) -> Ma
   }
 }
 
-// The departure, or if that says nothing the arrival, with the time that the timetable gives it.
-fn deciding_event(stop: StopUpdate, visit: Visit, origin: Moment) -> (Event?, Moment) {
-  if gives_departure(stop) {
-    (stop.departure, origin + visit.departure)
-  } else {
-    (stop.arrival, origin + visit.arrival)
+// GTFS Realtime has a clock time outrank a delay.
+fn lateness_at(stop: StopUpdate, visit: Visit, origin: Moment) -> Lateness {
+  event = deciding_event(stop) else return :untimed
+  if event.time is some(given) {
+    instant = given.instant() else return if given.seconds > 0 { :too_late } else { :too_early }
+    due = if gives_departure(stop) { visit.departure } else { visit.arrival }
+    return judge_delay(instant.moment() - (origin + due))
   }
+
+  judge_delay(Duration.from_seconds(event.delay else return :untimed))
+}
+
+fn judge_delay(delay: Duration) -> Lateness {
+  if delay.abs() <= max_delay { return :believed(delay) }
+  if delay > 0s { :too_late } else { :too_early }
+}
+
+// The departure, or if that says nothing, the arrival.
+fn deciding_event(stop: StopUpdate) -> Event? {
+  if gives_departure(stop) { stop.departure } else { stop.arrival }
 }
 
 fn gives_departure(stop: StopUpdate) -> Bool {
   stop.departure?.time is not none or stop.departure?.delay is not none
 }
 
-// GTFS Realtime has a time outrank a delay.
-fn delay_of(event: Event?, scheduled: Moment, visit: Visit) -> Duration? {
-  given = event?.time else return Duration.from_seconds(try event?.delay)
-  instant = given.instant() else fail too_far_off(visit, is_late: given.seconds > 0)
-  instant.moment() - scheduled
-}
+fn gives_clock_time(stop: StopUpdate) -> Bool { deciding_event(stop)?.time is not none }
