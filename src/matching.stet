@@ -473,7 +473,7 @@ spec fn is_believable(stop: StopUpdate, visit: Visit, origin: Moment) -> Bool {
   if stop.relationship is not :scheduled { return true }
   if event_in_force(stop)?.time is some(given) and given.instant() is none { return false }
   every delay: Duration {
-    if is_mark_of(:delayed(delay), stop, visit, origin) { delay.abs() <= 12h }
+    if is_delay_of(delay, stop, visit, origin) { delay.abs() <= 12h }
   }
 }
 
@@ -537,40 +537,29 @@ spec fn are_marks_of(marks: [Mark], stops: [StopUpdate], visits: [Visit], origin
   marks.size == visits.size and every position, visit in visits {
     (marks[position] is :silent or any stop in stops { names(stop, visit) })
       and every stop in stops {
-        if names(stop, visit) { is_mark_at(position, marks[position], stop, visit, origin) }
+        if names(stop, visit) { is_mark_of(marks[position], position, stop, visit, origin) }
       }
   }
 }
 
 // At the first stop, an early arrival with no departure counts as on time.
-spec fn is_mark_at(
-  position: Int,
+spec fn is_mark_of(
   mark: Mark,
+  position: Int,
   stop: StopUpdate,
   visit: Visit,
   origin: Moment,
 ) -> Bool {
-  is_waiting = position == 0 and not is_timed(stop.departure) and any delay: Duration {
-    delay < 0s and is_mark_of(:delayed(delay), stop, visit, origin)
-  }
-
-  if is_waiting { mark == :delayed(0s) } else { is_mark_of(mark, stop, visit, origin) }
-}
-
-spec fn is_mark_of(mark: Mark, stop: StopUpdate, visit: Visit, origin: Moment) -> Bool {
+  must_wait = position == 0 and not is_timed(stop.departure)
   match mark {
     :silent => false
     :skipped => stop.relationship is :skipped
     :no_data => stop.relationship is :no_data
-    :served => stop.relationship is :scheduled
-      and not is_timed(stop.departure)
-      and not is_timed(stop.arrival)
-    :delayed(delay) => stop.relationship is :scheduled
-      and if is_timed(stop.departure) {
-        is_delay_of(delay, stop.departure, origin + visit.departure)
-      } else {
-        is_delay_of(delay, stop.arrival, origin + visit.arrival)
-      }
+    :served => stop.relationship is :scheduled and not is_timed(event_in_force(stop))
+    :delayed(delay) => stop.relationship is :scheduled and any given: Duration {
+      is_delay_of(given, stop, visit, origin)
+        and delay == if must_wait { max(given, 0s) } else { given }
+    }
   }
 }
 
@@ -578,9 +567,10 @@ spec fn is_timed(event: Event?) -> Bool {
   event is some(given) and (given.time is not none or given.delay is not none)
 }
 
-// The delay brings the bus to the event's clock time, or if there's none, it's the event's delay.
-spec fn is_delay_of(delay: Duration, event: Event?, scheduled: Moment) -> Bool {
-  match event {
+// The delay brings the bus to the stop's clock time, or if there's none, it's the stop's delay.
+spec fn is_delay_of(delay: Duration, stop: StopUpdate, visit: Visit, origin: Moment) -> Bool {
+  scheduled = origin + if is_timed(stop.departure) { visit.departure } else { visit.arrival }
+  match event_in_force(stop) {
     some(Event { time: some(given), .. }) =>
       scheduled.micros() + delay.micros() == given.seconds * 1_000_000
     some(Event { delay: some(seconds), .. }) => delay.micros() == seconds * 1_000_000
@@ -633,7 +623,7 @@ fn to_mark(visit: Visit, position: Size, origin: Moment, stop: StopUpdate) -> Ma
   claim succeeds
     == (stop.relationship is :scheduled | :skipped | :no_data
       and is_believable(stop, visit, origin))
-  claim if succeeds { is_mark_at(position, result, stop, visit, origin) }
+  claim if succeeds { is_mark_of(result, position, stop, visit, origin) }
 
   match stop.relationship {
     :skipped => :skipped
