@@ -472,9 +472,8 @@ spec fn are_believable(stops: [StopUpdate], visits: [Visit], origin: Moment) -> 
 spec fn is_believable(stop: StopUpdate, visit: Visit, origin: Moment) -> Bool {
   if stop.relationship is not :scheduled { return true }
   if event_in_force(stop)?.time is some(given) and given.instant() is none { return false }
-  every delay: Duration {
-    if is_delay_of(delay, stop, visit, origin) { delay.abs() <= 12h }
-  }
+  late = micros_late(stop, visit, origin) else return true
+  late.abs() <= 12h.micros()
 }
 
 spec fn is_clock_timed(stop: StopUpdate) -> Bool { event_in_force(stop)?.time is not none }
@@ -556,10 +555,9 @@ spec fn is_mark_of(
     :skipped => stop.relationship is :skipped
     :no_data => stop.relationship is :no_data
     :served => stop.relationship is :scheduled and not is_timed(event_in_force(stop))
-    :delayed(delay) => stop.relationship is :scheduled and any given: Duration {
-      is_delay_of(given, stop, visit, origin)
-        and delay == if must_wait { max(given, 0s) } else { given }
-    }
+    :delayed(delay) => stop.relationship is :scheduled
+      and micros_late(stop, visit, origin) is some(late)
+      and delay.micros() == if must_wait { max(late, 0) } else { late }
   }
 }
 
@@ -567,14 +565,13 @@ spec fn is_timed(event: Event?) -> Bool {
   event is some(given) and (given.time is not none or given.delay is not none)
 }
 
-// The delay brings the bus to the stop's clock time, or if there's none, it's the stop's delay.
-spec fn is_delay_of(delay: Duration, stop: StopUpdate, visit: Visit, origin: Moment) -> Bool {
+// The delay that brings the bus to the stop's clock time, or if there's none, the stop's own delay.
+spec fn micros_late(stop: StopUpdate, visit: Visit, origin: Moment) -> Int? {
   scheduled = origin + if is_timed(stop.departure) { visit.departure } else { visit.arrival }
   match event_in_force(stop) {
-    some(Event { time: some(given), .. }) =>
-      scheduled.micros() + delay.micros() == given.seconds * 1_000_000
-    some(Event { delay: some(seconds), .. }) => delay.micros() == seconds * 1_000_000
-    else => false
+    some(Event { time: some(given), .. }) => given.seconds * 1_000_000 - scheduled.micros()
+    some(Event { delay: some(seconds), .. }) => seconds * 1_000_000
+    else => none
   }
 }
 
