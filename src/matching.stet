@@ -19,7 +19,7 @@ type Lateness = untimed | believed(Duration) | too_late | too_early
 pub data Unmatched { reason: Text }
 
 // On a bus of an inexact headway, a trip or a stop that's marked unscheduled counts as scheduled.
-pub fn normalize(city: Timetable, update: TripUpdate) -> TripUpdate {
+fn normalize(city: Timetable, update: TripUpdate) -> TripUpdate {
   claim if is_on_loose_bus(city, update) {
     is_rescheduled(result, update)
   } else {
@@ -69,30 +69,32 @@ fn names_loose_bus(city: Timetable, update: TripUpdate) -> Bool {
   trip.is_loose(start - first.departure)
 }
 
-// The update should have been normalized, since this supports nothing that's unscheduled.
+// Fails if nothing of the update counts.
 pub fn to_report(
   city: Timetable,
   message: Size,
   entity_id: Str,
-  update: TripUpdate,
+  given: TripUpdate,
   sent: Moment,
 ) -> Report {
-  claim if succeeds { update.trip_id == result.run.trip_id }
-  claim if succeeds and update.start_date is some(text) {
+  spec meant = normalize(city, given)
+
+  claim if succeeds { given.trip_id == result.run.trip_id }
+  claim if succeeds and given.start_date is some(text) {
     calendar.parse_date(text) == result.run.day
   }
 
   claim if succeeds {
     result.message == message
       and result.entity_id == entity_id
-      and is_report_of(result, city, update, sent)
+      and is_report_of(result, city, meant, sent)
   }
 
   // Every update on a known run is taken if it fits or has a clear skip, and no other.
-  claim if calendar.is_realistic(city.zone) { succeeds == is_usable(city, update, sent) }
-  claim if succeeds { could_mean(city, update, result.as_of, result.run) }
+  claim if calendar.is_realistic(city.zone) { succeeds == is_usable(city, meant, sent) }
+  claim if succeeds { could_mean(city, meant, result.as_of, result.run) }
   claim if succeeds and calendar.is_realistic(city.zone) {
-    is_nearest(city, update, result.as_of, result.run)
+    is_nearest(city, meant, result.as_of, result.run)
   }
 
   // No update makes its run more than 12 hours late or early at any stop.
@@ -107,19 +109,19 @@ pub fn to_report(
   // A bus only sets out early from its first stop if the feed says so of its departure.
   claim if succeeds and result.marks.first() is some(:delayed(delay)) and delay < 0s {
     city.trip(result.run).visits.first() is some(first)
-      and any stop in update.stops { names(stop, first) and is_timed(stop.departure) }
+      and any stop in meant.stops { names(stop, first) and is_timed(stop.departure) }
   }
 
   // Sending an old measurement again doesn't make it fresh, and nor does dating it in the future.
   claim if succeeds { result.as_of <= sent }
-  claim if succeeds and update.timestamp?.instant() is some(measured) {
+  claim if succeeds and given.timestamp?.instant() is some(measured) {
     result.as_of <= measured.moment()
   }
 
   // Nobody is told to expect a bus at a visit that the update skips, whatever times come with it.
   claim if succeeds and not result.is_canceled {
     every position, visit in city.trip(result.run).visits {
-      every stop in update.stops {
+      every stop in meant.stops {
         if result.misfit is none and names(stop, visit) and stop.relationship is :skipped {
           result.marks.get(position) == :skipped
         }
@@ -130,17 +132,18 @@ pub fn to_report(
   // That's so whatever else the update gets wrong, as long as its run and that visit are clear.
   claim every run: Run {
     if calendar.is_realistic(city.zone)
-        and update.relationship is :scheduled
-        and is_meant(city, update, sent, run)
+        and meant.relationship is :scheduled
+        and is_meant(city, meant, sent, run)
         and city.trips.get(run.trip_id) is some(trip) {
       every position, visit in trip.visits {
-        if clearly_skips(update.stops, trip.visits, visit) {
+        if clearly_skips(meant.stops, trip.visits, visit) {
           succeeds and result.run == run and result.marks.get(position) == :skipped
         }
       }
     }
   }
 
+  update = normalize(city, given)
   is_canceled = match update.relationship {
     :scheduled => false
     :canceled | :deleted => true
@@ -168,7 +171,13 @@ fn stops_to_read(update: TripUpdate) -> [StopUpdate] {
   if update.relationship is :scheduled { update.stops[..] } else { [] }
 }
 
-pub spec fn is_usable(city: Timetable, update: TripUpdate, sent: Moment) -> Bool {
+// The report is on a run that the update could mean, and says what the update does of each stop.
+pub spec fn is_source_of(report: Report, city: Timetable, given: TripUpdate, sent: Moment) -> Bool {
+  meant = normalize(city, given)
+  could_mean(city, meant, report.as_of, report.run) and is_report_of(report, city, meant, sent)
+}
+
+spec fn is_usable(city: Timetable, update: TripUpdate, sent: Moment) -> Bool {
   update.relationship is :scheduled | :canceled | :deleted and any run: Run {
     is_meant(city, update, sent, run)
       and city.trips.get(run.trip_id) is some(trip)
@@ -195,12 +204,7 @@ spec fn clearly_skips(stops: [StopUpdate], visits: [Visit], visit: Visit) -> Boo
 // The report says what the update does, or if that doesn't fit, only what it clearly skips. Clock
 // times count against the run's own times, which for a trip that repeats are later than those
 // listed.
-pub spec fn is_report_of(
-  report: Report,
-  city: Timetable,
-  update: TripUpdate,
-  sent: Moment,
-) -> Bool {
+spec fn is_report_of(report: Report, city: Timetable, update: TripUpdate, sent: Moment) -> Bool {
   trip = city.trips.get(report.run.trip_id) else return false
   origin = city.origin_of(report.run)
   stops = stops_in_force(update)
@@ -228,7 +232,7 @@ spec fn stops_in_force(update: TripUpdate) -> [StopUpdate] {
 // The timetable allows the run, and it has the update's trip, its day and, if the trip repeats, its
 // start time. The service day that an update names is the one that it gets, whatever the clock
 // says.
-pub spec fn could_mean(city: Timetable, update: TripUpdate, as_of: Moment, run: Run) -> Bool {
+spec fn could_mean(city: Timetable, update: TripUpdate, as_of: Moment, run: Run) -> Bool {
   trip = city.trips.get(run.trip_id) else return false
   update.trip_id == run.trip_id
     and city.allows_run(run)
@@ -277,7 +281,7 @@ spec fn time_away(city: Timetable, trip: Trip, run: Run, as_of: Moment) -> Durat
 }
 
 // No other run that the update could mean is nearer, or as near and earlier.
-pub spec fn is_nearest(city: Timetable, update: TripUpdate, as_of: Moment, run: Run) -> Bool {
+spec fn is_nearest(city: Timetable, update: TripUpdate, as_of: Moment, run: Run) -> Bool {
   trip = city.trips.get(run.trip_id) else return false
   every other: Run {
     if could_mean(city, update, as_of, other) {

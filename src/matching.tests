@@ -3,8 +3,7 @@ import ./fixtures { friday, moment, sample_timetable, saturday }
 
 fn matched(update: Str, sent: Str = "2027-01-09T00:05") -> Report {
   parsed = json.decode_strict<TripUpdate>(update) catch e { panic("{e}") }
-  city = sample_timetable()
-  to_report(city, 0, "e", normalize(city, parsed), moment("{sent}:00-03:00"))
+  to_report(sample_timetable(), 0, "e", parsed, moment("{sent}:00-03:00"))
 }
 
 fn refusal(update: Str) -> Text {
@@ -253,8 +252,7 @@ test "an update that doesn't fit the timetable says why" {
 // An update on trip 404-A, whose listed times begin at 06:00.
 fn on_frequent_line(take update: TripUpdate, sent: Str = "2027-01-08T07:00") -> Report {
   update.trip_id = "404-A"
-  city = fixtures.frequent_timetable()
-  to_report(city, 0, "e", normalize(city, update), moment("{sent}:00-03:00"))
+  to_report(fixtures.frequent_timetable(), 0, "e", update, moment("{sent}:00-03:00"))
 }
 
 test "a start time names a bus within a headway of a slot, but not among exact times" {

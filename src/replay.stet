@@ -177,8 +177,7 @@ spec fn is_source(city: Timetable, source: Received, report: Report) -> Bool {
     entity.id == report.entity_id
       and not entity.is_deleted
       and entity.trip_update is some(update)
-      and matching.could_mean(city, matching.normalize(city, update), report.as_of, report.run)
-      and matching.is_report_of(report, city, matching.normalize(city, update), source.sent())
+      and matching.is_source_of(report, city, update, source.sent())
   }
 }
 
@@ -259,9 +258,7 @@ fn report_of(
   update = try entity.trip_update
   trip = try city.trips.get(try update.trip_id)
   if not trip.visits.any(visit => visit.stop_id == stop_id) { return none }
-  matching.to_report(city, message, entity.id, matching.normalize(city, update), sent) catch _ {
-    return none
-  }
+  matching.to_report(city, message, entity.id, update, sent) catch _ { return none }
 }
 
 // This goes from the last entity to the first, so that it meets each deletion before the reports
@@ -312,8 +309,7 @@ fn standing_reports(
           deletions_add_up(before, entity.id, old_deleted, deleted)
         }
       } else if entity.trip_update is some(update) and may_concern(city, stop_id, update) {
-        meant = matching.normalize(city, update)
-        report = matching.to_report(city, source_at, entity.id, meant, source.sent()) catch e {
+        report = matching.to_report(city, source_at, entity.id, update, source.sent()) catch e {
           problems.push("{source.name}: entity {entity.id} is ignored: {e.reason}")
           continue
         }
