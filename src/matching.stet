@@ -1,16 +1,13 @@
 // Works out which run and which visits a trip update means. Of an update that's in any doubt, only
 // the clear skips are kept, because leaving out one of its stops could carry a delay past the stop
 // that ends it.
-part matching/rules
+part matching/unscheduled, matching/runs, matching/rules
 
 import time { Date }
 import ./calendar
 import ./feed { Event, StopUpdate, TripUpdate }
 import ./forecast { Mark, Report }
 import ./timetable { Run, Timetable, Trip, Visit }
-
-// An update with no date is only taken to mean a run that's this close to it.
-const undated_reach = 12h
 
 // An update that makes its run any later or earlier than this isn't believed.
 const max_delay = 12h
@@ -19,39 +16,6 @@ const max_delay = 12h
 type Lateness = untimed | believed(Duration) | too_late | too_early
 
 pub data Unmatched { reason: Text }
-
-// On a bus of an inexact headway, a trip or a stop that's marked unscheduled counts as scheduled.
-fn normalize(city: Timetable, update: TripUpdate) -> TripUpdate {
-  claim if is_on_loose_bus(city, update) {
-    is_rescheduled(result, update)
-  } else {
-    result == update
-  }
-
-  if not names_loose_bus(city, update) { return update }
-  TripUpdate {
-    ..update,
-    relationship: if update.relationship is :unscheduled {
-      :scheduled
-    } else {
-      update.relationship
-    },
-    stops: update.stops.map(stop => {
-      if stop.relationship is :unscheduled {
-        StopUpdate { ..stop, relationship: :scheduled }
-      } else {
-        stop
-      }
-    }),
-  }
-}
-
-fn names_loose_bus(city: Timetable, update: TripUpdate) -> Bool {
-  trip = city.trips.get(update.trip_id else return false) else return false
-  first = trip.visits.first() else return false
-  start = calendar.parse_time(update.start_time else return false) else return false
-  trip.is_loose(start - first.departure)
-}
 
 // Fails if nothing of the update counts.
 pub fn to_report(
@@ -153,129 +117,6 @@ pub fn to_report(
 // A cancellation counts whatever its stops say.
 fn stops_to_read(update: TripUpdate) -> [StopUpdate] {
   if update.relationship is :scheduled { update.stops[..] } else { [] }
-}
-
-fn find_run(city: Timetable, update: TripUpdate, as_of: Moment) -> Run {
-  claim if succeeds { could_mean(city, update, as_of, result) }
-  claim if calendar.is_realistic(city.zone) {
-    if succeeds {
-      is_nearest(city, update, as_of, result)
-    } else {
-      every run: Run { not could_mean(city, update, as_of, run) }
-    }
-  }
-
-  trip_id = update.trip_id else fail Unmatched { reason: "it has no trip_id" }
-  trip = city.trips.get(trip_id)
-    else fail Unmatched { reason: "trip {trip_id} isn't in the timetable" }
-  shift = find_shift(trip_id, trip, update.start_time)
-  date = update.start_date
-    else return nearest_run(city, trip_id, trip, shift, as_of, stops_to_read(update))
-  day = calendar.parse_date(date) else fail Unmatched { reason: "{date} isn't a date" }
-  if not city.runs_on(trip, day) {
-    fail Unmatched { reason: "trip {trip_id} doesn't run on {day}" }
-  }
-
-  Run { trip_id, day, shift }
-}
-
-// The runs of a trip that repeats are told apart by when they set out.
-fn find_shift(trip_id: Str, trip: Trip, start_time: Str?) -> Duration {
-  claim every shift: Duration {
-    (trip.allows_shift(shift) and sets_out_at(trip, shift, start_time))
-      == (succeeds and result == shift)
-  }
-
-  if trip.headways.is_empty() { return 0s }
-
-  text = start_time
-    else fail Unmatched { reason: "trip {trip_id} repeats, so it needs a start_time" }
-  start = calendar.parse_time(text) else fail Unmatched { reason: "{text} isn't a time" }
-  if trip.visits.first() is some(first) and trip.is_loose(start - first.departure) {
-    return start - first.departure
-  }
-
-  trip.shifts().first_where(shift => trip.visits[0].departure + shift == start)
-    else fail Unmatched { reason: "trip {trip_id} has no run that starts at {text}" }
-}
-
-// Of two runs that are equally near, this takes the earlier.
-fn nearest_run(
-  city: Timetable,
-  trip_id: Str,
-  trip: Trip,
-  shift: Duration,
-  as_of: Moment,
-  stops: [StopUpdate],
-) -> Run {
-  proved require trip.allows_shift(shift)
-  claim if succeeds {
-    result.trip_id == trip_id
-      and result.shift == shift
-      and is_in_reach(city, trip, result, as_of, stops)
-  }
-
-  claim every day: Date {
-    other = Run { trip_id, day, shift }
-    if calendar.is_realistic(city.zone) and is_in_reach(city, trip, other, as_of, stops) {
-      succeeds
-        and (time_away(city, trip, result, as_of), result.day)
-          <= (time_away(city, trip, other, as_of), day)
-    }
-  }
-
-  first = trip.visits.first() else fail Unmatched { reason: "trip {trip_id} has no stops" }
-  last = trip.visits[trip.visits.size - 1]
-  earliest = as_of - shift - undated_reach - last.arrival
-  latest = as_of - shift + undated_reach - first.departure
-
-  days = calendar.days_starting_around(earliest, latest)
-  prove every day: Date {
-    run = Run { trip_id, day, shift }
-    if calendar.is_realistic(city.zone) and is_in_reach(city, trip, run, as_of, stops) {
-      days.has(day)
-    }
-  }
-
-  var candidates = List<(Duration, Date)>()
-  for at, day in days {
-    invariant every found in candidates {
-      run = Run { trip_id, day: found.1, shift }
-      is_in_reach(city, trip, run, as_of, stops) and found.0 == time_away(city, trip, run, as_of)
-    }
-
-    invariant every done in days[..at] {
-      run = Run { trip_id, day: done, shift }
-      if is_in_reach(city, trip, run, as_of, stops) {
-        candidates.has((time_away(city, trip, run, as_of), done))
-      }
-    }
-
-    origin = city.origin(Run { trip_id, day, shift })
-    if rules_out_run(stops, trip.visits, origin) { continue }
-
-    elapsed = as_of - origin
-    distance = max(max(first.departure - elapsed, elapsed - last.arrival), 0s)
-    if city.runs_on(trip, day) and distance <= undated_reach { candidates.push((distance, day)) }
-  }
-
-  (_, day) = candidates.min()
-    else fail Unmatched { reason: "it has no start_date, and trip {trip_id} isn't near its time" }
-  Run { trip_id, day, shift }
-}
-
-fn rules_out_run(stops: [StopUpdate], visits: [Visit], origin: Moment) -> Bool {
-  claim result == not are_times_in_reach(stops, visits, origin)
-
-  stops.any(stop => visits.any(visit => rules_out(stop, visit, origin)))
-}
-
-// The stop has a clock time that's too far off to be for this run's visit.
-fn rules_out(stop: StopUpdate, visit: Visit, origin: Moment) -> Bool {
-  stop.relationship is :scheduled
-    and names_visit(stop, visit)
-    and gives_clock_time(stop)
-    and lateness_at(stop, visit, origin) is :too_late | :too_early
 }
 
 // Fails if the update doesn't fit the run.
