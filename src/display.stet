@@ -98,7 +98,7 @@ fn status_note(local: Zone, trip: Trip, departure: Departure, now: Moment) -> Te
   match departure.status {
     :scheduled => none
     :stale(as_of) => "no update since {clock_time(local, as_of, now)}"
-    :predicted(_) if trip.is_loose(departure.run.shift) => none  // Riders were promised no time.
+    :predicted(_) if trip.picks_own_start(departure.run.shift) => none
     :predicted(_) => lateness(departure)
     :skipped(as_of) | :canceled(as_of) => "as of {clock_time(local, as_of, now)}"
   }
@@ -112,16 +112,16 @@ fn lateness(departure: Departure) -> Text {
 }
 
 fn is_approximate(trip: Trip, departure: Departure) -> Bool {
-  // Besides a blank time, it's only so for a slot or a bus of an inexact headway, if unpredicted.
+  // Besides a blank time, it's only so for a slot or a bus with its own start, if unpredicted.
   claim if trip.allows_shift(departure.run.shift) {
-    is_inexact = trip.slot_headway(departure.run.shift) is not none
-      or trip.has_loose_shift(departure.run.shift)
+    is_inexact = trip.allows_own_start(departure.run.shift)
+      or any headway: Duration { trip.has_slot(departure.run.shift, headway) }
     result
       == (not trip.visits[departure.position].is_timed
         or (is_inexact and departure.status is not :predicted(_)))
   }
 
-  is_firm = departure.status is :predicted(_) or trip.is_exact(departure.run.shift)
+  is_firm = departure.status is :predicted(_) or trip.run_kind(departure.run.shift) == :exact
   not (trip.visits[departure.position].is_timed and is_firm)
 }
 
@@ -131,7 +131,8 @@ fn timetable_notes(city: Timetable, departure: Departure) -> List<Text> {
 
   var notes = List<Text>()
   if is_approximate(trip, departure) { notes.push("approximate") }
-  if not departure.is_named and trip.slot_headway(departure.run.shift) is some(headway) {
+  if not departure.is_named
+      and trip.run_kind(departure.run.shift) is some(:on_slot(headway) | :fixed_slot(headway)) {
     notes.push("every {headway.round_up(1m) / 1m} min")
   }
 

@@ -181,7 +181,7 @@ test "a run is exact only if its own period says so" {
     101-A,25:00:00,25:00:00,600,1
     """
   trip = parse(files).trips["101-A"]
-  expect trip.shifts().map(shift => (shift, trip.is_exact(shift)))
+  expect trip.shifts().map(shift => (shift, trip.run_kind(shift) == :exact))
     == [(0s, false), (10m, false), (20m, true), (30m, false)]
 }
 

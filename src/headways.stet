@@ -8,6 +8,48 @@ pub data Headway { start: ServiceTime, end: ServiceTime, interval: Interval, is_
 // The limit is the most that frequencies.txt can give.
 pub type Interval = Duration where 0s < it <= 4_294_967_295s
 
+// A slot is a start that an inexact headway gives, and no exact one does. It stands for a bus that
+// sets out about then. That bus picks its own start, unless the slot is within a period of exact
+// times, which takes periods that overlap.
+pub type RunKind =
+  | exact                 // The trip doesn't repeat, or an exact headway gives this start.
+  | fixed_slot(Duration)  // A slot within a period of exact times, with its headway.
+  | on_slot(Duration)     // Any other slot, with its headway.
+  | off_slot              // Not in the timetable, but a bus's own start within a headway of a slot.
+
+// Returns none if the trip can have no run with this shift.
+pub fn Trip.run_kind(self, shift: Duration) -> RunKind? {
+  claim (result is not none) == @allows_shift(shift)
+  claim (result is some(:on_slot(_) | :off_slot)) == @allows_own_start(shift)
+  claim every interval: Duration {
+    @has_slot(shift, interval) == (result == :fixed_slot(interval) or result == :on_slot(interval))
+  }
+
+  claim (result is some(:exact | :fixed_slot(_) | :on_slot(_))) == @has_shift(shift)
+
+  if @headways.is_empty() {
+    return if shift == 0s { :exact } else { none }
+  }
+
+  start = (try @visits.first()).departure + shift
+  if @headways.any(headway => headway.is_exact and headway.gives(start)) { return :exact }
+
+  is_fixed = @headways.any(headway => headway.is_exact and headway.covers(start))
+  match @slot_headway(shift) {
+    some(headway) if is_fixed => :fixed_slot(headway)
+    some(headway) => :on_slot(headway)
+    none if is_fixed or @slots_near(shift).is_empty() => none
+    none => :off_slot
+  }
+}
+
+// Riders were promised no time for such a bus, only that one comes every so often.
+pub fn Trip.picks_own_start(self, shift: Duration) -> Bool {
+  claim result == @allows_own_start(shift)
+
+  @run_kind(shift) is some(:on_slot(_) | :off_slot)
+}
+
 // The shift of each run that the trip makes in a service day.
 pub fn Trip.shifts(self) -> List<Duration> {
   claim every shift: Duration { result.has(shift) == @has_shift(shift) }
@@ -35,36 +77,33 @@ pub fn Trip.shifts(self) -> List<Duration> {
   shifts
 }
 
-// The timetable promises this very start: the trip doesn't repeat, or an exact headway gives it.
-pub fn Trip.is_exact(self, shift: Duration) -> Bool {
-  require not @visits.is_empty()
-
-  start = @visits[0].departure + shift
-  @headways.is_empty() or @headways.any(headway => headway.is_exact and headway.gives(start))
-}
-
-pub fn Trip.is_loose(self, shift: Duration) -> Bool {
-  claim result == @has_loose_shift(shift)
-
-  not @is_in_exact_period(shift) and not @slots_near(shift).is_empty()
-}
-
-pub fn Trip.is_in_exact_period(self, shift: Duration) -> Bool {
-  first = @visits.first() else return false
-  @headways.any(headway => headway.is_exact and headway.covers(first.departure + shift))
-}
-
 // Returns none if this isn't a slot. If several periods give it, the longest headway counts.
-pub fn Trip.slot_headway(self, shift: Duration) -> Duration? {
+fn Trip.slot_headway(self, shift: Duration) -> Duration? {
   claim every interval: Duration { (result == interval) == @has_slot(shift, interval) }
 
   start = (try @visits.first()).departure + shift
-  giving = @headways.filter(headway => headway.gives(start))
-  if giving.any(headway => headway.is_exact) { return none }
-  (try giving.max_by(headway => headway.interval)).interval
+  var longest: Duration? = none
+  for at, headway in @headways {
+    invariant every done in @headways[..at] {
+      if done.has_start(start) {
+        not done.is_exact and longest is some(it) and done.interval <= it
+      }
+    }
+
+    invariant if longest is some(it) {
+      any done in @headways[..at] { done.has_start(start) and done.interval == it }
+    }
+
+    if not headway.gives(start) { continue }
+    if headway.is_exact { return none }
+    longest = max(longest else headway.interval, headway.interval)
+  }
+
+  longest
 }
 
-// The shifts of those slots. One that two periods give may be listed twice.
+// The shifts of the slots that are at most their own headway from a run with this shift. One that
+// two periods give may be listed twice.
 pub fn Trip.slots_near(self, shift: Duration) -> List<Duration> {
   claim every slot: Duration { result.has(slot) == @is_near_slot(slot, shift) }
 
@@ -89,7 +128,8 @@ pub fn Trip.slots_near(self, shift: Duration) -> List<Duration> {
     }
   }
 
-  slots.filter(slot => @slot_headway(slot) is not none)
+  slots.retain(slot => @slot_headway(slot) is not none)
+  slots
 }
 
 // The period's starts that are at most one headway from this time.
@@ -115,7 +155,7 @@ fn Headway.gives(self, start: Duration) -> Bool {
 // The terms of the claims, which are kept apart from the code that they describe.
 
 pub spec fn Trip.allows_shift(self, shift: Duration) -> Bool {
-  @has_shift(shift) or @has_loose_shift(shift)
+  @has_shift(shift) or @allows_own_start(shift)
 }
 
 pub spec fn Trip.has_shift(self, shift: Duration) -> Bool {
@@ -124,9 +164,16 @@ pub spec fn Trip.has_shift(self, shift: Duration) -> Bool {
   any headway in @headways { headway.has_start(first.departure + shift) }
 }
 
-// A run with this shift would be a bus of an inexact headway, which picks its own start time.
-pub spec fn Trip.has_loose_shift(self, shift: Duration) -> Bool {
+// A run with this shift would be a bus that picks its own start.
+pub spec fn Trip.allows_own_start(self, shift: Duration) -> Bool {
   not @is_in_exact_period(shift) and any slot: Duration { @is_near_slot(slot, shift) }
+}
+
+pub spec fn Trip.is_in_exact_period(self, shift: Duration) -> Bool {
+  first = @visits.first() else return false
+  any headway in @headways {
+    headway.is_exact and headway.start <= first.departure + shift < headway.end
+  }
 }
 
 // The slot is at most its own headway from a run with this shift.
@@ -136,8 +183,7 @@ pub spec fn Trip.is_near_slot(self, slot: Duration, shift: Duration) -> Bool {
   }
 }
 
-// A slot is a start that an inexact headway gives. It stands for a bus that sets out about then.
-// Where periods overlap, a start that an exact headway gives too isn't one.
+// Only inexact headways give this start, and the interval is the longest of them.
 pub spec fn Trip.has_slot(self, shift: Duration, interval: Duration) -> Bool {
   first = @visits.first() else return false
   giving = @headways.filter(headway => headway.has_start(first.departure + shift))

@@ -4,6 +4,16 @@ fn repeating(take headways: List<Headway>) -> Trip {
   Trip { route: "R", headsign: none, service_id: "D", visits: [visit], headways }
 }
 
+test "a run is exact, a slot or off its slot, and in a period of exact times it can't be off" {
+  trip = repeating([
+    Headway { start: 10m, end: 40m, interval: 10m, is_exact: false },
+    Headway { start: 20m, end: 35m, interval: 20m, is_exact: true },
+  ])
+  expect [-1s, 0m, 10m, 20m, 25m, 30m, 35m, 40m + 1s].map(start => trip.run_kind(start))
+    == [none, :off_slot, :on_slot(10m), :exact, none, :fixed_slot(10m), :off_slot, none]
+  expect [0m, 1m].map(start => repeating([]).run_kind(start)) == [:exact, none]
+}
+
 test "where periods overlap, a slot has the longer headway, and an exact start is no slot" {
   trip = repeating([
     Headway { start: 10m, end: 60m, interval: 10m, is_exact: false },

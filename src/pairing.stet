@@ -98,7 +98,11 @@ fn possible_pairs(city: Timetable, bus: Run) -> List<Pair> {
   }
 
   trip = city.trip(bus)
-  trip.slots_near(bus.shift)
-    .filter(shift => shift == bus.shift or not trip.is_in_exact_period(bus.shift))
-    .map(shift => Pair { bus, slot: Run { ..bus, shift } })
+  slots: List<Duration> = match trip.run_kind(bus.shift) {
+    some(:exact) | none => []
+    some(:fixed_slot(_)) => [bus.shift]
+    some(:on_slot(_) | :off_slot) => trip.slots_near(bus.shift)
+  }
+
+  slots.map(shift => Pair { bus, slot: Run { ..bus, shift } })
 }

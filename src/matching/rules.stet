@@ -50,9 +50,9 @@ spec fn stops_in_force(update: TripUpdate) -> [StopUpdate] {
 
 // Which updates count as scheduled.
 
-spec fn is_on_loose_bus(city: Timetable, update: TripUpdate) -> Bool {
+spec fn has_own_start(city: Timetable, update: TripUpdate) -> Bool {
   update.trip_id is some(id) and city.trips.get(id) is some(trip) and any shift: Duration {
-    trip.has_loose_shift(shift) and sets_out_at(trip, shift, update.start_time)
+    trip.allows_own_start(shift) and sets_out_at(trip, shift, update.start_time)
   }
 }
 

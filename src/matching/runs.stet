@@ -40,12 +40,11 @@ fn find_shift(trip_id: Str, trip: Trip, start_time: Str?) -> Duration {
   text = start_time
     else fail Unmatched { reason: "trip {trip_id} repeats, so it needs a start_time" }
   start = calendar.parse_time(text) else fail Unmatched { reason: "{text} isn't a time" }
-  if trip.visits.first() is some(first) and trip.is_loose(start - first.departure) {
+  if trip.visits.first() is some(first) and trip.run_kind(start - first.departure) is not none {
     return start - first.departure
   }
 
-  trip.shifts().first_where(shift => trip.visits[0].departure + shift == start)
-    else fail Unmatched { reason: "trip {trip_id} has no run that starts at {text}" }
+  fail Unmatched { reason: "trip {trip_id} has no run that starts at {text}" }
 }
 
 // Of two runs that are equally near, this takes the earlier.

@@ -1,15 +1,11 @@
 // Rewrites `unscheduled` where it's supported, so that the rest of matching can refuse it.
 part of matching
 
-// On a bus of an inexact headway, a trip or a stop that's marked unscheduled counts as scheduled.
+// On a bus that picks its own start, an unscheduled trip or stop counts as scheduled.
 fn normalize(city: Timetable, update: TripUpdate) -> TripUpdate {
-  claim if is_on_loose_bus(city, update) {
-    is_rescheduled(result, update)
-  } else {
-    result == update
-  }
+  claim if has_own_start(city, update) { is_rescheduled(result, update) } else { result == update }
 
-  if not names_loose_bus(city, update) { return update }
+  if not names_own_start(city, update) { return update }
   TripUpdate {
     ..update,
     relationship: if update.relationship is :unscheduled {
@@ -27,9 +23,9 @@ fn normalize(city: Timetable, update: TripUpdate) -> TripUpdate {
   }
 }
 
-fn names_loose_bus(city: Timetable, update: TripUpdate) -> Bool {
+fn names_own_start(city: Timetable, update: TripUpdate) -> Bool {
   trip = city.trips.get(update.trip_id else return false) else return false
   first = trip.visits.first() else return false
   start = calendar.parse_time(update.start_time else return false) else return false
-  trip.is_loose(start - first.departure)
+  trip.picks_own_start(start - first.departure)
 }
