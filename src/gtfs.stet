@@ -4,6 +4,7 @@ import time { Date }
 import tzdata
 import zone { Zone }
 import ./calendar { Service, ServiceTime, Weekly }
+import ./spaces
 import ./timetable { Headway, Timetable, Trip, Visit }
 
 // The text of each of the files below that the folder has, by name.
@@ -203,7 +204,7 @@ fn each_row(files: Files, file: File, handle: fn(csv.Reader) fails BadRow) {
 
   {
     var rows = csv.named_reader(text, ',')
-    rows.rename_columns(column => column.trim())
+    rows.rename_columns(column => spaces.trim(column))
     while rows.next() {
       handle(rows) catch e {
         fail Invalid { reason: "{name}: line {rows.line}: {e.reason}" }
@@ -215,14 +216,7 @@ fn each_row(files: Files, file: File, handle: fn(csv.Reader) fails BadRow) {
 }
 
 // Returns none for a cell that's blank, or whose column the file lacks.
-fn optional(row: csv.Reader, column: Str) -> Str? { cell_value(row.get(column)) }
-
-// Spaces around a cell don't count, and one that's then empty isn't given. A feed's ids are read by
-// this too, so that they match.
-pub fn cell_value(text: Str?) -> Str? {
-  cell = (try text).trim()
-  if cell.is_empty() { none } else { cell }
-}
+fn optional(row: csv.Reader, column: Str) -> Str? { spaces.given_value(row.get(column)) }
 
 fn required(row: csv.Reader, column: Str) -> Str {
   optional(row, column) else fail BadRow { reason: "{column} is missing" }

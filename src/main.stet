@@ -10,6 +10,7 @@ import ./feed
 import ./feed_codec
 import ./gtfs
 import ./replay
+import ./spaces
 import ./timetable { Timetable }
 import ./wire
 
@@ -86,7 +87,7 @@ fn parse_moment(text: Str, local: zone.Zone) -> Moment {
 
 fn print_board(options: BoardOptions) {
   city = read_timetable(options.timetable)
-  stop_id = options.stop.trim()
+  stop_id = spaces.trim(options.stop)
   if not city.trips.any((_, trip) => trip.calls_at(stop_id)) {
     fail Failure.bad_usage("no trip in the timetable calls at stop {stop_id}")
   }

@@ -1,8 +1,8 @@
 // Combines a full snapshot with the partial updates that came after it.
 import ./feed { Entity, Message, TripUpdate }
 import ./forecast { Report }
-import ./gtfs
 import ./matching
+import ./spaces
 import ./timetable { Timetable }
 
 // How far the feed's clock may be ahead of this machine's.
@@ -11,23 +11,23 @@ const clock_tolerance = 1m
 // A message, and the name of the file that it came from.
 pub type Received { pub readonly name: Text, pub readonly message: Message }
 
-// Reads all that refers to the timetable as its cells are read. Entity ids are the feed's own.
+// Takes the spaces from around all that refers to the timetable. Entity ids are the feed's own.
 pub fn Received.new(name: Str, take message: Message) -> Received {
-  read_as_cell(edit message.edition)
+  drop_spaces(edit message.edition)
   for edit entity in message.entities {
     edit update = entity.trip_update else continue
-    read_as_cell(edit update.trip_id)
-    read_as_cell(edit update.start_date)
-    read_as_cell(edit update.start_time)
-    for edit stop in update.stops { read_as_cell(edit stop.stop_id) }
+    drop_spaces(edit update.trip_id)
+    drop_spaces(edit update.start_date)
+    drop_spaces(edit update.start_time)
+    for edit stop in update.stops { drop_spaces(edit stop.stop_id) }
   }
 
   Received { name, message }
 }
 
 // Most ids have no spaces, and aren't copied.
-fn read_as_cell(edit text: Text?) {
-  if gtfs.cell_value(text) != text { text = gtfs.cell_value(text) }
+fn drop_spaces(edit text: Text?) {
+  if spaces.given_value(text) != text { text = spaces.given_value(text) }
 }
 
 pub fn Received.sent(self) -> Moment {
