@@ -62,7 +62,7 @@ test "a delay moves a bus into the window or out of it" {
   now = moment("2027-01-11T23:48:00-03:00")
   monday = friday.plus_days(3) else panic("that's a date")
   reports = [friday, monday].map(day => Report {
-    message: 0,
+    message_index: 0,
     entity_id: "e",
     run: Run { trip_id: "101-A", day },
     as_of: now,
@@ -83,7 +83,7 @@ test "an early bus that has gone stale is only shown while its scheduled time is
     ("23:48:01", 0s, false),
   )
   report = Report {
-    message: 0,
+    message_index: 0,
     entity_id: "e",
     run: Run { trip_id: "101-A", day: friday },
     as_of: moment("2027-01-08T23:00:00-03:00"),
@@ -113,7 +113,7 @@ test "the next bus isn't one that ends here, or only lets riders off" {
 // Trips 101-A and 101-B are due at the market, their second stop, at 23:38 and 23:58.
 test "the next bus goes by live times, and is never one that won't stop" {
   quiet = Report {
-    message: 0,
+    message_index: 0,
     entity_id: "e",
     run: Run { trip_id: "101-A", day: friday },
     as_of: moment("2027-01-08T22:00:00-03:00"),

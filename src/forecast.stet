@@ -12,7 +12,8 @@ pub type Mark =
 
 // A trip update that has been matched to the timetable. It has a mark for each visit of its trip.
 pub data Report {
-  message: Size,  // The place of its message among those that count. Several may share a second.
+  // The place of its message among those that count. Several may share a second.
+  message_index: Size,
   entity_id: Text,
   run: Run,
   as_of: Moment,
@@ -78,7 +79,7 @@ spec fn is_running(report: Report) -> Bool { not report.is_canceled and report.m
 // A report only takes back what an earlier one says if it's from another message, and wasn't
 // measured before it.
 spec fn can_lift(later: Report, earlier: Report) -> Bool {
-  later.message != earlier.message and later.as_of >= earlier.as_of
+  later.message_index != earlier.message_index and later.as_of >= earlier.as_of
 }
 
 // The report at `at` cancels the run, and no later word that it's running can lift that.
@@ -156,7 +157,9 @@ pub fn status(reports: [Report], run: Run, position: Size, fresh_since: Moment) 
   claim every at, report in reports {
     if report.run == run
         and (report.is_canceled or report.marks.get(position) == :skipped)
-        and reports[at..].all(other => other.run != run or other.message == report.message) {
+        and reports[at..].all(
+          other => other.run != run or other.message_index == report.message_index
+        ) {
       result is :skipped(_) | :canceled(_)
     }
   }
@@ -223,7 +226,7 @@ pub proof fn outlasts_bad_news(reports: [Report], run: Run, position: Size, fres
 // Reports that say that the bus is running, or will stop, and so may lift earlier news. Two times
 // stand for them all: the newest, and for news from that one's own message, the newest of any
 // other.
-type Denials { newest: Moment? = none, message: Size = 0, runner_up: Moment? = none }
+type Denials { newest: Moment? = none, message_index: Size = 0, runner_up: Moment? = none }
   claim if @runner_up is some(other) { @newest is some(moment) and other <= moment }
 
 fn Denials.add(edit self, report: Report) {
@@ -232,16 +235,16 @@ fn Denials.add(edit self, report: Report) {
   }
 
   if not is_since(@newest, report.as_of) {
-    if report.message != @message { @runner_up = @newest }
+    if report.message_index != @message_index { @runner_up = @newest }
     @newest = report.as_of
-    @message = report.message
-  } else if report.message != @message and not is_since(@runner_up, report.as_of) {
+    @message_index = report.message_index
+  } else if report.message_index != @message_index and not is_since(@runner_up, report.as_of) {
     @runner_up = report.as_of
   }
 }
 
 fn Denials.lifts(self, news: Report) -> Bool {
-  is_since(if news.message == @message { @runner_up } else { @newest }, news.as_of)
+  is_since(if news.message_index == @message_index { @runner_up } else { @newest }, news.as_of)
 }
 
 fn is_since(measured: Moment?, since: Moment) -> Bool {

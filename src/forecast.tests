@@ -6,12 +6,12 @@ fn my_run() -> Run { Run { trip_id: "mine", day: friday } }
 
 fn report(take marks: List<Mark>, age: Duration = 0s) -> Report {
   marks.grow_to(4, :silent)
-  Report { message: 0, entity_id: "e", run: my_run(), as_of: now - age, marks }
+  Report { message_index: 0, entity_id: "e", run: my_run(), as_of: now - age, marks }
 }
 
 // Gives each report a message of its own.
 fn in_turn(reports: [Report]) -> List<Report> {
-  List.filled_by(reports.size, message => Report { ..reports[message], message })
+  List.filled_by(reports.size, at => Report { ..reports[at], message_index: at })
 }
 
 // The status of each of the run's four visits.
@@ -106,7 +106,7 @@ test "a later message lifts old news, though the message that gave it has newer 
   bad_news = each(Report { ..report([], age: 2m), is_canceled: true }, report([:skipped], age: 2m))
   own = [bad_news, report([:delayed(1m)])]
   for (age, is_lifted) in [(2m, true), (2m + 1s, false)] {
-    later = Report { ..report([:served], age), message: 1 }
+    later = Report { ..report([:served], age), message_index: 1 }
     expect (status(own + [later], my_run(), 0, now - 5m) == :predicted(1m)) == is_lifted
   }
 }

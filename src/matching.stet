@@ -9,16 +9,13 @@ import ./feed { Event, StopUpdate, TripUpdate }
 import ./forecast { Mark, Report }
 import ./timetable { Run, Timetable, Trip, Visit }
 
+// Where an update came from: its message's place among those that count, and when that was sent.
+pub data Envelope { message_index: Size, sent: Moment }
+
 pub data Unmatched { reason: Text }
 
 // Fails if nothing of the update counts.
-pub fn to_report(
-  city: Timetable,
-  message: Size,
-  entity_id: Str,
-  given: TripUpdate,
-  sent: Moment,
-) -> Report {
+pub fn to_report(city: Timetable, envelope: Envelope, entity_id: Str, given: TripUpdate) -> Report {
   spec meant = normalize(city, given)
 
   claim if succeeds { given.trip_id == result.run.trip_id }
@@ -27,13 +24,13 @@ pub fn to_report(
   }
 
   claim if succeeds {
-    result.message == message
+    result.message_index == envelope.message_index
       and result.entity_id == entity_id
-      and is_report_of(result, city, meant, sent)
+      and is_report_of(result, city, meant, envelope.sent)
   }
 
   // Every update on a known run is taken if it fits or has a clear skip, and no other.
-  claim if calendar.is_realistic(city.zone) { succeeds == is_usable(city, meant, sent) }
+  claim if calendar.is_realistic(city.zone) { succeeds == is_usable(city, meant, envelope.sent) }
   claim if succeeds { could_mean(city, meant, result.as_of, result.run) }
   claim if succeeds and calendar.is_realistic(city.zone) {
     is_nearest(city, meant, result.as_of, result.run)
@@ -55,7 +52,7 @@ pub fn to_report(
   }
 
   // Sending an old measurement again doesn't make it fresh, and nor does dating it in the future.
-  claim if succeeds { result.as_of <= sent }
+  claim if succeeds { result.as_of <= envelope.sent }
   claim if succeeds and given.timestamp?.instant() is some(measured) {
     result.as_of <= measured.moment()
   }
@@ -75,7 +72,7 @@ pub fn to_report(
   claim every run: Run {
     if calendar.is_realistic(city.zone)
         and meant.relationship is :scheduled
-        and is_meant(city, meant, sent, run)
+        and is_meant(city, meant, envelope.sent, run)
         and city.trips.get(run.trip_id) is some(trip) {
       every position, visit in trip.visits {
         if clearly_skips(meant.stops, trip.visits, visit) {
@@ -85,6 +82,7 @@ pub fn to_report(
     }
   }
 
+  Envelope { message_index, sent } = envelope
   update = normalize(city, given)
   is_canceled = match update.relationship {
     :scheduled => false
@@ -102,8 +100,8 @@ pub fn to_report(
   marks = fitting_marks(visits, city.origin(run), update) catch e {
     skips = clear_skips(visits, stops_to_read(update))
     if not skips.has(:skipped) { fail e }
-    return Report { message, entity_id, run, as_of, marks: skips, misfit: e.reason }
+    return Report { message_index, entity_id, run, as_of, marks: skips, misfit: e.reason }
   }
 
-  Report { message, entity_id, run, as_of, is_canceled, trip_delay, marks }
+  Report { message_index, entity_id, run, as_of, is_canceled, trip_delay, marks }
 }

@@ -1,9 +1,13 @@
 import json
 import ./fixtures { friday, moment, sample_timetable, saturday }
 
+fn report_at(city: Timetable, update: TripUpdate, sent: Moment) -> Report {
+  to_report(city, Envelope { message_index: 0, sent }, "e", update)
+}
+
 fn matched(update: Str, sent: Str = "2027-01-09T00:05") -> Report {
   parsed = json.decode_strict<TripUpdate>(update) catch e { panic("{e}") }
-  to_report(sample_timetable(), 0, "e", parsed, moment("{sent}:00-03:00"))
+  report_at(sample_timetable(), parsed, moment("{sent}:00-03:00"))
 }
 
 fn refusal(update: Str) -> Text {
@@ -48,7 +52,7 @@ test "a clock time tells apart two runs that are both under way" {
   city.trips["202-A"].visits[4].departure += 24h
   departure = Event { time: feed.EventTime.read("2027-01-08T23:59:00-03:00") }
   update = TripUpdate { trip_id: "202-A", stops: [StopUpdate { stop_sequence: 20, departure }] }
-  expect to_report(city, 0, "e", update, moment("2027-01-08T23:55:00-03:00")).run.day == friday
+  expect report_at(city, update, moment("2027-01-08T23:55:00-03:00")).run.day == friday
 }
 
 type HalfDay = Int where -720 <= it <= 720
@@ -64,7 +68,7 @@ test "a clock time with no date goes to the run that's due nearest to it, or to 
   could_be_thursday = sent <= 30 and leaves <= -3
   could_be_friday = sent >= -15 and leaves >= -3
 
-  report = to_report(sample_timetable(), 0, "e", update, noon + sent * 1m) catch _ {
+  report = report_at(sample_timetable(), update, noon + sent * 1m) catch _ {
     expect not could_be_thursday and not could_be_friday
     return
   }
@@ -113,7 +117,7 @@ test "a clock time is measured against its own run of a trip that repeats" {
     StopUpdate { stop_id: "PRA", departure: event },
   )
   update = TripUpdate { trip_id: "303-A", start_time: "01:00:00", stops: [stop] }
-  report = to_report(city, 0, "e", update, moment("2027-01-09T01:05:00-03:00"))
+  report = report_at(city, update, moment("2027-01-09T01:05:00-03:00"))
   expect report.run == Run { trip_id: "303-A", day: saturday, shift: 40m }
   expect report.marks == [:silent, :delayed(3m), :silent]
 }
@@ -215,7 +219,7 @@ test "a time after 9999 doesn't fit, even a run that's due just then" {
   departure = Event { time: feed.EventTime { seconds: 253_402_311_000 } }
   stops = [StopUpdate { stop_id: "TER", departure }]
   update = TripUpdate { trip_id: "101-B", start_date: "99991231", stops }
-  expect to_report(city, 0, "e", update, moment("9999-12-31T23:00:00Z")) fails Unmatched {
+  expect report_at(city, update, moment("9999-12-31T23:00:00Z")) fails Unmatched {
     reason: "it makes the bus more than 12 hours late at stop TER",
   }
 }
@@ -252,7 +256,7 @@ test "an update that doesn't fit the timetable says why" {
 // An update on trip 404-A, whose listed times begin at 06:00.
 fn on_frequent_line(take update: TripUpdate, sent: Str = "2027-01-08T07:00") -> Report {
   update.trip_id = "404-A"
-  to_report(fixtures.frequent_timetable(), 0, "e", update, moment("{sent}:00-03:00"))
+  report_at(fixtures.frequent_timetable(), update, moment("{sent}:00-03:00"))
 }
 
 test "a start time names a bus within a headway of a slot, but not among exact times" {

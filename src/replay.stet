@@ -1,7 +1,7 @@
 // Combines a full snapshot with the partial updates that came after it.
 import ./feed { Entity, Message, TripUpdate }
 import ./forecast { Report }
-import ./matching
+import ./matching { Envelope }
 import ./spaces
 import ./timetable { Timetable }
 
@@ -187,9 +187,9 @@ spec fn loses_nothing(
   sources: [Received],
   reports: [Report],
 ) -> Bool {
-  every message, source in sources {
+  every message_index, source in sources {
     every entity in source.message.entities {
-      is_heard(city, stop_id, message, entity, source.sent(), reports)
+      is_heard(city, stop_id, Envelope { message_index, sent: source.sent() }, entity, reports)
         or any other in sources { deletes(other.message.entities, entity.id) }
     }
   }
@@ -199,12 +199,11 @@ spec fn loses_nothing(
 spec fn is_heard(
   city: Timetable,
   stop_id: Str,
-  message: Size,
+  envelope: Envelope,
   entity: Entity,
-  sent: Moment,
   reports: [Report],
 ) -> Bool {
-  report = report_of(city, stop_id, message, entity, sent) else return true
+  report = report_of(city, stop_id, envelope, entity) else return true
   reports.has(report)
 }
 
@@ -218,7 +217,8 @@ spec fn after_messages(city: Timetable, stop_id: Str, sources: [Received]) -> [R
 
   last = sources.last() else return []
   before = after_messages(city, stop_id, sources[..sources.size - 1])
-  after_entities(city, stop_id, before, sources.size - 1, last.message.entities, last.sent())
+  envelope = Envelope { message_index: sources.size - 1, sent: last.sent() }
+  after_entities(city, stop_id, before, envelope, last.message.entities)
 }
 
 // A deletion withdraws all that its id has said.
@@ -226,39 +226,28 @@ spec fn after_entities(
   city: Timetable,
   stop_id: Str,
   reports: [Report],
-  message: Size,
+  envelope: Envelope,
   entities: [Entity],
-  sent: Moment,
 ) -> [Report] {
   claim every report in reports { result.has(report) or deletes(entities, report.entity_id) }
   claim every entity in entities {
-    is_heard(city, stop_id, message, entity, sent, result) or deletes(entities, entity.id)
+    is_heard(city, stop_id, envelope, entity, result) or deletes(entities, entity.id)
   }
 
   last = entities.last() else return reports
-  before = after_entities(city, stop_id, reports, message, entities[..entities.size - 1], sent)
+  before = after_entities(city, stop_id, reports, envelope, entities[..entities.size - 1])
   if last.is_deleted { return before.filter(report => report.entity_id != last.id) }
-  if report_of(city, stop_id, message, last, sent) is some(report) {
-    before + [report]
-  } else {
-    before
-  }
+  if report_of(city, stop_id, envelope, last) is some(report) { before + [report] } else { before }
 }
 
 // An update makes a report if its trip calls at the stop and it can be matched. Only claims call
 // this. It isn't a spec function, since a proof could then not suppose that `to_report` returns.
-fn report_of(
-  city: Timetable,
-  stop_id: Str,
-  message: Size,
-  entity: Entity,
-  sent: Moment,
-) -> Report? {
+fn report_of(city: Timetable, stop_id: Str, envelope: Envelope, entity: Entity) -> Report? {
   if entity.is_deleted { return none }
   update = try entity.trip_update
   trip = try city.trips.get(try update.trip_id)
   if not trip.visits.any(visit => visit.stop_id == stop_id) { return none }
-  matching.to_report(city, message, entity.id, update, sent) catch _ { return none }
+  matching.to_report(city, envelope, entity.id, update) catch _ { return none }
 }
 
 // This goes from the last entity to the first, so that it meets each deletion before the reports
@@ -276,32 +265,31 @@ fn standing_reports(
 
   spec all = after_messages(city, stop_id, sources)
   var reports = List<Report>(), problems = List<Text>(), deleted = Set<Text>()
-  for source_at, source in reverse sources {
+  for message_index, source in reverse sources {
     invariant identical(
       all,
-      without(after_messages(city, stop_id, sources[..source_at]), deleted) + reports.reversed(),
+      without(after_messages(city, stop_id, sources[..message_index]), deleted)
+        + reports.reversed(),
     )
     invariant every report in reports {
       any it in sources { is_source(city, it, report) }
     }
 
-    spec earlier = after_messages(city, stop_id, sources[..source_at])
+    spec earlier = after_messages(city, stop_id, sources[..message_index])
+    envelope = Envelope { message_index, sent: source.sent() }
     entities = source.message.entities
     for at, entity in reverse entities {
       invariant identical(
         all,
-        without(
-          after_entities(city, stop_id, earlier, source_at, entities[..at], source.sent()),
-          deleted,
-        ) + reports.reversed(),
+        without(after_entities(city, stop_id, earlier, envelope, entities[..at]), deleted)
+          + reports.reversed(),
       )
       invariant every report in reports {
         any it in sources { is_source(city, it, report) }
       }
 
-      spec before = after_entities(city, stop_id, earlier, source_at, entities[..at], source.sent())
-      spec after =
-        after_entities(city, stop_id, earlier, source_at, entities[..at + 1], source.sent())
+      spec before = after_entities(city, stop_id, earlier, envelope, entities[..at])
+      spec after = after_entities(city, stop_id, earlier, envelope, entities[..at + 1])
       if entity.is_deleted {
         spec old_deleted = deleted
         deleted.add(entity.id)
@@ -309,7 +297,7 @@ fn standing_reports(
           deletions_add_up(before, entity.id, old_deleted, deleted)
         }
       } else if entity.trip_update is some(update) and may_concern(city, stop_id, update) {
-        report = matching.to_report(city, source_at, entity.id, update, source.sent()) catch e {
+        report = matching.to_report(city, envelope, entity.id, update) catch e {
           problems.push("{source.name}: entity {entity.id} is ignored: {e.reason}")
           continue
         }
