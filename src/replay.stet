@@ -166,64 +166,61 @@ fn standing_reports(
     any source in sources { is_source(city, source, report) }
   }
 
-  spec all = after_messages(city, stop_id, sources)
   var reports = List<Report>(), problems = List<Text>(), deleted = Set<Text>()
   for message_index, source in reverse sources {
     invariant identical(
-      all,
+      after_messages(city, stop_id, sources),
       without(after_messages(city, stop_id, sources[..message_index]), deleted)
         + reports.reversed(),
     )
-    invariant every report in reports {
-      any it in sources { is_source(city, it, report) }
-    }
 
-    spec earlier = after_messages(city, stop_id, sources[..message_index])
     envelope = Envelope { message_index, sent: source.sent() }
-    entities = source.message.entities
-    for at, entity in reverse entities {
+    for at, entity in reverse source.message.entities {
       invariant identical(
-        all,
-        without(after_entities(city, stop_id, earlier, envelope, entities[..at]), deleted)
-          + reports.reversed(),
+        after_messages(city, stop_id, sources),
+        without(up_to(city, stop_id, sources, message_index, at), deleted) + reports.reversed(),
       )
-      invariant every report in reports {
-        any it in sources { is_source(city, it, report) }
-      }
 
-      spec before = after_entities(city, stop_id, earlier, envelope, entities[..at])
-      spec after = after_entities(city, stop_id, earlier, envelope, entities[..at + 1])
-      if entity.is_deleted {
-        spec old_deleted = deleted
-        deleted.add(entity.id)
-        prove identical(without(after, old_deleted), without(before, deleted)) by {
-          deletions_add_up(before, entity.id, old_deleted, deleted)
-        }
-      } else if entity.trip_update is some(update) and may_concern(city, stop_id, update) {
-        report = matching.to_report(city, envelope, entity.id, update) catch e {
-          problems.push("{source.name}: entity {entity.id} is ignored: {e.reason}")
-          continue
-        }
+      proof step_back(city, stop_id, sources, message_index, at, deleted)
+      if entity.is_deleted { deleted.add(entity.id) }
 
-        if report.misfit is some(reason) {
-          problems.push(
-            "{source.name}: entity {entity.id} counts only for the skips that fit: {reason}"
-          )
-        }
-
-        prove identical(after, before + [report])
-        prove identical(
-          without(after, deleted),
-          without(before, deleted) + without([report], deleted),
-        )
-        if not deleted.has(entity.id) { reports.push(report) }
-      }
+      outcome = match_entity(city, stop_id, envelope, entity)
+      if warning_about(source, entity, outcome) is some(problem) { problems.push(problem) }
+      if take outcome is :matched(report) and not deleted.has(entity.id) { reports.push(report) }
     }
   }
 
   warnings.append(problems.reversed())
   reports.reverse()
   reports
+}
+
+// What comes of one entity, before any deletion.
+type Outcome = passed_over | ignored(reason: Text) | matched(Report)
+
+fn match_entity(city: Timetable, stop_id: Str, envelope: Envelope, entity: Entity) -> Outcome {
+  claim match result {
+    :matched(report) => identical(report_of(city, stop_id, envelope, entity), some(report))
+    :passed_over | :ignored(_) => report_of(city, stop_id, envelope, entity) is none
+  }
+
+  update = entity.trip_update else return :passed_over
+  if entity.is_deleted or not may_concern(city, stop_id, update) { return :passed_over }
+  report = matching.to_report(city, envelope, entity.id, update) catch e {
+    return :ignored(e.reason)
+  }
+
+  :matched(report)
+}
+
+fn warning_about(source: Received, entity: Entity, outcome: Outcome) -> Text? {
+  problem = match outcome {
+    :passed_over => return none
+    :ignored(reason) => "is ignored: {reason}"
+    :matched(report) => "counts only for the skips that fit: {try report.misfit}"
+  }
+
+  "{source.name}: entity {entity.id} {problem}"
 }
 
 // A trip that the timetable doesn't have might call anywhere, so it's worth a warning.
