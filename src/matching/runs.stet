@@ -104,6 +104,7 @@ fn nearest_run(
 
     elapsed = as_of - origin
     distance = max(max(first.departure - elapsed, elapsed - last.arrival), 0s)
+    prove distance == time_away(city, trip, Run { trip_id, day, shift }, as_of)
     if city.runs_on(trip, day) and distance <= undated_reach { candidates.push((distance, day)) }
   }
 
