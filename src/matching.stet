@@ -16,7 +16,7 @@ pub data Unmatched { reason: Text }
 
 // Fails if nothing of the update counts.
 pub fn to_report(city: Timetable, envelope: Envelope, entity_id: Str, given: TripUpdate) -> Report {
-  spec meant = normalize(city, given)
+  spec meant = as_meant(city, given)
 
   claim if succeeds { given.trip_id == result.run.trip_id }
   claim if succeeds and given.start_date is some(text) {
@@ -83,7 +83,8 @@ pub fn to_report(city: Timetable, envelope: Envelope, entity_id: Str, given: Tri
   }
 
   Envelope { message_index, sent } = envelope
-  update = normalize(city, given)
+  rescheduled = reschedule(city, given)
+  update = rescheduled else given
   is_canceled = match update.relationship {
     :scheduled => false
     :canceled | :deleted => true

@@ -1,13 +1,13 @@
 // The terms in which matching's claims are stated. None of this runs, and it calls none of the code
-// that it describes, apart from `normalize`, which has its own claim. Keep it that way, or one slip
-// would change both.
+// that it describes, apart from `reschedule`, which has its own claims. Keep it that way, or one
+// slip would change both.
 part of matching
 
 // What a report says.
 
 // The report is on a run that the update could mean, and says what the update does of each stop.
 pub spec fn is_source_of(report: Report, city: Timetable, given: TripUpdate, sent: Moment) -> Bool {
-  meant = normalize(city, given)
+  meant = as_meant(city, given)
   could_mean(city, meant, report.as_of, report.run) and is_report_of(report, city, meant, sent)
 }
 
@@ -49,6 +49,10 @@ spec fn stops_in_force(update: TripUpdate) -> [StopUpdate] {
 }
 
 // Which updates count as scheduled.
+
+spec fn as_meant(city: Timetable, given: TripUpdate) -> TripUpdate {
+  reschedule(city, given) else given
+}
 
 spec fn has_own_start(city: Timetable, update: TripUpdate) -> Bool {
   update.trip_id is some(id) and city.trips.get(id) is some(trip) and any shift: Duration {

@@ -1,11 +1,13 @@
 // Rewrites `unscheduled` where it's supported, so that the rest of matching can refuse it.
 part of matching
 
-// On a bus that picks its own start, an unscheduled trip or stop counts as scheduled.
-fn normalize(city: Timetable, update: TripUpdate) -> TripUpdate {
-  claim if has_own_start(city, update) { is_rescheduled(result, update) } else { result == update }
+// On a bus that picks its own start, an unscheduled trip or stop counts as scheduled. Returns none
+// for an update on any other run, which then isn't copied.
+fn reschedule(city: Timetable, update: TripUpdate) -> TripUpdate? {
+  claim (result is not none) == has_own_start(city, update)
+  claim if result is some(rewritten) { is_rescheduled(rewritten, update) }
 
-  if not names_own_start(city, update) { return update }
+  if not names_own_start(city, update) { return none }
   TripUpdate {
     ..update,
     relationship: if update.relationship is :unscheduled {
