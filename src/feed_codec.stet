@@ -1,5 +1,6 @@
 // Decodes and encodes feed messages. The field numbers are those of gtfs-realtime.proto.
-import ./feed { Entity, Event, EventTime, Instant, Message, StopUpdate, TripUpdate, UpdateTime }
+import ./feed { Entity, Event, Message, StopUpdate, TripUpdate }
+import ./feed_time { EventTime, Instant, UpdateTime }
 import ./wire { Fields, Malformed, Writer }
 
 pub fn decode(bytes: [u8]) -> Message {
@@ -63,7 +64,7 @@ fn decode_event(fields: Fields) -> Event {
 
 fn read_instant(fields: Fields, number: wire.FieldNumber) -> Instant? {
   value = try fields.int(number)
-  Instant { seconds: feed.UnixSeconds.of(value) else fail out_of_range("time", value) }
+  Instant { seconds: feed_time.UnixSeconds.of(value) else fail out_of_range("time", value) }
 }
 
 fn read_delay(fields: Fields, number: wire.FieldNumber) -> i32? {

@@ -4,6 +4,7 @@ import tasks
 import server/scenarios {
   CommandResult, check_all_or_nothing, read_file, read_file_bytes, run_command, write_file,
 }
+import ./feed_time
 import ./fixtures
 import ./model
 
@@ -277,7 +278,7 @@ test "a trip that repeats has a row for each run, and a delay stays with its own
       trip_update: feed.TripUpdate { trip_id: "303-A", start_time, delay: 120 },
     }
   )
-  timestamp = feed.Instant.read("2027-01-09T23:40:00-03:00") else panic("that's a time")
+  timestamp = feed_time.Instant.read("2027-01-09T23:40:00-03:00") else panic("that's a time")
 
   with_tool(() => {
     write_file("city/frequencies.txt", frequencies)
@@ -535,7 +536,7 @@ fn mistimed_feed(case: Mistimed, time: Int) -> List<u8> {
   entity.text(1, "e")
   entity.message(3, update.bytes)
   message.message(2, entity.bytes)
-  timestamp = feed.Instant.read("2027-01-08T23:54:00-03:00") else panic("that's a time")
+  timestamp = feed_time.Instant.read("2027-01-08T23:54:00-03:00") else panic("that's a time")
   feed_codec.encode(feed.Message { kind: :full, timestamp }) + message.bytes
 }
 
@@ -979,7 +980,7 @@ test "without --at, a prediction ages by the clock" with scenarios {
     write_file("city/calendar_dates.txt", "service_id,date,exception_type\nUTIL,{day},1\n")
 
     // The feed's clock is a little ahead.
-    timestamp = feed.Instant { seconds: now.seconds() + 30 }
+    timestamp = feed_time.Instant { seconds: now.seconds() + 30 }
     update = feed.TripUpdate { trip_id: "101-B", start_date: day, delay: 120 }
     entities = [feed.Entity { id: "e", trip_update: update }]
     write_file("f.pb", feed_codec.encode(feed.Message { kind: :full, timestamp, entities }))
@@ -1010,7 +1011,7 @@ fn model_board(
   stop: Str,
   messages: [feed.Message],
 ) -> CommandResult {
-  now = feed.Instant { seconds: world.night.midnight }
+  now = feed_time.Instant { seconds: world.night.midnight }
   var command = "board model '{stop}' --at {now} --window {window}m"
   command.add(" --stale-after {world.stale_after}m")
   for index, message in messages {

@@ -1,4 +1,5 @@
 import json
+import ./feed_time
 import ./fixtures { friday, moment, sample_timetable, saturday }
 
 fn report_at(city: Timetable, update: TripUpdate, sent: Moment) -> Report {
@@ -50,7 +51,7 @@ test "a clock time tells apart two runs that are both under way" {
   var city = sample_timetable()
   city.trips["202-A"].visits[4].arrival += 24h
   city.trips["202-A"].visits[4].departure += 24h
-  departure = Event { time: feed.EventTime.read("2027-01-08T23:59:00-03:00") }
+  departure = Event { time: feed_time.EventTime.read("2027-01-08T23:59:00-03:00") }
   update = TripUpdate { trip_id: "202-A", stops: [StopUpdate { stop_sequence: 20, departure }] }
   expect report_at(city, update, moment("2027-01-08T23:55:00-03:00")).run.day == friday
 }
@@ -63,7 +64,7 @@ test "a clock time with no date goes to the run that's due nearest to it, or to 
   leaves: HalfDay,
 ) {
   noon = moment("2027-01-08T12:00:00-03:00")
-  departure = Event { time: feed.EventTime { seconds: noon.seconds() + leaves * 60 } }
+  departure = Event { time: feed_time.EventTime { seconds: noon.seconds() + leaves * 60 } }
   update = TripUpdate { trip_id: "202-A", stops: [StopUpdate { stop_sequence: 20, departure }] }
   could_be_thursday = sent <= 30 and leaves <= -3
   could_be_friday = sent >= -15 and leaves >= -3
@@ -111,7 +112,7 @@ test "a clock time is measured against its own run of a trip that repeats" {
   city.trips["303-A"].headways = [
     timetable.Headway { start: 20m, end: 2h, interval: 20m, is_exact: true },
   ]
-  event = Event { time: feed.EventTime.read("2027-01-09T01:18:00-03:00") }
+  event = Event { time: feed_time.EventTime.read("2027-01-09T01:18:00-03:00") }
   stop = each(
     StopUpdate { stop_id: "PRA", arrival: event },
     StopUpdate { stop_id: "PRA", departure: event },
@@ -173,7 +174,7 @@ test "exactly 12 hours fits, and a second more doesn't" {
       ("\{\"trip_id\": \"101-B\", \"delay\": {seconds}}", "TER"),
       (at_square("\"arrival\": \{\"delay\": {seconds}}"), "PRA"),
       (
-        at_square("\"departure\": \{\"time\": \"{feed.Instant { seconds: due + seconds }}\"}"),
+        at_square("\"departure\": \{\"time\": \"{feed_time.Instant { seconds: due + seconds }}\"}"),
         "PRA",
       ),
     )
@@ -216,7 +217,7 @@ test "an absurd time that decides nothing isn't looked at" {
 test "a time after 9999 doesn't fit, even a run that's due just then" {
   var city = sample_timetable()
   city.services["UTIL"].exceptions[Date { year: 9999, month: 12, day: 31 }] = true
-  departure = Event { time: feed.EventTime { seconds: 253_402_311_000 } }
+  departure = Event { time: feed_time.EventTime { seconds: 253_402_311_000 } }
   stops = [StopUpdate { stop_id: "TER", departure }]
   update = TripUpdate { trip_id: "101-B", start_date: "99991231", stops }
   expect report_at(city, update, moment("9999-12-31T23:00:00Z")) fails Unmatched {
@@ -271,7 +272,7 @@ test "a start time names a bus within a headway of a slot, but not among exact t
 }
 
 test "a bus with no date gets the nearest day, and its clock times count from its own start" {
-  departure = Event { time: feed.EventTime.read("2027-01-09T00:25:00-03:00") }
+  departure = Event { time: feed_time.EventTime.read("2027-01-09T00:25:00-03:00") }
   update = TripUpdate { start_time: "24:03:00", stops: [StopUpdate { stop_id: "PRA", departure }] }
   report = on_frequent_line(update, "2027-01-09T00:10")
   expect report.run.day == friday and report.marks[2] == :delayed(2m)
@@ -298,7 +299,7 @@ test "unscheduled counts as scheduled on a bus of an inexact headway, and not at
 
 // At 19:10 on Thursday, that morning's bus is nearer than Friday's.
 test "an unscheduled stop's clock time rules out a day, as any other does" {
-  departure = Event { time: feed.EventTime.read("2027-01-08T07:15:00-03:00") }
+  departure = Event { time: feed_time.EventTime.read("2027-01-08T07:15:00-03:00") }
   stop = StopUpdate { stop_id: "MER", relationship: :unscheduled, departure }
   update = TripUpdate { start_time: "07:06:00", stops: [stop] }
   expect on_frequent_line(update, "2027-01-07T19:10").run.day == friday

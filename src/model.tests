@@ -1,9 +1,8 @@
 // Generated feeds, and a plain model of the board that they should give. The program looks backward
 // from one visit for its delay. The model instead writes each update forward into a table of
 // visits, and it calls none of the program's logic.
-import ./feed {
-  Entity, Event, EventTime, Instant, Message, StopRelationship, StopUpdate, TripUpdate, UpdateTime,
-}
+import ./feed { Entity, Event, Message, StopRelationship, StopUpdate, TripUpdate }
+import ./feed_time { EventTime, Instant, UpdateTime }
 
 // The board is for 24:00 on tonight's service day, and the model counts minutes from that moment.
 // On two of the nights São Paulo's clocks change just then, so tomorrow's service day starts an

@@ -1,4 +1,5 @@
-import ./feed { Entity, Instant }
+import ./feed { Entity }
+import ./feed_time { Instant }
 import ./fixtures { sample_timetable }
 
 const midnight = 1_799_463_600  // At the end of Friday, in São Paulo.
