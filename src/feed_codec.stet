@@ -18,8 +18,7 @@ pub fn decode(bytes: [u8]) -> Message {
   Message {
     kind: feed.Kind.all.first_where(kind => kind.code == code)
       else fail Malformed { reason: "it's neither full nor partial" },
-    timestamp: read_instant(header, 3)
-      else fail Malformed { reason: "its header has no timestamp" },
+    timestamp: read_header_time(header),
     edition: header.text(4),
     entities: fields.repeated(2).map(part => decode_entity(wire.parse(part))),
   }
@@ -62,8 +61,9 @@ fn decode_event(fields: Fields) -> Event {
   Event { delay: read_delay(fields, 1), time: fields.int(2).map(seconds => EventTime { seconds }) }
 }
 
-fn read_instant(fields: Fields, number: wire.FieldNumber) -> Instant? {
-  value = try fields.int(number)
+// Unlike the times in its updates, a message's own has to be in range.
+fn read_header_time(header: Fields) -> Instant {
+  value = header.int(3) else fail Malformed { reason: "its header has no timestamp" }
   Instant { seconds: feed_time.UnixSeconds.of(value) else fail out_of_range("time", value) }
 }
 

@@ -27,13 +27,30 @@ pub Instant is FromText {
   }
 }
 
-// The times in an update hold whatever was sent, so that a bad one doesn't cost the whole message.
-// An arrival's or a departure's has a sign, and the update's own timestamp has none.
-pub data EventTime { seconds: Int }
-pub data UpdateTime { seconds: u64 }
+// A time in an update holds whatever was sent, so that a bad one doesn't cost the whole message.
+pub data RawTime<T> { seconds: T }
 
-pub fn EventTime.instant(self) -> Instant? { instant_at(@seconds) }
-pub fn UpdateTime.instant(self) -> Instant? { instant_at(@seconds) }
+// An arrival's or a departure's time has a sign, and the update's own timestamp has none.
+pub type EventTime = RawTime<Int>
+pub type UpdateTime = RawTime<u64>
+
+// The integers that a time is sent as.
+pub trait Seconds: Plain {
+  widen(self) -> i128 uses nothing
+  narrow(seconds: i128) -> Self? uses nothing
+}
+
+Int is Seconds {
+  fn widen(self) -> i128 { self }
+  fn narrow(seconds: i128) -> Int? { Int.of(seconds) }
+}
+
+u64 is Seconds {
+  fn widen(self) -> i128 { self }
+  fn narrow(seconds: i128) -> u64? { u64.of(seconds) }
+}
+
+pub fn RawTime.instant<T: Seconds>(self) -> Instant? { instant_at(@seconds.widen()) }
 
 // Returns none for a time before 1970 or after 9999.
 fn instant_at(seconds: i128) -> Instant? {
@@ -45,32 +62,20 @@ fn instant_at(seconds: i128) -> Instant? {
   Instant { seconds: try UnixSeconds.of(seconds) }
 }
 
-pub EventTime is Shown {
-  fn text(self) -> Text { time_text(@seconds) }
-}
-
-pub UpdateTime is Shown {
-  fn text(self) -> Text { time_text(@seconds) }
-}
-
-pub EventTime is FromText {
-  misfit = time_misfit
-
-  fn read(text: Str) -> EventTime? { EventTime { seconds: try Int.of(try read_time(text)) } }
-}
-
-pub UpdateTime is FromText {
-  misfit = time_misfit
-
-  fn read(text: Str) -> UpdateTime? { UpdateTime { seconds: try u64.of(try read_time(text)) } }
-}
-
 // Only a time that isn't an Instant is written as its seconds.
-fn time_text(seconds: i128) -> Text {
-  if instant_at(seconds) is some(instant) { "{instant}" } else { "{seconds}" }
+pub RawTime<T: Seconds> is Shown {
+  fn text(self) -> Text {
+    if @instant() is some(instant) { "{instant}" } else { "{@seconds.widen()}" }
+  }
 }
 
-fn read_time(text: Str) -> i128? {
+pub RawTime<T: Seconds> is FromText {
+  misfit = time_misfit
+
+  fn read(text: Str) -> RawTime<T>? { RawTime { seconds: try T.narrow(try read_seconds(text)) } }
+}
+
+fn read_seconds(text: Str) -> i128? {
   if Instant.read(text) is some(instant) { return instant.seconds }
   seconds = i128.parse(text) catch _ { return none }
   if instant_at(seconds) is none { seconds } else { none }
