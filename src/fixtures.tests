@@ -14,28 +14,31 @@ pub fn sao_paulo() -> Zone {
   tzdata.load("America/Sao_Paulo") else panic("the zone exists")
 }
 
-const timetable_files = embed "../samples/timetable/"
+// In the frequent sample, on weekdays, trip 404-A sets out about every 10 minutes from 07:00 to
+// 07:50, at exactly 08:00 and 08:30, and about every 7.5 minutes from 23:45 to 24:22:30. It takes
+// 20 minutes to the square.
+pub table Sample | folder: Str {
+  city           | ""
+  frequent       | "frequent/"
+  quiet          | "quiet/"
+}
 
-pub fn sample_files() -> gtfs.Files {
-  var files = gtfs.Files()
-  for (name, bytes) in timetable_files { files[name] = bytes.utf8_lossy() }
+const samples: [(Str, Str)] = embed "../samples/"
+
+// The text of each file in one of the samples' folders, by name.
+fn files_in(folder: Str) -> Map<Text, Text> {
+  var files = Map<Text, Text>()
+  for (path, text) in samples {
+    if path.strip_prefix(folder) is some(name) { files[name] = text }
+  }
+
   files
 }
 
-const frequent_line_files = embed "../samples/frequent/timetable/"
+pub fn sample_feeds(sample: Sample) -> Map<Text, Text> { files_in("{sample.folder}feeds/") }
 
-// On weekdays, trip 404-A sets out about every 10 minutes from 07:00 to 07:50, at exactly 08:00 and
-// 08:30, and about every 7.5 minutes from 23:45 to 24:22:30. It takes 20 minutes to the square.
-pub fn frequent_files() -> gtfs.Files {
-  var files = gtfs.Files()
-  for (name, bytes) in frequent_line_files { files[name] = bytes.utf8_lossy() }
-  files
-}
+pub fn sample_files(sample: Sample = :city) -> gtfs.Files { files_in("{sample.folder}timetable/") }
 
-pub fn frequent_timetable() -> Timetable {
-  gtfs.parse(frequent_files()) catch e { panic("{e.reason}") }
-}
-
-pub fn sample_timetable() -> Timetable {
-  gtfs.parse(sample_files()) catch e { panic("{e.reason}") }
+pub fn sample_timetable(sample: Sample = :city) -> Timetable {
+  gtfs.parse(sample_files(sample)) catch e { panic("{e.reason}") }
 }

@@ -11,8 +11,18 @@ import ./model
 const sample = `{"kind": "full", "timestamp": "2027-01-08T23:50:00-03:00", "edition": "v1"}`
 
 fn with_tool(scene: fn()) {
-  scenarios.run(main, autostart: false, files: [("sample.json", sample)], () => {
-    for name, text in fixtures.sample_files() { write_file("city/{name}", text) }
+  scenarios.run(main, autostart: false, files: [("sample.json", sample)], scene)
+}
+
+// The timetable is in a folder with the sample's name, and each feed is encoded as NAME.pb.
+fn with_sample(town: fixtures.Sample, scene: fn()) {
+  with_tool(() => {
+    for name, text in fixtures.sample_files(town) { write_file("{town.name}/{name}", text) }
+    for name, source in fixtures.sample_feeds(town) {
+      expect run_command("encode - -o {name.replace(".json", ".pb")}", input: source)
+        == CommandResult {}
+    }
+
     scene()
   })
 }
@@ -69,7 +79,7 @@ test "whatever fails, an encoded file is whole or absent" with scenarios {
 }
 
 test "with no feed, the board has Friday's and Saturday's service, as scheduled" with scenarios {
-  with_tool(() => {
+  with_sample(:city, () => {
     expect run_command("board city PRA --at 2027-01-08T23:55") == CommandResult {
       stdout: """
         Praça da Matriz (PRA), Fri 2027-01-08 23:55
@@ -88,7 +98,7 @@ test "with no feed, the board has Friday's and Saturday's service, as scheduled"
 }
 
 test "the board says when a bus can't be boarded, is a day away, or there's none" with scenarios {
-  with_tool(() => {
+  with_sample(:city, () => {
     expect run_command("board city UNI --at 2027-01-09T00:40").stdout
       .ends_with("00:50  101    Universidade  scheduled  ends here; Fri service\n")
     expect run_command("board city HOS --at 2027-01-09T03:30Z").stdout
@@ -108,21 +118,21 @@ test "an empty board says if the timetable has ended, or has yet to start" with 
     ("2026-12-28T23:30", "Mon 2026-12-28", "The timetable starts on 2027-01-01."),
   )
 
-  with_tool(() => {
+  with_sample(:city, () => {
     expect run_command("board city PRA --at {time}")
       == CommandResult { stdout: "Praça da Matriz (PRA), {day} 23:30\nNo live data\n\n{line}\n" }
   })
 }
 
 test "the last night's buses are shown after the timetable's last date" with scenarios {
-  with_tool(() => {
+  with_sample(:city, () => {
     expect rows_of(run_command("board city PRA --at 2028-01-01T00:20"))
       == ["00:28 101 Universidade scheduled Fri service"]
   })
 }
 
 test "a calendar row that ends before it starts is refused" with scenarios {
-  with_tool(() => {
+  with_sample(:city, () => {
     weeks = fixtures.sample_files()["calendar.txt"]
     write_file("city/calendar.txt", weeks.replace("1,20270101,20271231", "1,20270102,20270101"))
     expect run_command("board city PRA")
@@ -131,7 +141,7 @@ test "a calendar row that ends before it starts is refused" with scenarios {
 }
 
 test "a wrong stop, time or timetable is refused" with scenarios {
-  with_tool(() => {
+  with_sample(:city, () => {
     expect run_command("board city XYZ") == refused(2, "no trip in the timetable calls at stop XYZ")
     expect run_command("board town PRA") == refused(2, "town isn't a folder of GTFS files")
     expect run_command("board city PRA --at soon")
@@ -149,7 +159,7 @@ test "a wrong stop, time or timetable is refused" with scenarios {
 
 // Without its calendar_dates.txt, the board would promise buses on a holiday.
 test "an optional file that can't be read isn't taken for a missing one" with scenarios {
-  with_tool(() => {
+  with_sample(:city, () => {
     write_file("city/calendar_dates.txt", concat(["service_id\n", [0xff]]))
     expect run_command("board city PRA")
       == refused(1, "city/calendar_dates.txt: it isn't UTF-8 text")
@@ -160,23 +170,13 @@ test "an optional file that can't be read isn't taken for a missing one" with sc
   })
 }
 
-const sample_feeds = embed "../samples/feeds/"
-
-fn encode_all(samples: [(Str, [u8])]) {
-  for (name, source) in samples {
-    expect run_command("encode - -o {name.replace(".json", ".pb")}", input: source)
-      == CommandResult {}
-  }
-}
-
-// Encodes the sample feeds, and prints the square's board from all three, given out of order.
+// The square's board from the city's three feeds, given out of order.
 fn sample_board(options: Str) -> CommandResult {
-  encode_all(sample_feeds)
   run_command("board city PRA 3-snapshot.pb 2-changes.pb 1-snapshot.pb {options}")
 }
 
 test "a snapshot and a later change make one board" with scenarios {
-  with_tool(() => {
+  with_sample(:city, () => {
     expect sample_board("--at 2027-01-08T23:55") == CommandResult {
       stdout: """
         Praça da Matriz (PRA), Fri 2027-01-08 23:55
@@ -197,7 +197,7 @@ test "a snapshot and a later change make one board" with scenarios {
 }
 
 test "when the feed goes quiet, predictions go back to scheduled times" with scenarios {
-  with_tool(() => {
+  with_sample(:city, () => {
     expect sample_board("--at 2027-01-09T00:00").stdout.lines()[4..] == [
       "00:08  101      Universidade      SKIPPED    as of 23:54; Fri service",
       "00:17  202      Terminal Central  scheduled  no update since 23:54; Fri service",
@@ -210,7 +210,7 @@ test "when the feed goes quiet, predictions go back to scheduled times" with sce
 }
 
 test "unless told otherwise, a prediction is trusted for exactly five minutes" with scenarios {
-  with_tool(() => {
+  with_sample(:city, () => {
     expect sample_board("--at 2027-01-08T23:59:00").stdout
       .contains("00:21  202      Terminal Central  predicted")
     expect sample_board("--at 2027-01-08T23:59:01").stdout
@@ -219,7 +219,7 @@ test "unless told otherwise, a prediction is trusted for exactly five minutes" w
 }
 
 test "a new snapshot clears the delay, the skip and the cancellation that it omits" with scenarios {
-  with_tool(() => {
+  with_sample(:city, () => {
     expect sample_board("--at 2027-01-09T00:05").stdout.lines()[4..] == [
       "00:08  101      Universidade      predicted  on time; Fri service",
       "00:17  202      Terminal Central  scheduled  Fri service",
@@ -230,8 +230,7 @@ test "a new snapshot clears the delay, the skip and the cancellation that it omi
 }
 
 test "messages that are joined together, as by cat, aren't taken for one" with scenarios {
-  with_tool(() => {
-    _ = sample_board("--at 2027-01-09T00:05")
+  with_sample(:city, () => {
     var joined = List<u8>()
     for name in ["2-changes.pb", "3-snapshot.pb"] {
       joined.extend(read_file_bytes(name) else panic("it was just encoded"))
@@ -244,7 +243,7 @@ test "messages that are joined together, as by cat, aren't taken for one" with s
 }
 
 test "a feed for another edition gives no board" with scenarios {
-  with_tool(() => {
+  with_sample(:city, () => {
     write_file("city/feed_info.txt", "feed_version\n2026-12\n")
     expect sample_board("--at 2027-01-09T00:05")
       == refused(1, "3-snapshot.pb is for edition 2027-01, but the timetable is edition 2026-12")
@@ -256,7 +255,7 @@ test "a feed for another edition gives no board" with scenarios {
 }
 
 test "a time that the timetable doesn't give is called approximate" with scenarios {
-  with_tool(() => {
+  with_sample(:city, () => {
     write_file(
       "city/stop_times.txt",
       fixtures.sample_files()["stop_times.txt"].replace("00:35:00", ""),
@@ -280,7 +279,7 @@ test "a trip that repeats has a row for each run, and a delay stays with its own
   )
   timestamp = feed_time.Instant.read("2027-01-09T23:40:00-03:00") else panic("that's a time")
 
-  with_tool(() => {
+  with_sample(:city, () => {
     write_file("city/frequencies.txt", frequencies)
     write_file("f.pb", feed_codec.encode(feed.Message { kind: :full, timestamp, entities }))
     outcome = run_command("board city PRA f.pb --at 2027-01-09T23:40")
@@ -332,7 +331,7 @@ test "a skip counts, though the rest of its update doesn't fit" with scenarios {
     (`{"stop_id": "HOS", "relationship": "unscheduled"}`, "unscheduled stops aren't supported"),
   )
 
-  with_tool(() => {
+  with_sample(:city, () => {
     outcome = square("23:53", [
       send(:full, "23:50", [run_update("b", "101-B", `"delay": 120`)]),
       send(:partial, "23:52", [run_update("b", "101-B", "\"stops\": [{skip_square}, {misfit}]")]),
@@ -357,7 +356,7 @@ test "a stale, skipped or canceled bus stays through its last predicted time" wi
     (cancellation, "CANCELED as of 23:49"),
   )
 
-  with_tool(() => {
+  with_sample(:city, () => {
     feeds = [late_snapshot(), send(:partial, "23:49", [run_update("b", "101-A", news)])]
     for time in ["23:50", "00:08:00"] {
       expect rows_of(square(time, feeds))[0] == "23:48 101 Universidade {status}"
@@ -375,7 +374,7 @@ test "a bus whose prediction is withdrawn leaves at its scheduled time" with sce
     (:full, []),
   )
 
-  with_tool(() => {
+  with_sample(:city, () => {
     canceled = run_update("b", "101-A", cancellation)
     feeds = [late_snapshot(), send(kind, "23:46", withdrawal + [canceled])]
     expect rows_of(square("23:48:00", feeds))[0] == "23:48 101 Universidade CANCELED as of 23:46"
@@ -390,7 +389,7 @@ test "an absurd time gets a warning, and leaves the scheduled rows" with scenari
   )
   stops = "\"stops\": [\{\"stop_sequence\": {sequence}, \"departure\": \{\"time\": \"{time}\"}}]"
 
-  with_tool(() => {
+  with_sample(:city, () => {
     outcome = square("00:09", [send(:full, "00:09", [run_update("e", "202-A", stops, day)])])
     expect rows_of(outcome) == rows_of(square("00:09", []))
     expect outcome.stderr
@@ -421,7 +420,7 @@ fn troubled_night() -> List<Text> {
 }
 
 test "on a night of stale news and bad updates, no bus or skip goes missing" with scenarios {
-  with_tool(() => {
+  with_sample(:city, () => {
     feeds = troubled_night()
     expect square("23:50", feeds[..1]) == CommandResult {
       stdout: """
@@ -466,7 +465,7 @@ test "a bus that's early at its first stop waits there, and leaves on time" with
   arrival = each(`{"time": "2027-01-08T23:30:00-03:00"}`, `{"delay": -1200}`)
   stops = `"stops": [{"stop_id": "TER", "arrival": ` + arrival + "}]"
 
-  with_tool(() => {
+  with_sample(:city, () => {
     news = send(:full, "23:40", [run_update("b", "101-B", stops)])
     expect rows_of(run_command("board city TER {news} --at 2027-01-08T23:40"))
       .has("23:50 101 Universidade predicted on time")
@@ -479,7 +478,7 @@ test "only a later message lifts a cancellation or a skip, even within one secon
   (news, status) = each((cancellation, "CANCELED"), ("\"stops\": [{skip_square}]", "SKIPPED"))
   late = `"stops": [{"stop_id": "PRA", "departure": {"delay": 60}}]`
 
-  with_tool(() => {
+  with_sample(:city, () => {
     entities = [run_update("b1", "101-B", news), run_update("b2", "101-B", late)]
     snapshot = send(:full, "23:54", entities)
     expect rows_of(square("23:55", [snapshot]))[1]
@@ -496,7 +495,7 @@ const in_milliseconds =
   "CgsKAzIuMBjIwobaBhIxCgFiGiwKEQoFMTAxLUIaCDIwMjcwMTA4Eg4aBxCA2fDCrzQiA1RFUhIHIgNQUkEoAQ=="
 
 test "a clock time in milliseconds gets a warning, and the skip beside it counts" with scenarios {
-  with_tool(() => {
+  with_sample(:city, () => {
     write_file("f.pb", codec.from_base64(in_milliseconds) else panic("that's base64"))
     outcome = square("23:55", ["f.pb"])
     expect warnings_of(outcome) == [
@@ -547,7 +546,7 @@ test "any time gives the board that the nearest from 1970 to 9999 would" (
   case: Mistimed,
   drawn: Int,
 ) with scenarios {
-  with_tool(() => {
+  with_sample(:city, () => {
     for time in [drawn, -1, end_of_9999 + 1, Int.min_value(), Int.max_value()] {
       is_unsigned = case.field is :timestamp
       nearest = if is_unsigned and time < 0 { end_of_9999 } else { time.clamp(0, end_of_9999) }
@@ -580,7 +579,7 @@ fn write_padded_city() {
 }
 
 test "an id that ends in a space, in the timetable and the feed, is matched" with scenarios {
-  with_tool(() => {
+  with_sample(:city, () => {
     write_padded_city()
     outcome = square("23:55", [
       send(:full, "23:54", [
@@ -611,7 +610,7 @@ test "where periods overlap, neither an exact run nor a predicted one is approxi
     + late.join(", ")
     + "]}"
 
-  with_tool(() => {
+  with_sample(:city, () => {
     write_file("city/frequencies.txt", overlapping_periods)
     expect run_command("encode - -o f.pb", input: source) == CommandResult {}
     expect rows_of(run_command("board city PRA f.pb --at 2027-01-11T07:18")) == [
@@ -637,7 +636,7 @@ fn stop_list(stops: [Str]) -> Text { `"stops": [` + stops.join(", ") + "]" }
 test "a waiting bus, early buses and a message that contradicts itself make one board"
     with scenarios {
   waiting = `{"stop_id": "TER", "arrival": {"time": "2027-01-08T23:30:00-03:00"}}`
-  with_tool(() => {
+  with_sample(:city, () => {
     news = send(:full, "23:40", [
       run_update("a1", "101-A", stop_list([skip_square])),
       run_update("a2", "101-A", stop_list([`{"stop_id": "PRA", "departure": {"delay": 60}}`])),
@@ -668,7 +667,7 @@ test "a waiting bus, early buses and a message that contradicts itself make one 
 
 test "of times that are out of range, only those that would count get a warning" with scenarios {
   late = stop_list([`{"stop_id": "MER", "departure": {"delay": 600}}`])
-  with_tool(() => {
+  with_sample(:city, () => {
     outcome = square("23:55", [
       send(:full, "23:54", [
         run_update("a", "101-A", `"timestamp": "1799463120000", ` + late),
@@ -711,7 +710,7 @@ test "a padded timetable, feed and stop make one board, where periods overlap" w
   header = `{"kind": "full", "timestamp": "2027-01-08T07:18:00-03:00", "edition": "2027-01 ", `
   source = header + `"entities": [` + entities.join(", ") + "]}"
 
-  with_tool(() => {
+  with_sample(:city, () => {
     write_padded_city()
     write_file("city/frequencies.txt", overlapping_periods)
     expect run_command("encode - -o f.pb", input: source) == CommandResult {}
@@ -734,22 +733,12 @@ test "a padded timetable, feed and stop make one board, where periods overlap" w
   })
 }
 
-const frequent_feeds = embed "../samples/frequent/feeds/"
-
-fn with_frequent_line(scene: fn()) {
-  with_tool(() => {
-    for name, text in fixtures.frequent_files() { write_file("frequent/{name}", text) }
-    encode_all(frequent_feeds)
-    scene()
-  })
-}
-
 fn frequent_square(time: Str, feeds: [Text]) -> CommandResult {
   run_command("board frequent PRA {feeds.join(" ")} --at {time} --window 70m")
 }
 
 test "a slot says how often its buses come" with scenarios {
-  with_frequent_line(() => {
+  with_sample(:frequent, () => {
     expect frequent_square("2027-01-08T07:18", []) == CommandResult {
       stdout: """
         Praça da Matriz (PRA), Fri 2027-01-08 07:18
@@ -779,7 +768,7 @@ fn bus_update(id: Str, start: Str, rest: Str) -> Text {
 }
 
 test "a bus off its slot gets a live time, and takes that slot's place" with scenarios {
-  with_frequent_line(() => {
+  with_sample(:frequent, () => {
     feeds = [send(:full, "23:58", [bus_update("a", "23:54:00", `"delay": 120`)])]
     expect rows_of(frequent_square(tonight("23:58"), feeds))[..3] == [
       "00:05 404 Universidade scheduled approximate; every 8 min; Fri service",
@@ -790,8 +779,8 @@ test "a bus off its slot gets a live time, and takes that slot's place" with sce
 }
 
 test "a predicted bus is only approximate where the timetable has no time" with scenarios {
-  with_frequent_line(() => {
-    times = fixtures.frequent_files()["stop_times.txt"]
+  with_sample(:frequent, () => {
+    times = fixtures.sample_files(:frequent)["stop_times.txt"]
     write_file("frequent/stop_times.txt", times.replace("06:20:00", ""))
     feeds = [send(:full, "23:58", [bus_update("a", "23:45:00", `"delay": 120`)])]
     expect rows_of(frequent_square(tonight("23:58"), feeds))[..2] == [
@@ -807,7 +796,7 @@ fn warnings_of(outcome: CommandResult) -> List<Str> {
 
 // The bus of 06:57 has passed the square, and the one of 07:26 has no time until after it.
 test "five buses take the place of five slots, and other trips are unchanged" with scenarios {
-  with_frequent_line(() => {
+  with_sample(:frequent, () => {
     outcome = frequent_square("2027-01-08T07:18", ["1-snapshot.pb"])
     expect outcome.exit_code == 0 and outcome.stdout == """
       Praça da Matriz (PRA), Fri 2027-01-08 07:18
@@ -830,7 +819,7 @@ test "five buses take the place of five slots, and other trips are unchanged" wi
 }
 
 test "a canceled, skipping or stale bus keeps its slot, and a deleted one frees it" with scenarios {
-  with_frequent_line(() => {
+  with_sample(:frequent, () => {
     feeds: List<Text> = ["1-snapshot.pb", "2-changes.pb"]
     outcome = frequent_square("2027-01-08T07:22", feeds)
     expect outcome.exit_code == 0
@@ -862,7 +851,7 @@ test "a canceled, skipping or stale bus keeps its slot, and a deleted one frees 
 }
 
 test "after midnight, a bus may set out up to one headway after the last slot" with scenarios {
-  with_frequent_line(() => {
+  with_sample(:frequent, () => {
     outcome = frequent_square("2027-01-09T00:10", ["1-snapshot.pb", "2-changes.pb", "3-night.pb"])
     expect outcome.exit_code == 0
       and rows_of(outcome) == [
@@ -877,20 +866,9 @@ test "after midnight, a bus may set out up to one headway after the last slot" w
   })
 }
 
-const quiet_files = embed "../samples/quiet/timetable/"
-const quiet_feeds = embed "../samples/quiet/feeds/"
-
-fn with_quiet_town(scene: fn()) {
-  with_tool(() => {
-    for (name, bytes) in quiet_files { write_file("quiet/{name}", bytes) }
-    encode_all(quiet_feeds)
-    scene()
-  })
-}
-
 // Route 202 ends at the square at 07:10, and only lets riders off at 07:20.
 test "an empty board names the next bus that a rider can get on" with scenarios {
-  with_quiet_town(() => {
+  with_sample(:quiet, () => {
     expect run_command("board quiet PRA --at 2027-01-08T06:00") == CommandResult {
       stdout: """
         Praça da Matriz (PRA), Fri 2027-01-08 06:00
@@ -924,7 +902,7 @@ test "the next bus may be live, stale, after midnight or approximate" with scena
     ),
   )
 
-  with_quiet_town(() => {
+  with_sample(:quiet, () => {
     outcome = run_command("board quiet PRA {options}")
     expect outcome.exit_code == 0 and outcome.stderr == ""
     expect outcome.stdout.lines()[3..] == ["No departures through {until}.", "Next bus: {bus}"]
@@ -933,7 +911,7 @@ test "the next bus may be live, stale, after midnight or approximate" with scena
 
 // The fair has one bus a week, at 09:00 on Saturday, and none on January 9.
 test "the next bus is named if it's 168 hours away, and no further" with scenarios {
-  with_quiet_town(() => {
+  with_sample(:quiet, () => {
     expect run_command("board quiet FEI --at 2027-01-09T09:00").stdout.lines()[3..] == [
       "No departures through 10:00.",
       "Next bus: Sat 2027-01-16 09:00, 505 to Terminal Central (scheduled)",
@@ -944,7 +922,7 @@ test "the next bus is named if it's 168 hours away, and no further" with scenari
 }
 
 test "a canceled or skipping bus isn't named as the next" with scenarios {
-  with_tool(() => {
+  with_sample(:city, () => {
     news = send(:full, "22:00", [
       run_update("a", "101-A", cancellation),
       run_update("b", "101-B", `"stops": [{"stop_id": "MER", "relationship": "skipped"}]`),
@@ -955,7 +933,7 @@ test "a canceled or skipping bus isn't named as the next" with scenarios {
 }
 
 test "a predicted next bus is approximate where the timetable has no time" with scenarios {
-  with_quiet_town(() => {
+  with_sample(:quiet, () => {
     times = read_file("quiet/stop_times.txt") else panic("it was just written")
     write_file("quiet/stop_times.txt", times.replace("07:35:00", ""))
     outcome = run_command("board quiet PRA 1-snapshot.pb --at 2027-01-08T07:30 --window 1m")
@@ -965,7 +943,7 @@ test "a predicted next bus is approximate where the timetable has no time" with 
 }
 
 test "a board with rows names no next bus, even if nobody can get on them" with scenarios {
-  with_quiet_town(() => {
+  with_sample(:quiet, () => {
     expect rows_of(run_command("board quiet PRA --at 2027-01-08T06:30")) == [
       "07:10 202 Praça da Matriz scheduled ends here",
       "07:20 202 Terminal Central scheduled drop-off only",
@@ -974,7 +952,7 @@ test "a board with rows names no next bus, even if nobody can get on them" with 
 }
 
 test "without --at, a prediction ages by the clock" with scenarios {
-  with_tool(() => {
+  with_sample(:city, () => {
     now = Clock.now()
     day = zone.format("%Y%m%d", now + 24h)
     write_file("city/calendar_dates.txt", "service_id,date,exception_type\nUTIL,{day},1\n")

@@ -257,7 +257,7 @@ test "an update that doesn't fit the timetable says why" {
 // An update on trip 404-A, whose listed times begin at 06:00.
 fn on_frequent_line(take update: TripUpdate, sent: Str = "2027-01-08T07:00") -> Report {
   update.trip_id = "404-A"
-  report_at(fixtures.frequent_timetable(), update, moment("{sent}:00-03:00"))
+  report_at(sample_timetable(:frequent), update, moment("{sent}:00-03:00"))
 }
 
 test "a start time names a bus within a headway of a slot, but not among exact times" {

@@ -1,4 +1,4 @@
-import ./fixtures { frequent_timetable, friday }
+import ./fixtures { friday, sample_timetable }
 import ./timetable { Headway }
 
 // Trip 404-A's listed times begin at 06:00, and these count the minutes from 07:00.
@@ -9,7 +9,7 @@ fn run_at(minute: Int) -> Run {
 fn minute_of(run: Run) -> Int { (run.shift - 1h) / 1m }
 
 // Each bus that takes a slot, with that slot.
-fn paired(buses: [Int], city: Timetable = frequent_timetable()) -> List<(Int, Int)> {
+fn paired(buses: [Int], city: Timetable = sample_timetable(:frequent)) -> List<(Int, Int)> {
   taken_slots(city, buses.map(run_at))
     .map((slot, bus) => (minute_of(bus), minute_of(slot)))
     .sorted()
@@ -32,7 +32,7 @@ test "a run with exact times takes no slot, even one that's within a headway" {
 }
 
 test "a bus takes no slot of another trip or day, and doesn't compete for one" {
-  var city = frequent_timetable()
+  var city = sample_timetable(:frequent)
   city.trips["404-B"] = city.trips["404-A"]
   monday = friday.plus_days(3) else panic("that's a date")
   other = each(Run { ..run_at(31), trip_id: "404-B" }, Run { ..run_at(31), day: monday })
@@ -79,7 +79,7 @@ test "the pairing agrees with a plain search, on any periods" (
   periods: List<Period>,
   starts: List<Minute>,
 ) {
-  var city = frequent_timetable()
+  var city = sample_timetable(:frequent)
   city.trips["404-A"].headways = periods.map(period => Headway {
     start: 7h + period.start * 1m,
     end: 7h + (period.start + period.length) * 1m,
