@@ -81,7 +81,7 @@ fn cells(city: Timetable, query: Query, departure: Departure) -> List<Text> {
   ]
 }
 
-table label(status: Status) -> Str {
+pub table label(status: Status) -> Str {
   :scheduled or :stale(_) => "scheduled"
   :predicted(_)           => "predicted"
   :skipped(_)             => "SKIPPED"

@@ -1,74 +1,6 @@
-import ./feed_codec
 import ./fixtures { friday, moment, sample_timetable, sao_paulo }
 import ./gtfs
-import ./model
-import ./replay
 import ./timetable { Run }
-
-test "from a feed's bytes to times and labels, the board agrees with the model" (
-  world: model.World,
-) {
-  check_against_model(world)
-  check_against_model(world.with_one_edition())
-  check_against_model(world.with_one_edition().without_flaws())
-}
-
-// A drawn world seldom has an arrival that's the last word on a bus.
-test "a lone arrival, at any stop of any bus, agrees with the model" (
-  drawn: model.Update,
-  arrival: model.Estimate,
-) {
-  for position in 0..5 {
-    var update = model.Update { ..drawn, is_canceled: false, stops: [:nothing; 5], flaw: none }
-    update.stops[position] = :serve(model.Times { arrival, departure: :unsaid })
-    check_against_model(model.world_of([[update]]))
-  }
-}
-
-// Nor does it often have several updates on one bus, within a message or within a second.
-test "updates on one bus agree with the model, however they're split into messages" (
-  bus: model.Bus,
-  drawn: List<model.Update>,
-) {
-  updates = drawn.map(update => model.Update { ..update, bus })
-  for per_message in [1, 2, 3, max(updates.size, 1)] {
-    world = model.world_of(updates.chunks(per_message).map(chunk => copy chunk))
-    check_against_model(world)
-    check_against_model(world.without_flaws())
-  }
-}
-
-fn check_against_model(world: model.World) {
-  city = gtfs.parse(model.timetable_files(world.night))
-  now = Moment.from_seconds(world.night.midnight)
-  received = model.messages(world)
-    .map(message => replay.Received("f", feed_codec.decode(feed_codec.encode(message))))
-
-  if model.is_refused(world) {
-    expect replay.combine(city, "S", received, now) fails replay.WrongEdition {
-      edition: "other",
-      ..,
-    }
-
-    return
-  }
-
-  live = replay.combine(city, "S", received, now)
-  shown = board.departures(city, live.reports, Query {
-    stop_id: "S",
-    now,
-    window: world.window.minutes * 1m,
-    stale_after: world.stale_after * 1m,
-  })
-
-  expect live.warnings.size == model.warning_count(world)
-  expect model.rows(world, world.window.minutes) == shown.map(it => model.Row {
-    minute: (it.time() - now) / 1m,
-    route: it.run.trip_id,
-    scheduled: (it.scheduled - now) / 1m,
-    label: label(it.status),
-  })
-}
 
 type January = Int where 1 <= it <= 9
 
@@ -133,7 +65,7 @@ test "a name in the timetable can't send commands to the terminal" {
   city.trips["101-B"].route = "\u{1b}[2J"
   query = Query {
     stop_id: "PRA",
-    now: Moment.from_seconds(model.Night.ordinary.midnight),
+    now: moment("2027-01-09T00:00:00-03:00"),
     window: 1h,
     stale_after: 5m,
   }

@@ -1,6 +1,6 @@
 // Generated feeds, and a plain model of the board that they should give. The program looks backward
 // from one visit for its delay. The model instead writes each update forward into a table of
-// visits, and it calls none of the program's logic.
+// visits, and it calls none of the program's logic. model_comparison.tests compares the two.
 import ./feed { Entity, Event, Message, StopRelationship, StopUpdate, TripUpdate }
 import ./feed_time { EventTime, Instant, UpdateTime }
 
