@@ -4,6 +4,11 @@ import tasks
 import server/scenarios {
   CommandResult, check_all_or_nothing, read_file, read_file_bytes, run_command, write_file,
 }
+import ./end_to_end/helpers {
+  at_time, cancellation, encode, late_by, rows_of, run_update, send, skip, square, tonight,
+  warnings_of, with_sample,
+}
+import ./feed { Entity, StopUpdate }
 import ./feed_time
 import ./fixtures
 
@@ -11,19 +16,6 @@ const sample = `{"kind": "full", "timestamp": "2027-01-08T23:50:00-03:00", "edit
 
 pub fn with_tool(scene: fn()) {
   scenarios.run(main, autostart: false, files: [("sample.json", sample)], scene)
-}
-
-// The timetable is in a folder with the sample's name, and each feed is encoded as NAME.pb.
-fn with_sample(town: fixtures.Sample, scene: fn()) {
-  with_tool(() => {
-    for name, text in fixtures.sample_files(town) { write_file("{town.name}/{name}", text) }
-    for name, source in fixtures.sample_feeds(town) {
-      expect run_command("encode - -o {name.replace(".json", ".pb")}", input: source)
-        == CommandResult {}
-    }
-
-    scene()
-  })
 }
 
 fn refused(exit_code: u8, message: Str) -> CommandResult {
@@ -271,92 +263,60 @@ test "a trip that repeats has a row for each run, and a delay stays with its own
     303-A,24:10:00,24:20:00,600,0
     """
   entities = [("late", "23:50:00"), ("vague", none), ("odd", "23:51:00")].map(
-    ((id, start_time)) => feed.Entity {
-      id,
-      trip_update: feed.TripUpdate { trip_id: "303-A", start_time, delay: 120 },
-    }
+    ((id, start_time)) => run_update(id, "303-A", delay: 120, day: none, start_time: start_time)
   )
-  timestamp = feed_time.Instant.read("2027-01-09T23:40:00-03:00") else panic("that's a time")
 
   with_sample(:city, () => {
     write_file("city/frequencies.txt", frequencies)
-    write_file("f.pb", feed_codec.encode(feed.Message { kind: :full, timestamp, entities }))
-    outcome = run_command("board city PRA f.pb --at 2027-01-09T23:40")
+    news = send(:full, "2027-01-09T23:40", entities, edition: none)
+    outcome = run_command("board city PRA {news} --at 2027-01-09T23:40")
     expect outcome.stdout.lines().filter(line => line.contains("Corujão")) == [
       "23:45  Corujão  Terminal Central   scheduled",
       "00:07  Corujão  Terminal Central   predicted  2 min late; Sat service",
       "00:25  Corujão  Terminal Central   scheduled  approximate; every 10 min; Sat service",
     ]
-    expect outcome.stderr.lines() == [
-      "busboard: warning: f.pb: entity vague is ignored: trip 303-A repeats, so it needs a start_time",
-      "busboard: warning: f.pb: entity odd is ignored: trip 303-A has no run that starts at 23:51:00",
+    expect warnings_of(outcome) == [
+      "2340.pb: entity vague is ignored: trip 303-A repeats, so it needs a start_time",
+      "2340.pb: entity odd is ignored: trip 303-A has no run that starts at 23:51:00",
     ]
   })
 }
 
-// Friday's evening, or the small hours of Saturday.
-fn tonight(time: Str) -> Text { "2027-01-{if time < "12" { "09" } else { "08" }}T{time}" }
-
-// An entity with an update on a trip's run of that day. The rest of its fields are given in JSON.
-fn run_update(id: Str, trip_id: Str, rest: Str, day: Str = "20270108") -> Text {
-  trip = "\"trip_id\": \"{trip_id}\", \"start_date\": \"{day}\""
-  "\{\"id\": \"{id}\", \"trip_update\": \{{trip}, {rest}}}"
-}
-
-// Encodes a message that's sent tonight, and returns the name of its file.
-fn send(kind: feed.Kind, time: Str, entities: [Text], prefix: Str = "") -> Text {
-  header = "\"kind\": \"{kind.name}\", \"timestamp\": \"{tonight(time)}:00-03:00\""
-  source = "\{{header}, \"edition\": \"2027-01\", \"entities\": [{entities.join(", ")}]}"
-  name = "{prefix}{time.replace(":", "")}.pb"
-  expect run_command("encode - -o {name}", input: source) == CommandResult {}
-  name
-}
-
-fn square(time: Str, feeds: [Text]) -> CommandResult {
-  run_command("board city PRA {feeds.join(" ")} --at {tonight(time)}")
-}
-
-// The board's rows, each with single spaces between its cells.
-fn rows_of(outcome: CommandResult) -> List<Text> {
-  outcome.stdout.lines()[4..].map(line => line.words().list().join(" "))
-}
-
-const skip_square = `{"stop_id": "PRA", "relationship": "skipped"}`
-
 test "a skip counts, though the rest of its update doesn't fit" with scenarios {
   (misfit, reason) = each(
-    (`{"stop_id": "XXX"}`, "the trip has no stop XXX"),
-    (`{"stop_sequence": 3, "departure": {"delay": 60}}`, "it gives stop_sequence 3 twice"),
-    (`{"stop_id": "HOS", "relationship": "unscheduled"}`, "unscheduled stops aren't supported"),
+    (StopUpdate { stop_id: "XXX" }, "the trip has no stop XXX"),
+    (StopUpdate { stop_sequence: 3, departure: late_by(60) }, "it gives stop_sequence 3 twice"),
+    (
+      StopUpdate { stop_id: "HOS", relationship: :unscheduled },
+      "unscheduled stops aren't supported",
+    ),
   )
 
   with_sample(:city, () => {
     outcome = square("23:53", [
-      send(:full, "23:50", [run_update("b", "101-B", `"delay": 120`)]),
-      send(:partial, "23:52", [run_update("b", "101-B", "\"stops\": [{skip_square}, {misfit}]")]),
+      send(:full, tonight("23:50"), [run_update("b", "101-B", delay: 120)]),
+      send(:partial, tonight("23:52"), [run_update("b", "101-B", [skip("PRA"), misfit])]),
     ])
     expect rows_of(outcome)[1] == "00:08 101 Universidade SKIPPED as of 23:52; Fri service"
-    expect outcome.stderr
-      == "busboard: warning: 2352.pb: entity b counts only for the skips that fit: {reason}\n"
+    expect warnings_of(outcome)
+      == ["2352.pb: entity b counts only for the skips that fit: {reason}"]
   })
 }
 
 // Trip 101-A is due at the square at 23:48, and this has it there at 00:08.
 fn late_snapshot() -> Text {
-  send(:full, "23:44", [run_update("a", "101-A", `"delay": 1200`)])
+  send(:full, tonight("23:44"), [run_update("a", "101-A", delay: 1200)])
 }
-
-const cancellation = `"relationship": "canceled"`
 
 test "a stale, skipped or canceled bus stays through its last predicted time" with scenarios {
   (news, status) = each(
-    (`"stops": []`, "scheduled no update since 23:44"),
-    ("\"stops\": [{skip_square}]", "SKIPPED as of 23:49"),
-    (cancellation, "CANCELED as of 23:49"),
+    (run_update("b", "101-A"), "scheduled no update since 23:44"),
+    (run_update("b", "101-A", [skip("PRA")]), "SKIPPED as of 23:49"),
+    (cancellation("b", "101-A"), "CANCELED as of 23:49"),
   )
 
   with_sample(:city, () => {
-    feeds = [late_snapshot(), send(:partial, "23:49", [run_update("b", "101-A", news)])]
+    feeds = [late_snapshot(), send(:partial, tonight("23:49"), [news])]
     for time in ["23:50", "00:08:00"] {
       expect rows_of(square(time, feeds))[0] == "23:48 101 Universidade {status}"
     }
@@ -366,54 +326,55 @@ test "a stale, skipped or canceled bus stays through its last predicted time" wi
 }
 
 test "a bus whose prediction is withdrawn leaves at its scheduled time" with scenarios {
-  no_data = `"stops": [{"stop_id": "MER", "relationship": "no_data"}]`
-  (kind, withdrawal) = each<(feed.Kind, List<Text>)>(
-    (:partial, [run_update("a", "101-A", no_data)]),
-    (:partial, [`{"id": "a", "is_deleted": true}`]),
+  no_data = StopUpdate { stop_id: "MER", relationship: :no_data }
+  (kind, withdrawal) = each<(feed.Kind, List<Entity>)>(
+    (:partial, [run_update("a", "101-A", [no_data])]),
+    (:partial, [Entity { id: "a", is_deleted: true }]),
     (:full, []),
   )
 
   with_sample(:city, () => {
-    canceled = run_update("b", "101-A", cancellation)
-    feeds = [late_snapshot(), send(kind, "23:46", withdrawal + [canceled])]
+    canceled = cancellation("b", "101-A")
+    feeds = [late_snapshot(), send(kind, tonight("23:46"), withdrawal + [canceled])]
     expect rows_of(square("23:48:00", feeds))[0] == "23:48 101 Universidade CANCELED as of 23:46"
     expect not square("23:48:01", feeds).stdout.contains("CANCELED")
   })
 }
 
 test "an absurd time gets a warning, and leaves the scheduled rows" with scenarios {
-  (day, sequence, time, place) = each(
+  (day, stop_sequence, time, place) = each<(Str, u32, Str, Str)>(
     ("20270108", 10, "1970-01-01T00:00:00Z", "TER"),
     ("20270109", 30, "2027-01-09T00:09:00-03:00", "HOS"),
   )
-  stops = "\"stops\": [\{\"stop_sequence\": {sequence}, \"departure\": \{\"time\": \"{time}\"}}]"
+  absurd =
+    run_update("e", "202-A", [StopUpdate { stop_sequence, departure: at_time(time) }], day: day)
 
   with_sample(:city, () => {
-    outcome = square("00:09", [send(:full, "00:09", [run_update("e", "202-A", stops, day)])])
+    outcome = square("00:09", [send(:full, tonight("00:09"), [absurd])])
     expect rows_of(outcome) == rows_of(square("00:09", []))
-    expect outcome.stderr
-      == "busboard: warning: 0009.pb: entity e is ignored: "
-        + "it makes the bus more than 12 hours early at stop {place}\n"
+    expect warnings_of(outcome)
+      == ["0009.pb: entity e is ignored: it makes the bus more than 12 hours early at stop {place}"]
   })
 }
 
 fn troubled_night() -> List<Text> {
-  unknown_stop = `"stops": [{"stop_id": "MER", "departure": {"delay": 600}}, `
-    + skip_square
-    + `, {"stop_id": "XXX", "departure": {"delay": 60}}]`
-  absurd_time = `"stops": [{"stop_sequence": 10, "departure": {"time": "1970-01-01T00:00:00Z"}}, `
-    + `{"stop_sequence": 40, "relationship": "skipped"}]`
-  absurd_delay = `"stops": [{"stop_id": "TER", "departure": {"delay": 43201}}]`
   [
-    send(:full, "23:44", [
-      run_update("a", "101-A", `"delay": 1200`),
-      run_update("b", "101-B", `"delay": 120`),
+    send(:full, tonight("23:44"), [
+      run_update("a", "101-A", delay: 1200),
+      run_update("b", "101-B", delay: 120),
     ]),
-    send(:partial, "23:52", [
-      run_update("a", "101-A", cancellation),
-      run_update("b", "101-B", unknown_stop),
-      run_update("circular", "202-A", absurd_time),
-      run_update("c", "101-C", absurd_delay),
+    send(:partial, tonight("23:52"), [
+      cancellation("a", "101-A"),
+      run_update("b", "101-B", [
+        StopUpdate { stop_id: "MER", departure: late_by(600) },
+        skip("PRA"),
+        StopUpdate { stop_id: "XXX", departure: late_by(60) },
+      ]),
+      run_update("circular", "202-A", [
+        StopUpdate { stop_sequence: 10, departure: at_time("1970-01-01T00:00:00Z") },
+        StopUpdate { stop_sequence: 40, relationship: :skipped },
+      ]),
+      run_update("c", "101-C", [StopUpdate { stop_id: "TER", departure: late_by(43_201) }]),
     ]),
   ]
 }
@@ -447,10 +408,10 @@ test "on a night of stale news and bad updates, no bus or skip goes missing" wit
       "00:35 Corujão Terminal Central scheduled",
     ]
     expect outcome.exit_code == 0 and rows_of(outcome) == rows
-    expect outcome.stderr.replace("busboard: warning: 2352.pb: entity ", "").lines() == [
-      "b counts only for the skips that fit: the trip has no stop XXX",
-      "circular counts only for the skips that fit: it makes the bus more than 12 hours early at stop TER",
-      "c is ignored: it makes the bus more than 12 hours late at stop TER",
+    expect warnings_of(outcome) == [
+      "2352.pb: entity b counts only for the skips that fit: the trip has no stop XXX",
+      "2352.pb: entity circular counts only for the skips that fit: it makes the bus more than 12 hours early at stop TER",
+      "2352.pb: entity c is ignored: it makes the bus more than 12 hours late at stop TER",
     ]
 
     // Trip 101-B was last 2 minutes late, as the delay that came with its skip doesn't count.
@@ -461,11 +422,11 @@ test "on a night of stale news and bad updates, no bus or skip goes missing" wit
 
 // Trip 101-B is due to set out from the terminal at 23:50.
 test "a bus that's early at its first stop waits there, and leaves on time" with scenarios {
-  arrival = each(`{"time": "2027-01-08T23:30:00-03:00"}`, `{"delay": -1200}`)
-  stops = `"stops": [{"stop_id": "TER", "arrival": ` + arrival + "}]"
+  arrival = each(at_time("2027-01-08T23:30:00-03:00"), late_by(-1200))
+  waiting = StopUpdate { stop_id: "TER", arrival }
 
   with_sample(:city, () => {
-    news = send(:full, "23:40", [run_update("b", "101-B", stops)])
+    news = send(:full, tonight("23:40"), [run_update("b", "101-B", [waiting])])
     expect rows_of(run_command("board city TER {news} --at 2027-01-08T23:40"))
       .has("23:50 101 Universidade predicted on time")
     expect rows_of(square("23:40", [news]))
@@ -474,16 +435,18 @@ test "a bus that's early at its first stop waits there, and leaves on time" with
 }
 
 test "only a later message lifts a cancellation or a skip, even within one second" with scenarios {
-  (news, status) = each((cancellation, "CANCELED"), ("\"stops\": [{skip_square}]", "SKIPPED"))
-  late = `"stops": [{"stop_id": "PRA", "departure": {"delay": 60}}]`
+  (news, status) = each(
+    (cancellation("b1", "101-B"), "CANCELED"),
+    (run_update("b1", "101-B", [skip("PRA")]), "SKIPPED"),
+  )
+  late = run_update("b2", "101-B", [StopUpdate { stop_id: "PRA", departure: late_by(60) }])
 
   with_sample(:city, () => {
-    entities = [run_update("b1", "101-B", news), run_update("b2", "101-B", late)]
-    snapshot = send(:full, "23:54", entities)
+    snapshot = send(:full, tonight("23:54"), [news, late])
     expect rows_of(square("23:55", [snapshot]))[1]
       == "00:08 101 Universidade {status} as of 23:54; Fri service"
 
-    change = send(:partial, "23:54", entities[1..], prefix: "later-")
+    change = send(:partial, tonight("23:54"), [late], prefix: "later-")
     expect rows_of(square("23:55", [change, snapshot]))[1]
       == "00:09 101 Universidade predicted 1 min late; Fri service"
   })
@@ -564,7 +527,7 @@ test "any time that's decoded is encoded again as it was" (case: Mistimed, time:
   with_tool(() => {
     printed = run_command("decode -", input: mistimed_feed(case, time))
     expect printed.exit_code == 0
-    expect run_command("encode - -o f.pb", input: printed.stdout) == CommandResult {}
+    encode(printed.stdout, "f.pb")
     expect feed_codec.decode(read_file_bytes("f.pb") else panic("it was just encoded"))
       == feed_codec.decode(mistimed_feed(case, time))
   })
@@ -581,9 +544,9 @@ test "an id that ends in a space, in the timetable and the feed, is matched" wit
   with_sample(:city, () => {
     write_padded_city()
     outcome = square("23:55", [
-      send(:full, "23:54", [
-        run_update("b", "101-B ", cancellation),
-        run_update("c", "101-C", `"stops": [{"stop_id": "PRA ", "relationship": "skipped"}]`),
+      send(:full, tonight("23:54"), [
+        cancellation("b", "101-B "),
+        run_update("c", "101-C", [skip("PRA ")]),
       ]),
     ])
     expect rows_of(outcome)[1] == "00:08 101 Universidade CANCELED as of 23:54; Fri service"
@@ -603,16 +566,13 @@ const overlapping_periods = """
 test "where periods overlap, neither an exact run nor a predicted one is approximate"
     with scenarios {
   late = ["07:20:00", "07:45:00"].map(
-    start => run_update(start, "101-A", "\"start_time\": \"{start}\", \"delay\": 180", "20270111")
+    start => run_update(start, "101-A", delay: 180, day: "20270111", start_time: start)
   )
-  source = `{"kind": "full", "timestamp": "2027-01-11T07:18:00-03:00", "entities": [`
-    + late.join(", ")
-    + "]}"
 
   with_sample(:city, () => {
     write_file("city/frequencies.txt", overlapping_periods)
-    expect run_command("encode - -o f.pb", input: source) == CommandResult {}
-    expect rows_of(run_command("board city PRA f.pb --at 2027-01-11T07:18")) == [
+    news = send(:full, "2027-01-11T07:18", late, edition: none)
+    expect rows_of(run_command("board city PRA {news} --at 2027-01-11T07:18")) == [
       "07:18 101 Universidade scheduled",
       "07:33 101 Universidade scheduled approximate; every 30 min",
       "07:41 101 Universidade predicted 3 min late",
@@ -624,28 +584,26 @@ test "where periods overlap, neither an exact run nor a predicted one is approxi
       ("07:34", "07:41, 101 to Universidade (predicted)"),
       ("07:42", "07:58, 101 to Universidade (scheduled)"),
     ] {
-      command = "board city PRA f.pb --at 2027-01-11T{time} --window 1m --stale-after 1h"
+      command = "board city PRA {news} --at 2027-01-11T{time} --window 1m --stale-after 1h"
       expect run_command(command).stdout.lines()[4..] == ["Next bus: Mon 2027-01-11 {bus}"]
     }
   })
 }
 
-fn stop_list(stops: [Str]) -> Text { `"stops": [` + stops.join(", ") + "]" }
-
 test "a waiting bus, early buses and a message that contradicts itself make one board"
     with scenarios {
-  waiting = `{"stop_id": "TER", "arrival": {"time": "2027-01-08T23:30:00-03:00"}}`
+  waiting = StopUpdate { stop_id: "TER", arrival: at_time("2027-01-08T23:30:00-03:00") }
   with_sample(:city, () => {
-    news = send(:full, "23:40", [
-      run_update("a1", "101-A", stop_list([skip_square])),
-      run_update("a2", "101-A", stop_list([`{"stop_id": "PRA", "departure": {"delay": 60}}`])),
-      run_update("b", "101-B", stop_list([waiting])),
-      run_update("c1", "101-C", cancellation + `, "timestamp": "2027-01-08T23:39:00-03:00"`),
-      run_update("c2", "101-C", `"delay": 60`),
-      run_update("circular", "202-A", stop_list([
-        `{"stop_sequence": 10, "arrival": {"delay": -600}, "departure": {"delay": -60}}`,
-        `{"stop_sequence": 30, "arrival": {"delay": -180}}`,
-      ])),
+    news = send(:full, tonight("23:40"), [
+      run_update("a1", "101-A", [skip("PRA")]),
+      run_update("a2", "101-A", [StopUpdate { stop_id: "PRA", departure: late_by(60) }]),
+      run_update("b", "101-B", [waiting]),
+      run_update("c1", "101-C", relationship: :canceled, measured: "2027-01-08T23:39:00-03:00"),
+      run_update("c2", "101-C", delay: 60),
+      run_update("circular", "202-A", [
+        StopUpdate { stop_sequence: 10, arrival: late_by(-600), departure: late_by(-60) },
+        StopUpdate { stop_sequence: 30, arrival: late_by(-180) },
+      ]),
     ])
     expect rows_of(run_command("board city TER {news} --at 2027-01-08T23:40")) == [
       "23:44 202 Hospital São José predicted 1 min early",
@@ -665,20 +623,20 @@ test "a waiting bus, early buses and a message that contradicts itself make one 
 }
 
 test "of times that are out of range, only those that would count get a warning" with scenarios {
-  late = stop_list([`{"stop_id": "MER", "departure": {"delay": 600}}`])
+  late = StopUpdate { stop_id: "MER", departure: late_by(600) }
   with_sample(:city, () => {
     outcome = square("23:55", [
-      send(:full, "23:54", [
-        run_update("a", "101-A", `"timestamp": "1799463120000", ` + late),
-        run_update("b", "101-B", stop_list([
-          `{"stop_id": "TER", "departure": {"time": "1799463120000"}}`,
-          skip_square,
-        ])),
-        run_update("c", "101-C", stop_list([`{"stop_id": "TER", "arrival": {"time": "-1"}}`])),
-        run_update("circular", "202-A", stop_list([
-          `{"stop_sequence": 20, "relationship": "skipped", "arrival": {"time": "-1"}}`,
-          `{"stop_sequence": 30, "arrival": {"time": "-1"}, "departure": {"delay": 240}}`,
-        ])),
+      send(:full, tonight("23:54"), [
+        run_update("a", "101-A", [late], measured: "1799463120000"),
+        run_update("b", "101-B", [
+          StopUpdate { stop_id: "TER", departure: at_time("1799463120000") },
+          skip("PRA"),
+        ]),
+        run_update("c", "101-C", [StopUpdate { stop_id: "TER", arrival: at_time("-1") }]),
+        run_update("circular", "202-A", [
+          StopUpdate { stop_sequence: 20, relationship: :skipped, arrival: at_time("-1") },
+          StopUpdate { stop_sequence: 30, arrival: at_time("-1"), departure: late_by(240) },
+        ]),
       ]),
     ])
     expect outcome.exit_code == 0
@@ -698,22 +656,17 @@ test "of times that are out of range, only those that would count get a warning"
 }
 
 test "a padded timetable, feed and stop make one board, where periods overlap" with scenarios {
-  entities = [
-    run_update("a", "101-A", `"start_time": "07:20:00", "delay": 180`),
-    run_update("b", "101-B ", cancellation),
-    run_update("c", "101-C", stop_list([`{"stop_id": "PRA ", "relationship": "skipped"}`])),
-    run_update("circular", "202-A", stop_list([
-      `{"stop_sequence": 40, "stop_id": "", "relationship": "skipped"}`,
-    ])),
-  ]
-  header = `{"kind": "full", "timestamp": "2027-01-08T07:18:00-03:00", "edition": "2027-01 ", `
-  source = header + `"entities": [` + entities.join(", ") + "]}"
-
   with_sample(:city, () => {
     write_padded_city()
     write_file("city/frequencies.txt", overlapping_periods)
-    expect run_command("encode - -o f.pb", input: source) == CommandResult {}
-    night = run_command("board city 'PRA ' f.pb --at 2027-01-08T23:55")
+    entities: List<Entity> = [
+      run_update("a", "101-A", delay: 180, start_time: "07:20:00"),
+      cancellation("b", "101-B "),
+      run_update("c", "101-C", [skip("PRA ")]),
+      run_update("circular", "202-A", [StopUpdate { ..skip(""), stop_sequence: 40 }]),
+    ]
+    news = send(:full, "2027-01-08T07:18", entities, edition: "2027-01 ")
+    night = run_command("board city 'PRA ' {news} --at 2027-01-08T23:55")
     expect night.stdout.starts_with("Praça da Matriz (PRA), ") and night.stderr == ""
     expect rows_of(night) == [
       "23:57 202 Hospital São José scheduled",
@@ -722,7 +675,7 @@ test "a padded timetable, feed and stop make one board, where periods overlap" w
       "00:28 101 Universidade SKIPPED as of 2027-01-08 07:18; Fri service",
       "00:35 Corujão Terminal Central scheduled",
     ]
-    expect rows_of(run_command("board city PRA f.pb --at 2027-01-08T07:18")) == [
+    expect rows_of(run_command("board city PRA {news} --at 2027-01-08T07:18")) == [
       "07:18 101 Universidade scheduled",
       "07:33 101 Universidade scheduled approximate; every 30 min",
       "07:41 101 Universidade predicted 3 min late",
@@ -761,14 +714,11 @@ test "a slot says how often its buses come" with scenarios {
   })
 }
 
-// An entity with an update on Friday's bus of trip 404-A that sets out at that time.
-fn bus_update(id: Str, start: Str, rest: Str) -> Text {
-  run_update(id, "404-A", "\"start_time\": \"{start}\", {rest}")
-}
-
 test "a bus off its slot gets a live time, and takes that slot's place" with scenarios {
   with_sample(:frequent, () => {
-    feeds = [send(:full, "23:58", [bus_update("a", "23:54:00", `"delay": 120`)])]
+    feeds = [
+      send(:full, tonight("23:58"), [run_update("a", "404-A", delay: 120, start_time: "23:54:00")]),
+    ]
     expect rows_of(frequent_square(tonight("23:58"), feeds))[..3] == [
       "00:05 404 Universidade scheduled approximate; every 8 min; Fri service",
       "00:16 404 Universidade predicted Fri service",
@@ -781,16 +731,14 @@ test "a predicted bus is only approximate where the timetable has no time" with 
   with_sample(:frequent, () => {
     times = fixtures.sample_files(:frequent)["stop_times.txt"]
     write_file("frequent/stop_times.txt", times.replace("06:20:00", ""))
-    feeds = [send(:full, "23:58", [bus_update("a", "23:45:00", `"delay": 120`)])]
+    feeds = [
+      send(:full, tonight("23:58"), [run_update("a", "404-A", delay: 120, start_time: "23:45:00")]),
+    ]
     expect rows_of(frequent_square(tonight("23:58"), feeds))[..2] == [
       "00:08 404 Universidade predicted approximate; Fri service",
       "00:14 404 Universidade scheduled approximate; every 8 min; Fri service",
     ]
   })
-}
-
-fn warnings_of(outcome: CommandResult) -> List<Str> {
-  outcome.stderr.lines().map(line => line.trim_prefix("busboard: warning: "))
 }
 
 // The bus of 06:57 has passed the square, and the one of 07:26 has no time until after it.
@@ -922,9 +870,9 @@ test "the next bus is named if it's 168 hours away, and no further" with scenari
 
 test "a canceled or skipping bus isn't named as the next" with scenarios {
   with_sample(:city, () => {
-    news = send(:full, "22:00", [
-      run_update("a", "101-A", cancellation),
-      run_update("b", "101-B", `"stops": [{"stop_id": "MER", "relationship": "skipped"}]`),
+    news = send(:full, tonight("22:00"), [
+      cancellation("a", "101-A"),
+      run_update("b", "101-B", [skip("MER")]),
     ])
     expect run_command("board city MER {news} --at 2027-01-08T22:00").stdout.lines()[4..]
       == ["Next bus: Sat 2027-01-09 00:18, 101 to Universidade (scheduled)"]
@@ -957,14 +905,13 @@ test "without --at, a prediction ages by the clock" with scenarios {
     write_file("city/calendar_dates.txt", "service_id,date,exception_type\nUTIL,{day},1\n")
 
     // The feed's clock is a little ahead.
-    timestamp = feed_time.Instant { seconds: now.seconds() + 30 }
-    update = feed.TripUpdate { trip_id: "101-B", start_date: day, delay: 120 }
-    entities = [feed.Entity { id: "e", trip_update: update }]
-    write_file("f.pb", feed_codec.encode(feed.Message { kind: :full, timestamp, entities }))
+    sent = fixtures.sao_paulo().format("%FT%T", now + 30s)
+    news = send(:full, sent, [run_update("e", "101-B", delay: 120, day: day)], edition: none)
 
-    expect run_command("board city PRA f.pb --window 72h").stdout.contains("predicted  2 min late")
+    command = "board city PRA {news} --window 72h"
+    expect run_command(command).stdout.contains("predicted  2 min late")
     _ = tasks.sleep(6m)
-    later = run_command("board city PRA f.pb --window 72h").stdout
+    later = run_command(command).stdout
     expect later.contains("scheduled  no update since") and not later.contains("predicted")
   })
 }
