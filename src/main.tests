@@ -1,16 +1,18 @@
-// These tests run the real main on a simulated machine.
+// These tests run the real main on a simulated machine. Those here are about its command line and
+// its files, and those in end_to_end/ are about the boards that it prints.
 import codec
 import tasks
+import zone
 import server/scenarios {
   CommandResult, check_all_or_nothing, read_file, read_file_bytes, run_command, write_file,
-}
-import ./end_to_end/helpers {
-  at_time, cancellation, encode, late_by, rows_of, run_update, send, skip, square, tonight,
-  warnings_of, with_sample,
 }
 import ./feed { Entity, StopUpdate }
 import ./feed_time
 import ./fixtures
+import ./end_to_end/helpers {
+  at_time, cancellation, encode, late_by, rows_of, run_update, send, skip, square, tonight,
+  warnings_of, with_sample,
+}
 
 const sample = `{"kind": "full", "timestamp": "2027-01-08T23:50:00-03:00", "edition": "v1"}`
 
@@ -67,59 +69,6 @@ test "encoding doesn't overwrite its own sample" with scenarios {
 
 test "whatever fails, an encoded file is whole or absent" with scenarios {
   with_tool(() => check_all_or_nothing("encode sample.json -o feed.pb", reads: ["decode feed.pb"]))
-}
-
-test "with no feed, the board has Friday's and Saturday's service, as scheduled" with scenarios {
-  with_sample(:city, () => {
-    expect run_command("board city PRA --at 2027-01-08T23:55") == CommandResult {
-      stdout: """
-        Praça da Matriz (PRA), Fri 2027-01-08 23:55
-        No live data
-
-        Time   Route    To                 Status     Notes
-        23:57  202      Hospital São José  scheduled
-        00:08  101      Universidade       scheduled  Fri service
-        00:17  202      Terminal Central   scheduled  Fri service
-        00:28  101      Universidade       scheduled  Fri service
-        00:35  Corujão  Terminal Central   scheduled
-
-        """,
-    }
-  })
-}
-
-test "the board says when a bus can't be boarded, is a day away, or there's none" with scenarios {
-  with_sample(:city, () => {
-    expect run_command("board city UNI --at 2027-01-09T00:40").stdout
-      .ends_with("00:50  101    Universidade  scheduled  ends here; Fri service\n")
-    expect run_command("board city HOS --at 2027-01-09T03:30Z").stdout
-      .ends_with("00:38  101    Universidade  scheduled  drop-off only; Fri service\n")
-    expect run_command("board city MER --at 2027-01-10T23:00 --window 25h").stdout
-      .contains("\n2027-01-11 23:38  101")
-    expect run_command("board city PRA --at 2027-01-08T12:00").stdout.ends_with(
-      "No departures through 13:00.\n"
-        + "Next bus: Fri 2027-01-08 23:48, 101 to Universidade (scheduled)\n"
-    )
-  })
-}
-
-test "an empty board says if the timetable has ended, or has yet to start" with scenarios {
-  (time, day, line) = each(
-    ("2028-01-03T23:30", "Mon 2028-01-03", "The timetable ended on 2027-12-31."),
-    ("2026-12-28T23:30", "Mon 2026-12-28", "The timetable starts on 2027-01-01."),
-  )
-
-  with_sample(:city, () => {
-    expect run_command("board city PRA --at {time}")
-      == CommandResult { stdout: "Praça da Matriz (PRA), {day} 23:30\nNo live data\n\n{line}\n" }
-  })
-}
-
-test "the last night's buses are shown after the timetable's last date" with scenarios {
-  with_sample(:city, () => {
-    expect rows_of(run_command("board city PRA --at 2028-01-01T00:20"))
-      == ["00:28 101 Universidade scheduled Fri service"]
-  })
 }
 
 test "a calendar row that ends before it starts is refused" with scenarios {
@@ -242,17 +191,6 @@ test "a feed for another edition gives no board" with scenarios {
     write_file("city/feed_info.txt", "feed_lang\npt\n")
     expect sample_board("--at 2027-01-09T00:05")
       == refused(1, "3-snapshot.pb is for edition 2027-01, but the timetable names no edition")
-  })
-}
-
-test "a time that the timetable doesn't give is called approximate" with scenarios {
-  with_sample(:city, () => {
-    write_file(
-      "city/stop_times.txt",
-      fixtures.sample_files()["stop_times.txt"].replace("00:35:00", ""),
-    )
-    expect run_command("board city PRA --at 2027-01-09T00:30").stdout
-      .ends_with("00:32  Corujão  Terminal Central  scheduled  approximate\n")
   })
 }
 
@@ -810,91 +748,6 @@ test "after midnight, a bus may set out up to one headway after the last slot" w
       ]
     expect warnings_of(outcome)
       == ["3-night.pb: entity too-far is ignored: trip 404-A has no run that starts at 24:30:01"]
-  })
-}
-
-// Route 202 ends at the square at 07:10, and only lets riders off at 07:20.
-test "an empty board names the next bus that a rider can get on" with scenarios {
-  with_sample(:quiet, () => {
-    expect run_command("board quiet PRA --at 2027-01-08T06:00") == CommandResult {
-      stdout: """
-        Praça da Matriz (PRA), Fri 2027-01-08 06:00
-        No live data
-
-        No departures through 07:00.
-        Next bus: Fri 2027-01-08 07:35, 101 to Universidade (scheduled)
-
-        """,
-    }
-  })
-}
-
-test "the next bus may be live, stale, after midnight or approximate" with scenarios {
-  (options, until, bus) = each(
-    (
-      "1-snapshot.pb --at 2027-01-08T07:30 --window 10m",
-      "07:40",
-      "Fri 2027-01-08 07:43, 101 to Universidade (predicted)",
-    ),
-    (
-      "1-snapshot.pb --at 2027-01-08T07:30 --window 2m --stale-after 30s",
-      "07:32",
-      "Fri 2027-01-08 07:35, 101 to Universidade (scheduled)",
-    ),
-    ("--at 2027-01-08T22:00", "23:00", "Sat 2027-01-09 00:08, 101 to Universidade (scheduled)"),
-    (
-      "--at 2027-01-09T01:00",
-      "02:00",
-      "Sun 2027-01-10 08:20, 404 to Universidade (scheduled, approximate)",
-    ),
-  )
-
-  with_sample(:quiet, () => {
-    outcome = run_command("board quiet PRA {options}")
-    expect outcome.exit_code == 0 and outcome.stderr == ""
-    expect outcome.stdout.lines()[3..] == ["No departures through {until}.", "Next bus: {bus}"]
-  })
-}
-
-// The fair has one bus a week, at 09:00 on Saturday, and none on January 9.
-test "the next bus is named if it's 168 hours away, and no further" with scenarios {
-  with_sample(:quiet, () => {
-    expect run_command("board quiet FEI --at 2027-01-09T09:00").stdout.lines()[3..] == [
-      "No departures through 10:00.",
-      "Next bus: Sat 2027-01-16 09:00, 505 to Terminal Central (scheduled)",
-    ]
-    expect run_command("board quiet FEI --at 2027-01-09T08:59:59").stdout.lines()[3..]
-      == ["No departures through 09:59."]
-  })
-}
-
-test "a canceled or skipping bus isn't named as the next" with scenarios {
-  with_sample(:city, () => {
-    news = send(:full, tonight("22:00"), [
-      cancellation("a", "101-A"),
-      run_update("b", "101-B", [skip("MER")]),
-    ])
-    expect run_command("board city MER {news} --at 2027-01-08T22:00").stdout.lines()[4..]
-      == ["Next bus: Sat 2027-01-09 00:18, 101 to Universidade (scheduled)"]
-  })
-}
-
-test "a predicted next bus is approximate where the timetable has no time" with scenarios {
-  with_sample(:quiet, () => {
-    times = read_file("quiet/stop_times.txt") else panic("it was just written")
-    write_file("quiet/stop_times.txt", times.replace("07:35:00", ""))
-    outcome = run_command("board quiet PRA 1-snapshot.pb --at 2027-01-08T07:30 --window 1m")
-    expect outcome.stdout.lines()[4..]
-      == ["Next bus: Fri 2027-01-08 07:41, 101 to Universidade (predicted, approximate)"]
-  })
-}
-
-test "a board with rows names no next bus, even if nobody can get on them" with scenarios {
-  with_sample(:quiet, () => {
-    expect rows_of(run_command("board quiet PRA --at 2027-01-08T06:30")) == [
-      "07:10 202 Praça da Matriz scheduled ends here",
-      "07:20 202 Terminal Central scheduled drop-off only",
-    ]
   })
 }
 
