@@ -96,3 +96,7 @@ pub fn warnings_of(outcome: CommandResult) -> List<Str> {
   outcome.stderr.lines()
     .map(line => line.strip_prefix("busboard: warning: ") else panic("that's no warning: {line}"))
 }
+
+pub fn refused(exit_code: u8, message: Str) -> CommandResult {
+  CommandResult { exit_code, stderr: "busboard: {message}\n" }
+}
