@@ -100,3 +100,10 @@ pub fn warnings_of(outcome: CommandResult) -> List<Str> {
 pub fn refused(exit_code: u8, message: Str) -> CommandResult {
   CommandResult { exit_code, stderr: "busboard: {message}\n" }
 }
+
+// A frequencies.txt for the city, in which a period of exact times overlaps an inexact one.
+pub const overlapping_periods = """
+  trip_id,start_time,end_time,headway_secs,exact_times
+  101-A,07:00:00,08:00:00,1200,1
+  101-A,07:15:00,09:00:00,1800,0
+  """
