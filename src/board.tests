@@ -1,13 +1,15 @@
-import ./fixtures { friday, moment, sample_timetable }
+import ./fixtures { friday, moment, query_at, sample_timetable }
 
 // The square's board, with each departure as its time, its trip and its service day.
 fn scheduled_at(now: Str, window: Duration, city: Timetable = sample_timetable()) -> List<Text> {
-  departures(city, [], Query {
-    stop_id: "PRA",
-    now: moment("{now}-03:00"),
-    window,
-    stale_after: 5m,
-  }).map(each => "{city.zone.format("%H:%M", each.scheduled)} {each.run.trip_id} {each.run.day}")
+  departures(city, [], query_at(now, window))
+    .map(each => "{city.zone.format("%H:%M", each.scheduled)} {each.run.trip_id} {each.run.day}")
+}
+
+// A report on Friday's run of trip 101-A that says nothing. The time is São Paulo's.
+fn quiet_report(as_of: Str) -> Report {
+  run = Run { trip_id: "101-A", day: friday }
+  Report { message_index: 0, entity_id: "e", run, as_of: moment("{as_of}-03:00"), marks: [] }
 }
 
 test "early on Saturday, Friday's weekday buses are still running" {
@@ -59,18 +61,11 @@ test "buses that leave together are in the order of their trips' ids" {
 }
 
 test "a delay moves a bus into the window or out of it" {
-  now = moment("2027-01-11T23:48:00-03:00")
+  now = "2027-01-11T23:48:00"
   monday = friday.plus_days(3) else panic("that's a date")
-  reports = [friday, monday].map(day => Report {
-    message_index: 0,
-    entity_id: "e",
-    run: Run { trip_id: "101-A", day },
-    as_of: now,
-    trip_delay: 72h,
-    marks: [],
-  })
-
-  query = Query { stop_id: "PRA", now, window: 1m, stale_after: 5m }
+  late = Report { ..quiet_report(now), trip_delay: 72h }
+  reports = [late, Report { ..late, run: Run { ..late.run, day: monday } }]
+  query = query_at(now, 1m)
   expect departures(sample_timetable(), reports, query).map(it => it.run.day) == [friday]
 }
 
@@ -82,24 +77,15 @@ test "an early bus that has gone stale is only shown while its scheduled time is
     ("23:48:00", 0s, true),
     ("23:48:01", 0s, false),
   )
-  report = Report {
-    message_index: 0,
-    entity_id: "e",
-    run: Run { trip_id: "101-A", day: friday },
-    as_of: moment("2027-01-08T23:00:00-03:00"),
-    trip_delay: -10m,
-    marks: [],
-  }
-
-  query = Query { stop_id: "PRA", now: moment("2027-01-08T{time}-03:00"), window, stale_after: 5m }
+  report = Report { ..quiet_report("2027-01-08T23:00:00"), trip_delay: -10m }
+  query = query_at("2027-01-08T{time}", window)
   expect departures(sample_timetable(), [report], query).any(it => it.run == report.run) == is_shown
 }
 
 // The next bus at a stop, as its time and its trip.
 fn next_at(stop_id: Str, now: Str, reports: [Report] = []) -> Text? {
   city = sample_timetable()
-  query = Query { stop_id, now: moment("{now}-03:00"), window: 0s, stale_after: 5m }
-  bus = try next_bus(city, reports, query)
+  bus = try next_bus(city, reports, query_at(now, 0s, stop_id))
   "{city.zone.format("%a %H:%M", bus.time())} {bus.run.trip_id}"
 }
 
@@ -112,14 +98,7 @@ test "the next bus isn't one that ends here, or only lets riders off" {
 
 // Trips 101-A and 101-B are due at the market, their second stop, at 23:38 and 23:58.
 test "the next bus goes by live times, and is never one that won't stop" {
-  quiet = Report {
-    message_index: 0,
-    entity_id: "e",
-    run: Run { trip_id: "101-A", day: friday },
-    as_of: moment("2027-01-08T22:00:00-03:00"),
-    marks: [],
-  }
-
+  quiet = quiet_report("2027-01-08T22:00:00")
   (report, next) = each(
     (Report { ..quiet, trip_delay: -5m }, "Fri 23:33 101-A"),
     (Report { ..quiet, trip_delay: 20m }, "Fri 23:58 101-A"),

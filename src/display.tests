@@ -1,4 +1,4 @@
-import ./fixtures { friday, moment, sample_timetable, sao_paulo }
+import ./fixtures { friday, moment, query_at, sample_timetable, sao_paulo }
 import ./gtfs
 import ./timetable { Run }
 
@@ -30,8 +30,7 @@ test "a board only passes for a quiet one within the timetable's dates" (
   city = gtfs.parse(files)
   for today in 1..=9 {
     for (time, until) in [("00:00", "01:00"), ("23:59", "00:59")] {
-      now = moment("2027-01-0{today}T{time}:00-03:00")
-      query = Query { stop_id: "PRA", now, window: 1h, stale_after: 5m }
+      query = query_at("2027-01-0{today}T{time}:00")
       expect render(city, [], query, none).lines()[3] == match (dates.min(), dates.max()) {
         (some(first), _) if today < first => "The timetable starts on 2027-01-0{first}."
         (_, some(last)) if today > last => "The timetable ended on 2027-01-0{last}."
@@ -46,7 +45,7 @@ test "a late bus's time, minutes and service day agree with a printed timetable"
   (delay, time, note) =
     each((59s, "23:57", "on time"), (-1s, "23:56", "1 min early"), (5m, "00:02", "5 min late"))
   scheduled = moment("2027-01-08T23:57:00-03:00")
-  query = Query { stop_id: "PRA", now: scheduled - 10m, window: 1h, stale_after: 5m }
+  query = query_at("2027-01-08T23:47:00")
   run = Run { trip_id: "202-A", day: friday }
   departure = Departure { run, position: 1, scheduled, status: :predicted(delay), is_named: true }
   expect cells(sample_timetable(), query, departure)
@@ -63,13 +62,7 @@ test "a name in the timetable can't send commands to the terminal" {
   var city = sample_timetable()
   city.stop_names["PRA"] = "\u{1b}[2J"
   city.trips["101-B"].route = "\u{1b}[2J"
-  query = Query {
-    stop_id: "PRA",
-    now: moment("2027-01-09T00:00:00-03:00"),
-    window: 1h,
-    stale_after: 5m,
-  }
-
+  query = query_at("2027-01-09T00:00:00")
   expect not render(city, [], query, none).contains("\u{1b}")
 }
 
@@ -77,8 +70,7 @@ test "the next bus's names are made safe to print, just as its row's are" {
   var city = sample_timetable()
   city.trips["101-A"].route = "\u{1b}[2J"
   city.trips["101-A"].headsign = "Uni\u{200e}\nSul"
-  now = moment("2027-01-08T23:00:00-03:00")
-  query = Query { stop_id: "PRA", now, window: 0s, stale_after: 5m }
+  query = query_at("2027-01-08T23:00:00", 0s)
   expect render(city, [], query, none).lines()[4..]
     == ["Next bus: Fri 2027-01-08 23:48, \u{fffd}[2J to Uni\u{fffd}Sul (scheduled)"]
   expect render(city, [], Query { ..query, window: 48m }, none).lines()[4..]

@@ -2,6 +2,7 @@
 import time { Date }
 import tzdata
 import zone { Zone }
+import ./board { Query }
 import ./gtfs
 import ./timetable { Timetable }
 
@@ -9,6 +10,11 @@ pub const friday = Date { year: 2027, month: 1, day: 8 }
 pub const saturday = Date { year: 2027, month: 1, day: 9 }
 
 pub fn moment(text: Str) -> Moment { time.parse(text) else panic("the test's time is valid") }
+
+// The time is São Paulo's, such as 2027-01-08T23:55:00.
+pub fn query_at(now: Str, window: Duration = 1h, stop_id: Str = "PRA") -> Query {
+  Query { stop_id, now: moment("{now}-03:00"), window, stale_after: 5m }
+}
 
 pub fn sao_paulo() -> Zone {
   tzdata.load("America/Sao_Paulo") else panic("the zone exists")

@@ -45,7 +45,7 @@ type Span = Int where 0 <= it <= 30
 type Gap = Int where 1 <= it <= 12
 data Period { start: Span, length: Span, gap: Gap, is_exact: Bool }
 
-// The ticket's rule, word for word, with a search of all that's left for each pair.
+// Pairs the closest bus and slot, as NOTES.md says, by searching all that's left for each pair.
 fn plainly_paired(periods: [Period], starts: [Int]) -> List<(Int, Int)> {
   var slots = List<(Int, Int)>(), exact_starts = List<Int>(), pairs = List<(Int, Int)>()
   for period in periods {
