@@ -27,6 +27,7 @@ pub table Sample | folder: Str {
   city           | ""
   frequent       | "frequent/"
   quiet          | "quiet/"
+  clock_change   | "clock_change/"
 }
 
 const samples: [(Str, Str)] = embed "../samples/"

@@ -1,0 +1,2 @@
+agency_name,agency_url,agency_timezone
+Viação Serra Azul,https://example.com,America/Sao_Paulo

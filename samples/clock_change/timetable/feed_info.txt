@@ -1,0 +1,2 @@
+feed_version
+2018-11
