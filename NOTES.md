@@ -35,7 +35,7 @@ The timetable:
 - Spaces around a timetable's cell don't count, and one that's then empty isn't given. That goes for
   a feed's `trip_id`, `stop_id`, `start_date`, `start_time` and edition too, but not for an entity's
   id. Nor do spaces around the command's STOP count. Tabs and line ends are spaces, and a no-break
-  space isn't.
+  space isn't. `encode` and `decode` keep every space.
 
 Messages:
 

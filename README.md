@@ -1,40 +1,70 @@
 # busboard
 
-Prints an honest departure board for one bus stop. It reads a GTFS timetable and any number of GTFS
-Realtime messages, full or partial, and carries each delay forward along its trip. It can also
-encode sample feeds.
+busboard prints an honest departure board for one bus stop. It reads a timetable, in the GTFS format
+that transit agencies publish, and any number of messages from a live feed, in GTFS Realtime. It
+carries each delay forward to the stops after it, and labels a time as `predicted` only while the
+news behind it is fresh. It can also encode sample feeds, so you can try it without a real one.
 
-## Try it
+A *trip* is a list of stops and times in the timetable. A *run* is one bus's journey along a trip on
+one day, and a *visit* is one of its calls at a stop. A feed's message is either a full *snapshot*,
+which replaces all earlier news, or a partial one that adds to it.
 
-    stet build -o tmp/busboard
-    tmp/busboard encode samples/feeds/1-snapshot.json -o tmp/snapshot.pb
-    tmp/busboard encode samples/feeds/2-changes.json -o tmp/changes.pb
-    tmp/busboard board samples/timetable PRA tmp/snapshot.pb tmp/changes.pb --at 2027-01-08T23:55
+## Print a board
+
+Build the program, and encode a short sample feed. This one says that trip 101-B left the market
+(MER) three minutes late, and that trip 101-C is canceled.
+
+```sh
+stet build -o tmp/busboard
+tmp/busboard encode - -o tmp/feed.pb <<'END'
+{
+  "kind": "full",
+  "timestamp": "2027-01-09T00:01:00-03:00",
+  "entities": [
+    {
+      "id": "1",
+      "trip_update": {
+        "trip_id": "101-B",
+        "stops": [{ "stop_id": "MER", "departure": { "delay": 180 } }]
+      }
+    },
+    { "id": "2", "trip_update": { "trip_id": "101-C", "relationship": "canceled" } }
+  ]
+}
+END
+```
+
+Then ask for the board at the next stop, the square (PRA), a minute later.
+
+```sh
+tmp/busboard board samples/timetable PRA tmp/feed.pb --at 2027-01-09T00:02
+```
 
 ```
-Praça da Matriz (PRA), Fri 2027-01-08 23:55
-Latest feed message: 23:54
+Praça da Matriz (PRA), Sat 2027-01-09 00:02
+Latest feed message: 00:01
 
-Time   Route    To                 Status     Notes
-23:56  202      Hospital São José  predicted  1 min early
-23:58  101      Universidade       predicted  10 min late
-00:08  101      Universidade       SKIPPED    as of 23:54; Fri service
-00:21  202      Terminal Central   predicted  4 min late; Fri service
-00:28  101      Universidade       CANCELED   as of 23:54; Fri service
-00:35  Corujão  Terminal Central   scheduled
+Time   Route    To                Status     Notes
+00:11  101      Universidade      predicted  3 min late; Fri service
+00:17  202      Terminal Central  scheduled  Fri service
+00:28  101      Universidade      CANCELED   as of 00:01; Fri service
+00:35  Corujão  Terminal Central  scheduled
 ```
 
-Route 202 comes by twice, and is held up in between. With `--at 2027-01-09T00:00` that prediction is
-stale, and the row goes back to `00:17`, `scheduled`. It stays on the board through 00:21.
+"Fri service" marks a run that belongs to Friday's timetable, though it's past midnight. With
+`--at 2027-01-09T00:07` the prediction is over five minutes old, so its row goes back to `00:08`,
+`scheduled`. It stays on the board through 00:11.
 
-## Lines that run every few minutes
+## Lines that come every few minutes
 
-From 07:00 to 08:00, route 404 promises only a bus every 10 minutes or so. Each start time that this
-gives is a *slot*, which is 20 minutes before its time at this stop. The feed names each bus by when
-it really sets out, and that bus takes the place of a slot that's close to it.
+From 07:00 to 08:00, route 404 promises only a bus every 10 minutes or so. That gap is its
+*headway*, and each start time that it gives is a *slot*. The feed names each bus by when it really
+sets out, and that bus takes the place of a slot that's close to it.
 
-    tmp/busboard encode samples/frequent/feeds/1-snapshot.json -o tmp/frequent.pb
-    tmp/busboard board samples/frequent/timetable PRA tmp/frequent.pb --at 2027-01-08T07:18
+```sh
+tmp/busboard encode samples/frequent/feeds/1-snapshot.json -o tmp/frequent.pb
+tmp/busboard board samples/frequent/timetable PRA tmp/frequent.pb --at 2027-01-08T07:18
+```
 
 ```
 Praça da Matriz (PRA), Fri 2027-01-08 07:18
@@ -58,7 +88,9 @@ is also a warning, because the sample calls route 101 `unscheduled`, and that's 
 
 A board with no departures says when the next bus comes, if there's one within 168 hours.
 
-    tmp/busboard board samples/quiet/timetable PRA --at 2027-01-09T01:00
+```sh
+tmp/busboard board samples/quiet/timetable PRA --at 2027-01-09T01:00
+```
 
 ```
 Praça da Matriz (PRA), Sat 2027-01-09 01:00
@@ -90,8 +122,9 @@ for another edition, and 2 for a wrong command line or a file that can't be read
 
 ## Limits
 
-- The run for an update with no date is a guess: the nearest, even if it has ended. A cancellation
-  at 09:00 goes to last night's 23:45 bus, and tonight's shows as scheduled, with no warning.
+- The run for an update with no date is a guess. It's the nearest, even if it has ended. A
+  cancellation at 09:00 goes to last night's 23:45 bus, and tonight's shows as scheduled, with no
+  warning.
 - A scheduled wait absorbs no delay. A bus that's due to wait from 00:00 to 00:08, and arrives at
   00:04, is shown at 00:12, though it could leave on time.
 - Only the first stop holds back an early bus, and a wait at a later stop doesn't. A bus that's due
@@ -101,87 +134,48 @@ for another edition, and 2 for a wrong command line or a file that can't be read
 - Which slot a bus takes is a guess, from start times alone. So it may hide the slot of a bus that
   the feed doesn't follow, and leave its own on the board.
 - A feed that changes a bus's `start_time` without withdrawing the old one shows two buses.
+- All input is held in memory. A board from 5 million stop times and 100,000 trip updates takes
+  about 1.5 seconds and 800 MB. One with 100,000 buses on a single line takes about 0.4 seconds and
+  150 MB. Finding the next bus among 100,000 runs a day takes about 0.2 seconds and 130 MB.
 
-## What's proved, and what's tested
+The program gives no warning of these:
 
-A *run* is one bus's journey along a trip, and a *visit* is one of its calls at a stop. These rules
-are proved, from the decoded messages and the timetable as it was read, to the board's rows:
+- Deleting an entity id that the feed has reused also withdraws what it said of another trip, even a
+  cancellation.
+- A bus that the feed only has beyond your stop still shows as scheduled, though it has gone by. One
+  that's so late that it's beyond the window has no row.
+- A dangling link for an optional file, such as calendar_dates.txt, counts as absent. A
+  stop_times.txt that's cut off at the end of a line is accepted.
+- A row that says `ends here` shows the departure time, and not the arrival.
+- `assigned_stop_id` isn't read, so a bus that's moved to another stop still shows at yours. A
+  `pickup_type` of 2, where riders have to phone ahead, makes an ordinary row.
 
-- **Messages.** The latest snapshot counts, and then every change sent in that second or later,
-  oldest first. Nothing older counts, and nothing from after the board's time. The feed is refused
-  for its edition exactly when a message that counts names another one.
-- **Updates.** Every update in those messages counts, in the order it came, if its trip calls at the
-  stop, its run is found and its entity isn't deleted later. There are two exceptions. If it doesn't
-  fit its run, all that counts is each skip that can mean only one visit. If it's of an unsupported
-  kind, such as `added` or `replacement`, nothing counts, not even its skips.
-- **Runs.** An update goes only to a run of its own trip, on the service day that it names and, if
-  the trip repeats, with the start time that it names. That's a run in the timetable, or a bus
-  within a headway of a slot. With no date, it's the nearest run within 12 hours that the update's
-  clock times don't make over 12 hours late or early. `unscheduled` counts as `scheduled` on a bus
-  of an inexact headway, and nowhere else.
-- **Stops.** A stop is matched only when exactly one visit fits it. A skipped stop is a skip,
-  whatever times come with it. A clock time becomes the delay that brings that very run there at
-  that time. A departure outranks an arrival, and within either, a clock time outranks a delay. At a
-  trip's first stop, an early arrival with no departure counts as on time. No update makes its run
-  more than 12 hours late or early at any stop, and a clock time before 1970 or after 9999 counts as
-  that far off.
-- **Delays.** A visit's time comes from the most recently measured update that gives or ends a delay
-  there or earlier on its run. A later stop or another run never moves it. A delay that's too old
-  gives the scheduled time, labeled as scheduled. Lifting a cancellation doesn't bring back the
-  delays that came before it.
-- **Skips and cancellations.** A visit is skipped or canceled exactly when an update says so, and no
-  later one has lifted that. It's then never labeled as predicted or scheduled. An update that's in
-  the same message, or was measured earlier, can't lift it. A deletion clears it, and so does any
-  new snapshot that leaves it out.
-- **The board.** It has every visit to the stop whose time is in the window, by a run in the
-  timetable or one that the feed names, apart from slots that are taken. A stale, skipped or
-  canceled visit stays until its scheduled time and its last predicted time have both passed. Each
-  is listed once, earliest first, and nothing else is. A scheduled time counts from 12 hours before
-  noon on its own service day, even past midnight or when the clocks change.
-- **Slots.** A slot is only taken by a bus that the feed names, of its own trip and service day and
-  within its headway. The closest are paired first. A bus hides one slot at most, and no slot is
-  shown while a bus within its headway has taken none. Updates on other buses never add, change or
-  remove a row of a bus that the feed names. A deletion can, if the two have shared an entity id.
-- **The next bus.** It's the earliest row within 168 hours whose bus stops, takes riders and goes
-  on, and one is found whenever there's such a row. The same board, with a window that reaches it,
-  has that row with the same time and status. A board that has rows, or says when the timetable
-  starts or ended, names no next bus.
-- **Dates.** No service day is outside the timetable's dates. The last day's buses may still run
-  after midnight, when an empty board already says that the timetable ended.
+## What's proved, and what's only tested
 
-Where the proofs stop:
+The proofs begin with the decoded messages and the timetable as it was read, and end with the
+board's rows. They show that the program follows the rules in [NOTES.md](NOTES.md) on these points:
 
-- Decoding comes before all of them. A message that can't be decoded is refused, and no board is
-  printed. It's only tested that no clock time in an update causes that.
-- The run for an update with no date, and the slot that a bus takes, are guesses. They're proved to
-  follow the rules above, and may not be what the feed meant.
-- The proofs don't rule out a crash. A timetable with a broken reference would cause one, and it's
-  only tested that the reader refuses such a timetable.
-- Several proofs assume a time zone within a day of UTC. A test checks that of every zone that the
-  program knows.
-- Each stage is proved by itself. That the command passes one's answer to the next is only tested.
+- The right messages count, a snapshot clears all before it, and another edition is refused.
+- An update goes only to the run and the visits that it means. If it doesn't fit that run, only its
+  clear skips count.
+- A delay never spreads backward or to another run, and a stale one gives the scheduled time.
+- A bus that's canceled or skips the stop is never labeled as predicted or scheduled.
+- The board lists every visit in its window once, in order, with times that count from the run's own
+  day. It leaves out only slots that a bus has taken, and a bus takes one at most.
+- The next bus is the earliest that a rider can get on, and a longer window shows that same row.
 
-These are only tested, too:
+Each stage is proved by itself, and some assume a time zone within a day of UTC. The proofs don't
+rule out a crash, and the two guesses under Limits may not be what the feed meant.
 
-- Decoding and encoding, reading the timetable, reading dates and times, and estimating blank times.
-  That a timetable's times are in range is checked as it's read.
-- Taking the spaces from around a feed's ids, which is done before the proofs begin.
-- Telling whether a start time is in a period of exact times, where a bus can't pick its own.
-- That the timetable's dates are its very first and last, and the order of rows that tie.
-- The warnings and the printed text, including the notes, what an empty board says, and that the
-  "Next bus" line is printed and changes nothing else. Of a row's text, all that's proved is which
-  time it shows, and whether it says `predicted`, `scheduled` or neither. Which times count as
-  approximate is proved, but printing that note is only tested.
+The rest is only tested:
 
-The command's output is compared with a plain model, on generated feeds. They have repeating trips,
-buses off their slots, `unscheduled` trips and stops, a trip of two days, both clock changes, stops
-named either way, skips that carry times, updates that don't fit, delays of about 12 hours,
-editions, messages that are tied, out of order or from the future, lone arrivals, and several
-updates on one bus in a message. Other generated feeds have spaces around every id, or any 64 bits
-for a time. The pairing is also compared with a plain search for the closest pair. The field numbers
-are checked against bytes assembled by hand, and no real agency's feed has been tried.
+- Tests cover decoding and encoding, reading the timetable and its dates and times, estimating blank
+  times and dropping the spaces around ids. They show that a bad clock time in an update doesn't
+  cost the board, and that a timetable with a broken reference is refused.
+- They cover the warnings, the notes and all other printed text, the dates on which a timetable is
+  said to start and end, and the order of rows that tie.
+- They check that the command passes each stage's answer to the next, by comparing its output with a
+  plain model's on generated feeds, and that every known time zone is within a day of UTC.
 
-All input is held in memory. A board from 5 million stop times and 100,000 trip updates takes about
-1.5 seconds and 800 MB. One with 100,000 buses on a single line takes about 0.4 seconds and 150 MB.
-An empty board works out a week's rows to find the next bus. With 100,000 runs a day at the stop,
-that takes about 0.2 seconds and 130 MB.
+The feed's field numbers are checked against bytes assembled by hand. No real agency's feed has been
+tried. To run all of the checks, use `stet prove --thorough` and `stet test --thorough --scripts`.
