@@ -51,9 +51,17 @@ pub fn taken_slots(city: Timetable, named: [Run]) -> Map<Run, Run> {
 
     invariant every done in pairs[..at] { is_settled(taken, done.bus, done.slot) }
 
+    // Without these steps, the last invariant needs a long search.
+    prove every slot, bus in taken { rank(bus, slot) <= rank(pair.bus, pair.slot) }
+    prove if taken.has(pair.slot) or paired.has(pair.bus) { is_settled(taken, pair.bus, pair.slot) }
     if taken.has(pair.slot) or paired.has(pair.bus) { continue }
+
+    spec before = taken
     taken[pair.slot] = pair.bus
     paired.add(pair.bus)
+    prove every slot, bus in before { taken.get(slot) == bus }
+    prove every done in pairs[..at] { is_settled(taken, done.bus, done.slot) }
+    prove is_settled(taken, pair.bus, pair.slot)
   }
 
   prove every bus in named {
